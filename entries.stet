@@ -1,0 +1,17 @@
+// The keys that a caller gives, and what the caller wants for each.
+
+// What it costs to get a key wrong.
+pub type Weight = Int where it >= 0
+
+// A wanted key costs its weight if it's missed, and an unwanted one if it's caught. A protected key
+// may not be caught at any price.
+pub type Role = wanted(Weight) | unwanted(Weight) | protected
+
+pub data Entry<Symbol: Owned> { key: List<Symbol>, role: Role }
+
+// Returns the entries in dictionary order, in which the keys that share a prefix are neighbors.
+pub fn in_key_order<Symbol: Ordered + Copy + Owned>(
+  entries: [Entry<Symbol>],
+) -> List<Entry<Symbol>> {
+  entries.sorted_by(entry => entry.key[..])
+}
