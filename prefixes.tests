@@ -1,0 +1,49 @@
+fn entries_of(words: [(Str, Role)]) -> List<Entry<Char>> {
+  words.map(((word, role)) => Entry { key: word.char_list(), role })
+}
+
+// The chosen prefixes and their cost.
+fn best(words: [(Str, Role)], limit: Budget) -> (List<Text>, Int) {
+  choice = choose(entries_of(words), limit)
+  (choice.prefixes.map(prefix => Text.from_chars(prefix)), choice.cost)
+}
+
+fn animals() -> List<(Str, Role)> {
+  [("dog", :wanted(4)), ("cat", :wanted(5)), ("cow", :unwanted(1)), ("cub", :wanted(3))]
+}
+
+expect best([], 3) == ([], 0)
+expect best(animals(), 0) == ([], 12)
+expect best(animals(), 1) == ([""], 1)
+expect best(animals(), 2) == ([""], 1)
+expect best(animals(), each(3, Int.max_value())) == (["cat", "cub", "dog"], 0)
+
+test "a protected key is spared at any price" {
+  words: List<(Str, Role)> = [("ab", :wanted(Int.max_value())), (each("ab", "abc"), :protected)]
+  expect best(words, 5) == ([], Int.max_value())
+}
+
+test "protecting the empty key rules out the empty prefix, and no other" {
+  expect best(animals() + [("", :protected)], 1) == (["c"], 5)
+}
+
+test "a key that's listed more than once counts each time" {
+  expect best([("a", :wanted(2)), ("a", :unwanted(3)), ("a", :wanted(2))], 1) == (["a"], 3)
+}
+
+test "a symbol can be a whole word" {
+  entries: List<Entry<Text>> = [
+    Entry { key: ["api", "users", "new"], role: :wanted(1) },
+    Entry { key: ["api", "users", "old"], role: :wanted(1) },
+    Entry { key: ["api", "users2"], role: :protected },
+  ]
+
+  expect choose(entries, 1).prefixes == [["api", "users"]]
+}
+
+test "only a total of wanted weights that no cost could hold is refused" {
+  most = Int.max_value()
+  expect best([("a", :wanted(most)), ("b", :wanted(1))], 2) fails TooHeavy {}
+  expect best([("a", :wanted(most - 1)), ("b", :wanted(1))], 1) == ([""], 0)
+  expect best([("a", :unwanted(most)), ("b", :unwanted(most)), ("c", :wanted(1))], 1) == (["c"], 0)
+}
