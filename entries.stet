@@ -9,6 +9,14 @@ pub type Role = wanted(Weight) | unwanted(Weight) | protected
 
 pub data Entry<Symbol: Owned> { key: List<Symbol>, role: Role }
 
+// A protected key has no weight, so it gives 0.
+pub fn Entry.weight(self) -> Weight {
+  match @role {
+    :wanted(weight) | :unwanted(weight) => weight
+    :protected => 0
+  }
+}
+
 // Returns the entries in dictionary order, in which the keys that share a prefix are neighbors.
 pub fn in_key_order<Symbol: Ordered + Copy + Owned>(
   entries: [Entry<Symbol>],

@@ -6,6 +6,7 @@ pub module
 import ./budget
 import ./candidates { candidates_of }
 import ./entries { in_key_order }
+import ./mistakes { mistakes_of }
 import ./tree { nodes_of }
 
 // A key and its role: `Entry { key: [4, 1, 5], role: :wanted(20) }`.
@@ -32,7 +33,11 @@ TooHeavy is Shown {
 pub type Choice<Symbol: Owned> {
   // The rules, in dictionary order. None of them starts with another.
   pub readonly prefixes: List<List<Symbol>>,
-  // The weight of the wanted keys that are missed, and of the unwanted keys that are caught.
+  // The wanted keys that no prefix catches, in dictionary order.
+  pub readonly missed: List<Entry<Symbol>>,
+  // The unwanted keys that some prefix catches, in dictionary order.
+  pub readonly wrongly_caught: List<Entry<Symbol>>,
+  // The total weight of those two lists.
   pub readonly cost: Int,
 }
 
@@ -46,8 +51,11 @@ pub fn choose<Symbol: Ordered + Key + Copy + Owned>(
   sorted = in_key_order(entries)
   wanted = wanted_weight(sorted)
   plan = budget.plan(candidates_of(sorted, nodes_of(sorted)), limit)
+  mistakes = mistakes_of(sorted, plan.chosen)
   Choice {
     prefixes: plan.chosen.map(rule => copy sorted[rule.node.start].key[..rule.node.depth]),
+    missed: mistakes.missed,
+    wrongly_caught: mistakes.wrongly_caught,
     cost: wanted - plan.gains[plan.gains.size - 1],
   }
 }

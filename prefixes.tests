@@ -31,6 +31,19 @@ test "a key that's listed more than once counts each time" {
   expect best([("a", :wanted(2)), ("a", :unwanted(3)), ("a", :wanted(2))], 1) == (["a"], 3)
 }
 
+test "both kinds of mistake are reported, even those that weigh nothing" {
+  extra: List<(Str, Role)> = [("", :protected), ("ant", :wanted(0)), ("cod", :unwanted(0))]
+  choice = choose(entries_of(animals() + extra), 1)
+  expect choice.missed == entries_of([("ant", :wanted(0)), ("dog", :wanted(4))])
+  expect choice.wrongly_caught == entries_of([("cod", :unwanted(0)), ("cow", :unwanted(1))])
+  expect choice.cost == 5
+}
+
+test "a key that's both wanted and protected is reported as missed" {
+  choice = choose(entries_of([("a", :protected), ("a", :wanted(7))]), 1)
+  expect choice.missed == entries_of([("a", :wanted(7))])
+}
+
 test "a symbol can be a whole word" {
   entries: List<Entry<Text>> = [
     Entry { key: ["api", "users", "new"], role: :wanted(1) },

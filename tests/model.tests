@@ -61,6 +61,14 @@ fn expect_best(entries: [Entry<Int>], limit: Size) {
   expect least.find(choice.cost) == choice.prefixes.size
   expect choice.prefixes.is_sorted()
 
+  sorted = entries.sorted_by(entry => entry.key[..])
+  expect choice.missed == sorted.filter(
+    entry => entry.role is :wanted(_) and not is_caught(entry.key, choice.prefixes)
+  )
+  expect choice.wrongly_caught
+    == sorted.filter(entry => entry.role is :unwanted(_) and is_caught(entry.key, choice.prefixes))
+  expect (choice.missed + choice.wrongly_caught).sum(entry => entry.weight()) == choice.cost
+
   // Each prefix is as long as it can be without letting go of a key.
   for prefix in choice.prefixes {
     for letter in 0..=2 {
