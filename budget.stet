@@ -23,7 +23,7 @@ pub data Plan {
 data Step { earlier: Size, gain: Int }
 
 // The candidates have to be in order of their ends.
-pub fn plan(candidates: [Candidate], limit: Int) -> Plan {
+pub fn best_plan(candidates: [Candidate], limit: Int) -> Plan {
   steps = steps_of(candidates)
 
   // Reaching this ends the search, however large the limit is. A rule that gains nothing doesn't,

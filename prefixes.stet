@@ -3,7 +3,7 @@
 
 pub module
 
-import ./budget
+import ./budget { best_plan }
 import ./candidates { candidates_of }
 import ./entries { in_key_order }
 import ./mistakes { mistakes_of }
@@ -39,6 +39,25 @@ pub type Choice<Symbol: Owned> {
   pub readonly wrongly_caught: List<Entry<Symbol>>,
   // The total weight of those two lists.
   pub readonly cost: Int,
+  pub readonly limit: Budget,
+  // The least cost with 0, 1, 2 … rules. It stops where the rest up to the limit are the same, so
+  // that a huge limit takes no room.
+  costs: List<Int>,
+} where costs.size > 0
+
+// Returns the least cost that any set of at most `budget` prefixes has.
+pub fn Choice.cost_at(self, budget: Budget) -> Int {
+  require budget <= @limit
+
+  @costs[min(budget, @costs.size - 1)]
+}
+
+// Returns how much less `budget` rules cost than one rule fewer. A rule may save more than the one
+// before it did, so a saving of 0 doesn't mean that more rules are useless.
+pub fn Choice.saving_at(self, budget: Budget) -> Int {
+  require 1 <= budget <= @limit
+
+  @cost_at(budget - 1) - @cost_at(budget)
 }
 
 // Returns the cheapest set of at most `limit` prefixes that catches no protected key, and the
@@ -50,13 +69,15 @@ pub fn choose<Symbol: Ordered + Key + Copy + Owned>(
 ) -> Choice<Symbol> fails TooHeavy {
   sorted = in_key_order(entries)
   wanted = wanted_weight(sorted)
-  plan = budget.plan(candidates_of(sorted, nodes_of(sorted)), limit)
+  plan = best_plan(candidates_of(sorted, nodes_of(sorted)), limit)
   mistakes = mistakes_of(sorted, plan.chosen)
   Choice {
     prefixes: plan.chosen.map(rule => copy sorted[rule.node.start].key[..rule.node.depth]),
     missed: mistakes.missed,
     wrongly_caught: mistakes.wrongly_caught,
     cost: wanted - plan.gains[plan.gains.size - 1],
+    limit,
+    costs: plan.gains.map(gain => wanted - gain),
   }
 }
 

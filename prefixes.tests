@@ -44,6 +44,17 @@ test "a key that's both wanted and protected is reported as missed" {
   expect choice.missed == entries_of([("a", :wanted(7))])
 }
 
+test "a rule may save more than the one before it" {
+  choice = choose(entries_of(animals()), 4)
+  expect [0, 1, 2, 3, 4].map(budget => choice.cost_at(budget)) == [12, 1, 1, 0, 0]
+  expect [1, 2, 3, 4].map(budget => choice.saving_at(budget)) == [11, 0, 1, 0]
+}
+
+test "a huge limit has a cost for every budget" {
+  choice = choose(entries_of(animals()), Int.max_value())
+  expect choice.cost_at(Int.max_value()) == 0 and choice.saving_at(Int.max_value()) == 0
+}
+
 test "a symbol can be a whole word" {
   entries: List<Entry<Text>> = [
     Entry { key: ["api", "users", "new"], role: :wanted(1) },

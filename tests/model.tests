@@ -60,6 +60,10 @@ fn expect_best(entries: [Entry<Int>], limit: Size) {
   expect cost_of(entries, choice.prefixes) == choice.cost
   expect least.find(choice.cost) == choice.prefixes.size
   expect choice.prefixes.is_sorted()
+  for budget in 0..=limit { expect choice.cost_at(budget) == least[budget] }
+  for budget in 1..=limit {
+    expect choice.saving_at(budget) == least[budget - 1] - least[budget]
+  }
 
   sorted = entries.sorted_by(entry => entry.key[..])
   expect choice.missed == sorted.filter(
