@@ -1,0 +1,12 @@
+test "the demo blocks three prefixes, and spares the doctor" {
+  expect report(3) == [
+    "block 20255501*",
+    "block 415555013*",
+    "block 6465550190*",
+    "misses 4155550177, costing 6",
+    "wrongly blocks 2025550115, costing 2",
+    "rule 1 saves 73, leaving 59",
+    "rule 2 saves 42, leaving 17",
+    "rule 3 saves 9, leaving 8",
+  ]
+}
