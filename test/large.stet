@@ -1,0 +1,64 @@
+// Runs the package on large inputs, checks each answer against its own prefixes, and prints the
+// times.
+
+import prefixes { Choice, Entry, Role }
+import random
+
+// Ten-digit numbers, whose chance of being wanted depends on their first three digits.
+fn phone_numbers(count: Size) -> List<Entry<u8>> {
+  var rng = random.new(1)
+  chances = List.filled_by(1000, _ => rng.float())
+  List.filled_by(count, _ => {
+    key = List.filled_by(10, _ => u8(rng.below(10)))
+    area = Int(key[0]) * 100 + Int(key[1]) * 10 + Int(key[2])
+    weight = rng.between(1, 1000)
+    role: Role = if rng.chance(0.001) {
+      :protected
+    } else if rng.chance(chances[area]) {
+      :wanted(weight)
+    } else {
+      :unwanted(weight)
+    }
+
+    Entry { key, role }
+  })
+}
+
+// Keys that branch off one path at every symbol, which makes the deepest tree for their number.
+fn comb(count: Size) -> List<Entry<u8>> {
+  List.filled_by(count, at => {
+    role: Role = if at % 3 == 0 { :unwanted(3) } else { :wanted(2) }
+    Entry { key: List.filled(at, u8(0)) + [1], role }
+  })
+}
+
+fn check(entries: [Entry<u8>], choice: Choice<u8>) {
+  var cost = 0
+  for entry in entries {
+    // The prefixes are sorted and don't nest, so only the last one up to the key can catch it.
+    after = choice.prefixes.partition_point(prefix => prefix <= entry.key)
+    is_caught = after > 0 and entry.key.starts_with(choice.prefixes[after - 1])
+    if is_caught and entry.role is :protected { panic("a protected key was caught") }
+    if is_caught != (entry.role is :wanted(_)) { cost += entry.weight() }
+  }
+
+  reported = (choice.missed + choice.wrongly_caught).sum(entry => Int(entry.weight()))
+  if cost != choice.cost or cost != reported { panic("the costs disagree") }
+  if choice.prefixes.size > choice.limit { panic("there are too many prefixes") }
+}
+
+fn run(name: Str, entries: [Entry<u8>], limit: prefixes.Budget) {
+  start = Clock.monotonic()
+  choice = prefixes.choose(entries, limit)
+  time = Clock.monotonic() - start
+  check(entries, choice)
+  Console.print("{name}: {entries.size} keys and {choice.prefixes.size} rules in {time}")
+}
+
+fn main() {
+  run("phone numbers", phone_numbers(10_000), 50)
+  run("phone numbers", phone_numbers(1_000_000), 50)
+  run("no limit", phone_numbers(50_000), Int.max_value())
+  run("comb", comb(10_000), 50)
+  run("long key", [Entry { key: List.filled(5_000_000, u8(7)), role: :wanted(1) }], 1)
+}
