@@ -17,9 +17,22 @@ pub fn Entry.weight(self) -> Weight {
   }
 }
 
+// Whether a prefix catches a key. It does if they're equal, too.
+pub spec fn catches<Symbol: Exact + Equal>(prefix: [Symbol], key: [Symbol]) -> Bool {
+  prefix.size <= key.size and key[..prefix.size] == prefix
+}
+
+pub spec fn is_in_key_order<Symbol: Ordered + Owned>(entries: [Entry<Symbol>]) -> Bool {
+  every j in 0..entries.size {
+    every i in 0..j { not (entries[j].key < entries[i].key) }
+  }
+}
+
 // Returns the entries in dictionary order, in which the keys that share a prefix are neighbors.
 pub fn in_key_order<Symbol: Ordered + Copy + Owned>(
   entries: [Entry<Symbol>],
 ) -> List<Entry<Symbol>> {
+  claim is_in_key_order(result), is_permutation(result, entries)
+
   entries.sorted_by(entry => entry.key[..])
 }
