@@ -1,7 +1,7 @@
 // Works out what a rule at each node of the prefix tree would gain.
 
-import ./entries { Entry }
-import ./tree { Node }
+import ./entries { Entry, total_gain }
+import ./tree { Node, is_in_end_order }
 
 // A node that's worth a rule. Its gain is the wanted weight that it catches, less the unwanted.
 pub data Candidate { node: Node, gain: Int }
@@ -9,15 +9,64 @@ pub data Candidate { node: Node, gain: Int }
 // What some entries add up to. An i128 has room for any number of the heaviest weights.
 data Totals { gain: i128, protected: Size }
 
+pub spec fn is_safe<Symbol: Owned>(entries: [Entry<Symbol>], node: Node) -> Bool {
+  node.start < node.end <= entries.size
+    and every i in node.start..node.end { entries[i].role is not :protected }
+}
+
+pub spec fn is_worth_a_rule<Symbol: Owned>(entries: [Entry<Symbol>], node: Node) -> Bool {
+  is_safe(entries, node) and total_gain(entries[node.start..node.end]) > 0
+}
+
+// Whether the candidates are just the nodes that are worth a rule, each with its true gain.
+pub spec fn are_candidates<Symbol: Owned>(
+  entries: [Entry<Symbol>],
+  nodes: [Node],
+  candidates: [Candidate],
+) -> Bool {
+  (every candidate in candidates {
+    nodes.has(candidate.node)
+      and is_worth_a_rule(entries, candidate.node)
+      and candidate.gain == total_gain(entries[candidate.node.start..candidate.node.end])
+  })
+    and every node in nodes {
+      if is_worth_a_rule(entries, node) {
+        any candidate in candidates { candidate.node == node }
+      }
+    }
+}
+
+// Whether no candidate is empty, and each ends no sooner than those before it.
+pub spec fn are_in_order(candidates: [Candidate]) -> Bool {
+  every j in 0..candidates.size {
+    candidates[j].node.start < candidates[j].node.end
+      and every i in 0..j { candidates[i].node.end <= candidates[j].node.end }
+  }
+}
+
 // Returns the nodes that catch no protected key and gain something, in the order that they came.
 // The wanted weights have to add up to an Int.
 pub fn candidates_of<Symbol: Owned>(entries: [Entry<Symbol>], nodes: [Node]) -> List<Candidate> {
+  proved require is_in_end_order(nodes),
+    every node in nodes { node.start < node.end <= entries.size }
+  claim are_candidates(entries, nodes, result), are_in_order(result)
+
   totals = running_totals(entries)
   var candidates = List<Candidate>()
-  for node in nodes {
+  for at, node in nodes {
+    invariant are_candidates(entries, nodes[..at], candidates), are_in_order(candidates)
+    invariant every candidate in candidates {
+      every i in at..nodes.size { candidate.node.end <= nodes[i].end }
+    }
+
     gain = totals[node.end].gain - totals[node.start].gain
-    is_safe = totals[node.end].protected == totals[node.start].protected
-    if is_safe and gain > 0 { candidates.push(Candidate { node, gain: Int(gain) }) }
+    spares_protected = totals[node.end].protected == totals[node.start].protected
+    prove gain == total_gain(entries[node.start..node.end])
+    prove spares_protected == is_safe(entries, node) by {
+      prove entries[..node.end] == entries[..node.start] + entries[node.start..node.end]
+    }
+
+    if spares_protected and gain > 0 { candidates.push(Candidate { node, gain: Int(gain) }) }
   }
 
   candidates
@@ -25,9 +74,21 @@ pub fn candidates_of<Symbol: Owned>(entries: [Entry<Symbol>], nodes: [Node]) -> 
 
 // Returns the totals of the first 0, 1, 2 … entries.
 fn running_totals<Symbol: Owned>(entries: [Entry<Symbol>]) -> List<Totals> {
+  claim result.size == entries.size + 1
+  claim every at, totals in result {
+    totals.gain == total_gain(entries[..at])
+      and totals.protected == entries[..at].count(entry => entry.role is :protected)
+  }
+
   var so_far = Totals { gain: 0, protected: 0 }
   var totals: List<Totals> = [so_far]
-  for entry in entries {
+  for at, entry in entries {
+    invariant totals.size == at + 1 and so_far == totals[at]
+    invariant every i in 0..at + 1 {
+      totals[i].gain == total_gain(entries[..i])
+        and totals[i].protected == entries[..i].count(each => each.role is :protected)
+    }
+
     match entry.role {
       :wanted(weight) => so_far.gain += weight
       :unwanted(weight) => so_far.gain -= weight

@@ -22,6 +22,19 @@ pub spec fn catches<Symbol: Exact + Equal>(prefix: [Symbol], key: [Symbol]) -> B
   prefix.size <= key.size and key[..prefix.size] == prefix
 }
 
+// What catching a key takes off the cost.
+pub spec fn gain_of<Symbol: Owned>(entry: Entry<Symbol>) -> Int {
+  match entry.role {
+    :wanted(weight) => weight
+    :unwanted(weight) => -weight
+    :protected => 0
+  }
+}
+
+pub spec fn total_gain<Symbol: Owned>(entries: [Entry<Symbol>]) -> Int {
+  entries.sum(entry => gain_of(entry))
+}
+
 pub spec fn is_in_key_order<Symbol: Ordered + Owned>(entries: [Entry<Symbol>]) -> Bool {
   every j in 0..entries.size {
     every i in 0..j { not (entries[j].key < entries[i].key) }
