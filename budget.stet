@@ -9,8 +9,10 @@
 // the last of them. That table is filled a row at a time, one row for each rule. Only the latest
 // row is kept, with a bit for each cell of the others that says whether its candidate was taken.
 
+part proofs/budget
+
 import bitset { BitSet }
-import ./candidates { Candidate }
+import ./candidates { Candidate, are_in_order }
 
 pub data Plan {
   // The best gain with 0, 1, 2 … rules. It ends at the last rule within the limit that adds to it.
@@ -22,8 +24,47 @@ pub data Plan {
 // What the table needs of a candidate. `earlier` counts the candidates that end before it starts.
 data Step { earlier: Size, gain: Int }
 
-// The candidates have to be in order of their ends.
+// The table, for at most `rules` of the first `count` candidates.
+pub spec fn best(candidates: [Candidate], rules: Int, count: Int) -> Int {
+  claim result >= 0
+  decreases count
+
+  if rules <= 0 or count <= 0 or count > candidates.size { return 0 }
+  last = candidates[count - 1]
+  earlier = ended_by(candidates[..count - 1], last.node.start)
+  max(best(candidates, rules, count - 1), best(candidates, rules - 1, earlier) + last.gain)
+}
+
+// How many of the candidates end at or before a position.
+pub spec fn ended_by(candidates: [Candidate], position: Int) -> Int {
+  claim 0 <= result <= candidates.size
+
+  candidates.count(candidate => candidate.node.end <= position)
+}
+
+// Whether each candidate lies wholly to the left of the later ones.
+pub spec fn are_apart(chosen: [Candidate]) -> Bool {
+  every j in 0..chosen.size {
+    every i in 0..j { chosen[i].node.end <= chosen[j].node.start }
+  }
+}
+
+pub spec fn is_best_plan(candidates: [Candidate], limit: Int, plan: Plan) -> Bool {
+  useful = plan.gains.size - 1
+  plan.chosen.size <= useful <= limit
+    and (every rules in 0..limit + 1 {
+      plan.gains[min(rules, useful)] == best(candidates, rules, candidates.size)
+    })
+    and (every rules in 0..useful { plan.gains[rules] < plan.gains[useful] })
+    and (every rule in plan.chosen { candidates.has(rule) })
+    and are_apart(plan.chosen)
+    and plan.chosen.sum(rule => rule.gain) == plan.gains[useful]
+}
+
 pub fn best_plan(candidates: [Candidate], limit: Int) -> Plan {
+  proved require are_in_order(candidates), limit >= 0
+  claim is_best_plan(candidates, limit, result)
+
   steps = steps_of(candidates)
 
   // Reaching this ends the search, however large the limit is. A rule that gains nothing doesn't,
@@ -33,10 +74,27 @@ pub fn best_plan(candidates: [Candidate], limit: Int) -> Plan {
   var row = List.filled(steps.size + 1, 0), previous = List.filled(steps.size + 1, 0)
   var gains: List<Int> = [0], taken = List<BitSet>(), useful: Size = 0
   while taken.size < limit and row[steps.size] < ceiling {
+    invariant useful <= taken.size <= limit and gains.size == taken.size + 1
+    invariant is_row(steps, taken.size, row), previous.size == row.size
+    invariant every rules in 0..taken.size { are_taken(steps, rules + 1, taken[rules]) }
+    invariant every rules in 0..gains.size { gains[rules] == cell(steps, rules, steps.size) }
+    invariant every rules in 0..useful { gains[rules] < gains[useful] }
+    invariant every rules in useful..gains.size { gains[rules] == gains[useful] }
+
+    proof more_rules_gain_no_less(steps, taken.size, taken.size + 1, steps.size)
     swap(edit row, edit previous)
-    taken.push(fill_row(steps, previous, edit row))
+    taken.push(fill_row(steps, previous, edit row, proof_only(taken.size + 1)))
     gains.push(row[steps.size])
     if row[steps.size] > gains[useful] { useful = taken.size }
+  }
+
+  prove every rules in 0..limit + 1 {
+    gains[min(rules, useful)] == best(candidates, rules, candidates.size)
+  } by {
+    cell_is_best(candidates, steps, rules, steps.size)
+    if rules > taken.size {
+      more_rules_gain_no_less(steps, taken.size, rules, steps.size)
+    }
   }
 
   gains.truncate(useful + 1)
@@ -44,6 +102,9 @@ pub fn best_plan(candidates: [Candidate], limit: Int) -> Plan {
 }
 
 fn steps_of(candidates: [Candidate]) -> List<Step> {
+  proved require are_in_order(candidates)
+  claim are_steps_of(candidates, result), look_back(result)
+
   candidates.map(candidate => {
     earlier = candidates.partition_point(other => other.node.end <= candidate.node.start)
     Step { earlier, gain: candidate.gain }
@@ -52,24 +113,51 @@ fn steps_of(candidates: [Candidate]) -> List<Step> {
 
 // Returns the best gain with any number of rules.
 fn unlimited_gain(steps: [Step]) -> Int {
-  var best: List<Int> = [0]
-  for at, step in steps { best.push(max(best[at], best[step.earlier] + step.gain)) }
-  best[steps.size]
+  proved require look_back(steps)
+  claim every rules: Int { cell(steps, rules, steps.size) <= result }
+
+  var gains: List<Int> = [0]
+  for at, step in steps {
+    invariant gains.size == at + 1
+    invariant every count in 0..at + 1 { gains[count] == unlimited(steps, count) }
+
+    gains.push(max(gains[at], gains[step.earlier] + step.gain))
+  }
+
+  prove every rules: Int {
+    cell(steps, rules, steps.size) <= unlimited(steps, steps.size)
+  } by {
+    no_cell_beats_unlimited(steps, rules, steps.size)
+  }
+
+  gains[steps.size]
 }
 
 // Fills the row for one more rule than `previous` had, and returns the candidates that it takes.
-fn fill_row(steps: [Step], previous: [Int], edit row: [Int]) -> BitSet {
-  var taken = BitSet.new(), best = 0
+fn fill_row(steps: [Step], previous: [Int], edit row: [Int], rules: ProofOnly<Int>) -> BitSet {
+  proved require look_back(steps),
+    rules >= 1,
+    is_row(steps, rules - 1, previous),
+    row.size == previous.size
+  claim is_row(steps, rules, row), are_taken(steps, rules, result)
+
+  var taken = BitSet.new(), most = 0
   row[0] = 0
   for at, step in steps {
+    invariant most == cell(steps, rules, at)
+    invariant every count in 0..at + 1 { row[count] == cell(steps, rules, count) }
+    invariant every i in 0..steps.size {
+      taken.has(i) == (i < at and cell(steps, rules, i + 1) > cell(steps, rules, i))
+    }
+
     // A tie leaves the candidate out, so a node has to beat its children to be taken.
     with_it = previous[step.earlier] + step.gain
-    if with_it > best {
-      best = with_it
+    if with_it > most {
+      most = with_it
       taken.add(at)
     }
 
-    row[at + 1] = best
+    row[at + 1] = most
   }
 
   taken
@@ -77,8 +165,25 @@ fn fill_row(steps: [Step], previous: [Int], edit row: [Int]) -> BitSet {
 
 // Follows the table back from its last cell, and returns the candidates that were taken.
 fn trace_back(candidates: [Candidate], steps: [Step], taken: [BitSet]) -> List<Candidate> {
+  proved require are_in_order(candidates), are_steps_of(candidates, steps), look_back(steps)
+  proved require every rules in 0..taken.size { are_taken(steps, rules + 1, taken[rules]) }
+  claim result.size <= taken.size, are_apart(result), every rule in result { candidates.has(rule) }
+  claim result.sum(rule => rule.gain) == cell(steps, taken.size, steps.size)
+
   var chosen = List<Candidate>(), rules = taken.size, count = steps.size
   while rules > 0 and count > 0 {
+    invariant 0 <= rules and chosen.size + rules == taken.size and 0 <= count <= steps.size
+    invariant chosen.sum(rule => rule.gain) + cell(steps, rules, count)
+      == cell(steps, taken.size, steps.size)
+    invariant every rule in chosen { candidates.has(rule) }
+    invariant every rule in chosen {
+      every i in 0..count { candidates[i].node.end <= rule.node.start }
+    }
+
+    invariant every j in 0..chosen.size {
+      every i in 0..j { chosen[j].node.end <= chosen[i].node.start }
+    }
+
     count -= 1
     if taken[rules - 1].has(count) {
       chosen.push(candidates[count])

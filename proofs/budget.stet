@@ -1,0 +1,100 @@
+// What the table's cells hold, and how they compare.
+
+part of budget
+
+spec fn are_steps_of(candidates: [Candidate], steps: [Step]) -> Bool {
+  steps.size == candidates.size and every at, step in steps {
+    step.gain == candidates[at].gain
+      and is_boundary(candidates, candidates[at].node.start, step.earlier)
+  }
+}
+
+// Whether just the first `count` candidates end at or before a position.
+spec fn is_boundary(candidates: [Candidate], position: Int, count: Int) -> Bool {
+  0 <= count <= candidates.size
+    and every i in 0..candidates.size { (candidates[i].node.end <= position) == (i < count) }
+}
+
+spec fn look_back(steps: [Step]) -> Bool {
+  every at, step in steps { step.earlier <= at }
+}
+
+// The same table as `best`, in terms of the steps.
+spec fn cell(steps: [Step], rules: Int, count: Int) -> Int {
+  claim result >= 0
+  decreases count
+
+  if rules <= 0 or count <= 0 or count > steps.size { return 0 }
+  last = steps[count - 1]
+  max(
+    cell(steps, rules, count - 1),
+    cell(steps, rules - 1, min(last.earlier, count - 1)) + last.gain,
+  )
+}
+
+spec fn unlimited(steps: [Step], count: Int) -> Int {
+  claim result >= 0
+  decreases count
+
+  if count <= 0 or count > steps.size { return 0 }
+  last = steps[count - 1]
+  max(unlimited(steps, count - 1), unlimited(steps, min(last.earlier, count - 1)) + last.gain)
+}
+
+spec fn is_row(steps: [Step], rules: Int, row: [Int]) -> Bool {
+  row.size == steps.size + 1
+    and every count in 0..row.size { row[count] == cell(steps, rules, count) }
+}
+
+spec fn are_taken(steps: [Step], rules: Int, taken: BitSet) -> Bool {
+  every i in 0..steps.size {
+    taken.has(i) == (cell(steps, rules, i + 1) > cell(steps, rules, i))
+  }
+}
+
+proof fn more_rules_gain_no_less(steps: [Step], fewer: Int, more: Int, count: Int) {
+  require fewer <= more
+  claim cell(steps, fewer, count) <= cell(steps, more, count)
+  decreases count
+
+  if 0 < count <= steps.size {
+    more_rules_gain_no_less(steps, fewer, more, count - 1)
+    more_rules_gain_no_less(steps, fewer - 1, more - 1, min(steps[count - 1].earlier, count - 1))
+  }
+}
+
+proof fn no_cell_beats_unlimited(steps: [Step], rules: Int, count: Int) {
+  claim cell(steps, rules, count) <= unlimited(steps, count)
+  decreases count
+
+  if 0 < count <= steps.size {
+    no_cell_beats_unlimited(steps, rules, count - 1)
+    no_cell_beats_unlimited(steps, rules - 1, min(steps[count - 1].earlier, count - 1))
+  }
+}
+
+proof fn boundary_is_count(candidates: [Candidate], position: Int, count: Int) {
+  require is_boundary(candidates, position, count)
+  claim ended_by(candidates, position) == count
+  decreases candidates.size
+
+  if candidates.size > 0 {
+    boundary_is_count(candidates[..candidates.size - 1], position, min(count, candidates.size - 1))
+  }
+}
+
+proof fn cell_is_best(candidates: [Candidate], steps: [Step], rules: Int, count: Int) {
+  require are_steps_of(candidates, steps), look_back(steps)
+  claim cell(steps, rules, count) == best(candidates, rules, count)
+  decreases count
+
+  if 0 < count <= steps.size {
+    boundary_is_count(
+      candidates[..count - 1],
+      candidates[count - 1].node.start,
+      steps[count - 1].earlier,
+    )
+    cell_is_best(candidates, steps, rules, count - 1)
+    cell_is_best(candidates, steps, rules - 1, steps[count - 1].earlier)
+  }
+}
