@@ -2,22 +2,49 @@
 
 import ./candidates { Candidate }
 import ./entries { Entry }
+import ./meaning { is_caught, is_missed, is_wrongly_caught }
 
 pub data Mistakes<Symbol: Owned> {
   missed: List<Entry<Symbol>>,
   wrongly_caught: List<Entry<Symbol>>,
 }
 
-// The entries have to be the sorted ones that the candidates were made from.
-pub fn mistakes_of<Symbol: Copy + Owned>(
+pub spec fn is_covered(chosen: [Candidate], at: Int) -> Bool {
+  any rule in chosen { rule.node.start <= at < rule.node.end }
+}
+
+// Whether the prefixes catch just the entries that the chosen nodes cover.
+pub spec fn catch_the_same<Symbol: Equal + Owned>(
   entries: [Entry<Symbol>],
   chosen: [Candidate],
+  prefixes: [List<Symbol>],
+) -> Bool {
+  (every rule in chosen { rule.node.start < rule.node.end <= entries.size })
+    and every at, entry in entries { is_caught(entry, prefixes) == is_covered(chosen, at) }
+}
+
+pub fn mistakes_of<Symbol: Equal + Copy + Owned>(
+  entries: [Entry<Symbol>],
+  chosen: [Candidate],
+  prefixes: ProofOnly<[List<Symbol>]>,
 ) -> Mistakes<Symbol> {
+  proved require catch_the_same(entries, chosen, prefixes)
+  claim result.missed == entries.filter(entry => is_missed(entry, prefixes))
+  claim result.wrongly_caught == entries.filter(entry => is_wrongly_caught(entry, prefixes))
+
   var caught = List.filled(entries.size, false)
-  for rule in chosen { caught[rule.node.start..rule.node.end].fill(true) }
+  for done, rule in chosen {
+    invariant every at in 0..entries.size { caught[at] == is_covered(chosen[..done], at) }
+
+    caught[rule.node.start..rule.node.end].fill(true)
+  }
 
   var mistakes = Mistakes<Symbol> { missed: [], wrongly_caught: [] }
   for at, entry in entries {
+    invariant mistakes.missed == entries[..at].filter(each => is_missed(each, prefixes))
+    invariant mistakes.wrongly_caught
+      == entries[..at].filter(each => is_wrongly_caught(each, prefixes))
+
     if entry.role is :wanted(_) and not caught[at] { mistakes.missed.push(entry) }
     if entry.role is :unwanted(_) and caught[at] { mistakes.wrongly_caught.push(entry) }
   }

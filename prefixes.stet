@@ -3,11 +3,16 @@
 
 pub module
 
-import ./budget { best_plan }
-import ./candidates { candidates_of }
-import ./entries { in_key_order }
-import ./mistakes { mistakes_of }
-import ./tree { nodes_of }
+part proofs/attained
+
+import ./budget { are_apart, best_plan }
+import ./candidates { Candidate, candidates_of, is_safe }
+import ./entries { catches, gain_of, in_key_order, total_gain }
+import ./meaning {
+  cost_of, is_caught, is_missed, is_wrongly_caught, spares_protected, total_wanted,
+}
+import ./mistakes { catch_the_same, is_covered, mistakes_of }
+import ./tree { catches_just, is_exact, nodes_of }
 
 // A key and its role: `Entry { key: [4, 1, 5], role: :wanted(20) }`.
 pub type Entry<Symbol: Owned> = entries.Entry<Symbol>
@@ -67,12 +72,40 @@ pub fn choose<Symbol: Ordered + Key + Copy + Owned>(
   entries: [Entry<Symbol>],
   limit: Budget,
 ) -> Choice<Symbol> fails TooHeavy {
+  claim fails == (total_wanted(entries) > Int.max_value())
+  claim if succeeds { result.limit == limit and result.prefixes.size <= limit }
+  claim if succeeds { spares_protected(entries, result.prefixes) }
+  claim if succeeds { result.cost == cost_of(entries, result.prefixes) }
+  claim if succeeds {
+    is_permutation(result.missed, entries.filter(entry => is_missed(entry, result.prefixes)))
+  }
+
+  claim if succeeds {
+    is_permutation(
+      result.wrongly_caught,
+      entries.filter(entry => is_wrongly_caught(entry, result.prefixes)),
+    )
+  }
+
+  claim if succeeds {
+    result.cost == (result.missed + result.wrongly_caught).sum(entry => entry.weight())
+  }
+
+  wanted = wanted_weight(entries)
   sorted = in_key_order(entries)
-  wanted = wanted_weight(sorted)
-  plan = best_plan(candidates_of(sorted, nodes_of(sorted)), limit)
-  mistakes = mistakes_of(sorted, plan.chosen)
+  nodes = nodes_of(sorted)
+  candidates = candidates_of(sorted, nodes)
+  plan = best_plan(candidates, limit)
+  prefixes = plan.chosen.map(rule => copy sorted[rule.node.start].key[..rule.node.depth])
+  proof {
+    prefixes_make_the_gain(sorted, plan.chosen, prefixes)
+    order_changes_nothing(sorted, entries, prefixes)
+    mistakes_add_up(sorted, prefixes)
+  }
+
+  mistakes = mistakes_of(sorted, plan.chosen, proof_only(prefixes))
   Choice {
-    prefixes: plan.chosen.map(rule => copy sorted[rule.node.start].key[..rule.node.depth]),
+    prefixes,
     missed: mistakes.missed,
     wrongly_caught: mistakes.wrongly_caught,
     cost: wanted - plan.gains[plan.gains.size - 1],
@@ -82,8 +115,16 @@ pub fn choose<Symbol: Ordered + Key + Copy + Owned>(
 }
 
 fn wanted_weight<Symbol: Owned>(entries: [Entry<Symbol>]) -> Int {
+  claim if succeeds {
+    result == total_wanted(entries)
+  } else {
+    total_wanted(entries) > Int.max_value()
+  }
+
   var total = 0
-  for entry in entries {
+  for at, entry in entries {
+    invariant total == total_wanted(entries[..at])
+
     if entry.role is :wanted(weight) { total = total.checked_add(weight) else fail TooHeavy {} }
   }
 

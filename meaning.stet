@@ -1,0 +1,50 @@
+// What a set of prefixes does to a list of entries, in the spec's words. The claims of `choose` are
+// stated in these terms, and no code uses them.
+
+import ./entries { Entry, catches }
+
+pub spec fn is_caught<Symbol: Equal + Owned>(
+  entry: Entry<Symbol>,
+  prefixes: [List<Symbol>],
+) -> Bool {
+  any prefix in prefixes { catches(prefix, entry.key) }
+}
+
+pub spec fn is_missed<Symbol: Equal + Owned>(
+  entry: Entry<Symbol>,
+  prefixes: [List<Symbol>],
+) -> Bool {
+  entry.role is :wanted(_) and not is_caught(entry, prefixes)
+}
+
+pub spec fn is_wrongly_caught<Symbol: Equal + Owned>(
+  entry: Entry<Symbol>,
+  prefixes: [List<Symbol>],
+) -> Bool {
+  entry.role is :unwanted(_) and is_caught(entry, prefixes)
+}
+
+pub spec fn spares_protected<Symbol: Equal + Owned>(
+  entries: [Entry<Symbol>],
+  prefixes: [List<Symbol>],
+) -> Bool {
+  every entry in entries {
+    if entry.role is :protected { not is_caught(entry, prefixes) }
+  }
+}
+
+// The total mistaken weight.
+pub spec fn cost_of<Symbol: Equal + Owned>(
+  entries: [Entry<Symbol>],
+  prefixes: [List<Symbol>],
+) -> Int {
+  entries.sum(entry => match entry.role {
+    :wanted(weight) => if is_caught(entry, prefixes) { 0 } else { weight }
+    :unwanted(weight) => if is_caught(entry, prefixes) { weight } else { 0 }
+    :protected => 0
+  })
+}
+
+pub spec fn total_wanted<Symbol: Owned>(entries: [Entry<Symbol>]) -> Int {
+  entries.sum(entry => if entry.role is :wanted(weight) { weight } else { 0 })
+}
