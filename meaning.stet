@@ -3,25 +3,22 @@
 
 import ./entries { Entry, catches }
 
-pub spec fn is_caught<Symbol: Equal + Owned>(
-  entry: Entry<Symbol>,
-  prefixes: [List<Symbol>],
-) -> Bool {
-  any prefix in prefixes { catches(prefix, entry.key) }
+pub spec fn is_caught<Symbol: Exact + Equal>(key: [Symbol], prefixes: [List<Symbol>]) -> Bool {
+  any prefix in prefixes { catches(prefix, key) }
 }
 
 pub spec fn is_missed<Symbol: Equal + Owned>(
   entry: Entry<Symbol>,
   prefixes: [List<Symbol>],
 ) -> Bool {
-  entry.role is :wanted(_) and not is_caught(entry, prefixes)
+  entry.role is :wanted(_) and not is_caught(entry.key, prefixes)
 }
 
 pub spec fn is_wrongly_caught<Symbol: Equal + Owned>(
   entry: Entry<Symbol>,
   prefixes: [List<Symbol>],
 ) -> Bool {
-  entry.role is :unwanted(_) and is_caught(entry, prefixes)
+  entry.role is :unwanted(_) and is_caught(entry.key, prefixes)
 }
 
 pub spec fn spares_protected<Symbol: Equal + Owned>(
@@ -29,7 +26,7 @@ pub spec fn spares_protected<Symbol: Equal + Owned>(
   prefixes: [List<Symbol>],
 ) -> Bool {
   every entry in entries {
-    if entry.role is :protected { not is_caught(entry, prefixes) }
+    if entry.role is :protected { not is_caught(entry.key, prefixes) }
   }
 }
 
@@ -39,8 +36,8 @@ pub spec fn cost_of<Symbol: Equal + Owned>(
   prefixes: [List<Symbol>],
 ) -> Int {
   entries.sum(entry => match entry.role {
-    :wanted(weight) => if is_caught(entry, prefixes) { 0 } else { weight }
-    :unwanted(weight) => if is_caught(entry, prefixes) { weight } else { 0 }
+    :wanted(weight) => if is_caught(entry.key, prefixes) { 0 } else { weight }
+    :unwanted(weight) => if is_caught(entry.key, prefixes) { weight } else { 0 }
     :protected => 0
   })
 }

@@ -20,7 +20,7 @@ pub spec fn catch_the_same<Symbol: Equal + Owned>(
   prefixes: [List<Symbol>],
 ) -> Bool {
   (every rule in chosen { rule.node.start < rule.node.end <= entries.size })
-    and every at, entry in entries { is_caught(entry, prefixes) == is_covered(chosen, at) }
+    and every at, entry in entries { is_caught(entry.key, prefixes) == is_covered(chosen, at) }
 }
 
 pub fn mistakes_of<Symbol: Equal + Copy + Owned>(

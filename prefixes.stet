@@ -3,16 +3,16 @@
 
 pub module
 
-part proofs/attained
+part proofs/attained, proofs/optimal
 
-import ./budget { are_apart, best_plan }
-import ./candidates { Candidate, candidates_of, is_safe }
+import ./budget { are_apart, best, best_plan, ended_by }
+import ./candidates { Candidate, are_candidates, are_in_order, candidates_of, is_safe }
 import ./entries { catches, gain_of, in_key_order, total_gain }
 import ./meaning {
   cost_of, is_caught, is_missed, is_wrongly_caught, spares_protected, total_wanted,
 }
 import ./mistakes { catch_the_same, is_covered, mistakes_of }
-import ./tree { catches_just, is_exact, nodes_of }
+import ./tree { Node, catches_just, is_complete, nodes_of }
 
 // A key and its role: `Entry { key: [4, 1, 5], role: :wanted(20) }`.
 pub type Entry<Symbol: Owned> = entries.Entry<Symbol>
@@ -91,6 +91,23 @@ pub fn choose<Symbol: Ordered + Key + Copy + Owned>(
     result.cost == (result.missed + result.wrongly_caught).sum(entry => entry.weight())
   }
 
+  // No allowed set is cheaper, at the limit or at any smaller budget.
+  claim if succeeds { result.cost == result.cost_at(limit) }
+  claim if succeeds {
+    every budget in 0..limit + 1 {
+      every others: List<List<Symbol>> {
+        if others.size <= budget and spares_protected(entries, others) {
+          result.cost_at(budget) <= cost_of(entries, others)
+        }
+      }
+    }
+  }
+
+  // Every smaller set is worse.
+  claim if succeeds {
+    every budget in 0..result.prefixes.size { result.cost < result.cost_at(budget) }
+  }
+
   wanted = wanted_weight(entries)
   sorted = in_key_order(entries)
   nodes = nodes_of(sorted)
@@ -101,6 +118,7 @@ pub fn choose<Symbol: Ordered + Key + Copy + Owned>(
     prefixes_make_the_gain(sorted, plan.chosen, prefixes)
     order_changes_nothing(sorted, entries, prefixes)
     mistakes_add_up(sorted, prefixes)
+    table_is_a_floor(entries, sorted, nodes, candidates, limit)
   }
 
   mistakes = mistakes_of(sorted, plan.chosen, proof_only(prefixes))

@@ -3,7 +3,7 @@ fn entries_of(words: [(Str, Role)]) -> List<Entry<Char>> {
 }
 
 // The chosen prefixes and their cost.
-fn best(words: [(Str, Role)], limit: Budget) -> (List<Text>, Int) {
+fn chosen(words: [(Str, Role)], limit: Budget) -> (List<Text>, Int) {
   choice = choose(entries_of(words), limit)
   (choice.prefixes.map(prefix => Text.from_chars(prefix)), choice.cost)
 }
@@ -12,23 +12,23 @@ fn animals() -> List<(Str, Role)> {
   [("dog", :wanted(4)), ("cat", :wanted(5)), ("cow", :unwanted(1)), ("cub", :wanted(3))]
 }
 
-expect best([], 3) == ([], 0)
-expect best(animals(), 0) == ([], 12)
-expect best(animals(), 1) == ([""], 1)
-expect best(animals(), 2) == ([""], 1)
-expect best(animals(), each(3, Int.max_value())) == (["cat", "cub", "dog"], 0)
+expect chosen([], 3) == ([], 0)
+expect chosen(animals(), 0) == ([], 12)
+expect chosen(animals(), 1) == ([""], 1)
+expect chosen(animals(), 2) == ([""], 1)
+expect chosen(animals(), each(3, Int.max_value())) == (["cat", "cub", "dog"], 0)
 
 test "a protected key is spared at any price" {
   words: List<(Str, Role)> = [("ab", :wanted(Int.max_value())), (each("ab", "abc"), :protected)]
-  expect best(words, 5) == ([], Int.max_value())
+  expect chosen(words, 5) == ([], Int.max_value())
 }
 
 test "protecting the empty key rules out the empty prefix, and no other" {
-  expect best(animals() + [("", :protected)], 1) == (["c"], 5)
+  expect chosen(animals() + [("", :protected)], 1) == (["c"], 5)
 }
 
 test "a key that's listed more than once counts each time" {
-  expect best([("a", :wanted(2)), ("a", :unwanted(3)), ("a", :wanted(2))], 1) == (["a"], 3)
+  expect chosen([("a", :wanted(2)), ("a", :unwanted(3)), ("a", :wanted(2))], 1) == (["a"], 3)
 }
 
 test "both kinds of mistake are reported, even those that weigh nothing" {
@@ -67,7 +67,8 @@ test "a symbol can be a whole word" {
 
 test "only a total of wanted weights that no cost could hold is refused" {
   most = Int.max_value()
-  expect best([("a", :wanted(most)), ("b", :wanted(1))], 2) fails TooHeavy {}
-  expect best([("a", :wanted(most - 1)), ("b", :wanted(1))], 1) == ([""], 0)
-  expect best([("a", :unwanted(most)), ("b", :unwanted(most)), ("c", :wanted(1))], 1) == (["c"], 0)
+  expect chosen([("a", :wanted(most)), ("b", :wanted(1))], 2) fails TooHeavy {}
+  expect chosen([("a", :wanted(most - 1)), ("b", :wanted(1))], 1) == ([""], 0)
+  expect chosen([("a", :unwanted(most)), ("b", :unwanted(most)), ("c", :wanted(1))], 1)
+    == (["c"], 0)
 }

@@ -12,7 +12,8 @@ spec fn gained<Symbol: Equal + Owned>(
 
   if count <= 0 or count > entries.size { return 0 }
   last = entries[count - 1]
-  gained(entries, prefixes, count - 1) + if is_caught(last, prefixes) { gain_of(last) } else { 0 }
+  gained(entries, prefixes, count - 1)
+    + if is_caught(last.key, prefixes) { gain_of(last) } else { 0 }
 }
 
 proof fn cost_is_what_is_left<Symbol: Equal + Owned>(
@@ -35,7 +36,7 @@ proof fn caught_run_gains<Symbol: Equal + Owned>(
   end: Int,
 ) {
   require 0 <= start <= end <= entries.size,
-    every i in start..end { is_caught(entries[i], prefixes) }
+    every i in start..end { is_caught(entries[i].key, prefixes) }
   claim gained(entries, prefixes, end)
     == gained(entries, prefixes, start) + total_gain(entries[start..end])
   decreases end
@@ -50,7 +51,7 @@ proof fn gap_gains_nothing<Symbol: Equal + Owned>(
   end: Int,
 ) {
   require 0 <= start <= end <= entries.size,
-    every i in start..end { not is_caught(entries[i], prefixes) }
+    every i in start..end { not is_caught(entries[i].key, prefixes) }
   claim gained(entries, prefixes, end) == gained(entries, prefixes, start)
   decreases end
 
