@@ -26,7 +26,7 @@ pub spec fn catch_the_same<Symbol: Equal + Owned>(
 pub fn mistakes_of<Symbol: Equal + Copy + Owned>(
   entries: [Entry<Symbol>],
   chosen: [Candidate],
-  prefixes: ProofOnly<[List<Symbol>]>,
+  prefixes: [List<Symbol>],  // Only the claims read these.
 ) -> Mistakes<Symbol> {
   proved require catch_the_same(entries, chosen, prefixes)
   claim result.missed == entries.filter(entry => is_missed(entry, prefixes))

@@ -121,7 +121,7 @@ pub fn choose<Symbol: Ordered + Key + Copy + Owned>(
     table_is_a_floor(entries, sorted, nodes, candidates, limit)
   }
 
-  mistakes = mistakes_of(sorted, plan.chosen, proof_only(prefixes))
+  mistakes = mistakes_of(sorted, plan.chosen, prefixes)
   Choice {
     prefixes,
     missed: mistakes.missed,

@@ -28,6 +28,8 @@ pub spec fn catches_just<Symbol: Equal + Owned>(
 
 // Whether every prefix of every key catches just the keys of some node.
 pub spec fn is_complete<Symbol: Equal + Owned>(entries: [Entry<Symbol>], nodes: [Node]) -> Bool {
+  opaque
+
   every at in 0..entries.size {
     every depth in 0..entries[at].key.size + 1 {
       any node in nodes {

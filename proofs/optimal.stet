@@ -176,6 +176,7 @@ proof fn no_set_gains_more<Symbol: Equal + Owned>(
     return
   }
 
+  unfold is_complete(entries, nodes)
   prove key[..prefixes[at].size] == prefixes[at]
   prove any node in nodes { catches_just(entries, prefixes[at], node.start, node.end) }
   if nodes.first_where(node => catches_just(entries, prefixes[at], node.start, node.end))
@@ -236,6 +237,8 @@ proof fn table_is_a_floor<Symbol: Equal + Owned>(
     }
   } by {
     order_changes_nothing(sorted, entries, others)
+    prove others.size <= budget
+    prove spares_protected(sorted, others)
     no_set_costs_less(sorted, nodes, candidates, others, budget)
   }
 }

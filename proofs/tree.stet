@@ -147,6 +147,7 @@ proof fn runs_are_complete<Symbol: Ordered + Owned>(entries: [Entry<Symbol>], no
   require is_in_key_order(entries), has_runs_before(entries, nodes, entries.size)
   claim is_complete(entries, nodes)
 
+  unfold is_complete(entries, nodes)
   prove every at in 0..entries.size {
     every depth in 0..entries[at].key.size + 1 {
       any node in nodes {
