@@ -45,3 +45,18 @@ pub spec fn cost_of<Symbol: Equal + Owned>(
 pub spec fn total_wanted<Symbol: Owned>(entries: [Entry<Symbol>]) -> Int {
   entries.sum(entry => if entry.role is :wanted(weight) { weight } else { 0 })
 }
+
+// Whether some set of at most `budget` prefixes spares the protected keys, and has this cost.
+pub spec fn is_attainable<Symbol: Equal + Owned>(
+  entries: [Entry<Symbol>],
+  budget: Int,
+  cost: Int,
+) -> Bool {
+  opaque
+
+  any prefixes: List<List<Symbol>> {
+    prefixes.size <= budget
+      and spares_protected(entries, prefixes)
+      and cost_of(entries, prefixes) == cost
+  }
+}

@@ -3,16 +3,16 @@
 
 pub module
 
-part proofs/attained, proofs/optimal
+part proofs/attained, proofs/budgets, proofs/optimal
 
 import ./budget { are_apart, best, best_plan, ended_by }
 import ./candidates { Candidate, are_candidates, are_in_order, candidates_of, is_safe }
 import ./entries { catches, gain_of, in_key_order, total_gain }
 import ./meaning {
-  cost_of, is_caught, is_missed, is_wrongly_caught, spares_protected, total_wanted,
+  cost_of, is_attainable, is_caught, is_missed, is_wrongly_caught, spares_protected, total_wanted,
 }
 import ./mistakes { catch_the_same, is_covered, mistakes_of }
-import ./tree { Node, catches_just, is_complete, nodes_of }
+import ./tree { Node, catches_just, is_complete, is_exact, nodes_of }
 
 // A key and its role: `Entry { key: [4, 1, 5], role: :wanted(20) }`.
 pub type Entry<Symbol: Owned> = entries.Entry<Symbol>
@@ -103,6 +103,11 @@ pub fn choose<Symbol: Ordered + Key + Copy + Owned>(
     }
   }
 
+  // The cost at each budget can really be had.
+  claim if succeeds {
+    every budget in 0..limit + 1 { is_attainable(entries, budget, result.cost_at(budget)) }
+  }
+
   // Every smaller set is worse.
   claim if succeeds {
     every budget in 0..result.prefixes.size { result.cost < result.cost_at(budget) }
@@ -119,6 +124,11 @@ pub fn choose<Symbol: Ordered + Key + Copy + Owned>(
     order_changes_nothing(sorted, entries, prefixes)
     mistakes_add_up(sorted, prefixes)
     table_is_a_floor(entries, sorted, nodes, candidates, limit)
+    prove every budget in 0..limit + 1 {
+      is_attainable(entries, budget, wanted - best(candidates, budget, candidates.size))
+    } by {
+      cell_is_attained(entries, sorted, nodes, candidates, budget)
+    }
   }
 
   mistakes = mistakes_of(sorted, plan.chosen, prefixes)

@@ -5,7 +5,13 @@
 
 import ./prefixes { Budget, Entry, choose }
 
-pub fn with_numbers(entries: [Entry<Int>], limit: Budget) -> Int { choose(entries, limit).cost }
+// The cost that's shown for a smaller budget is what asking with that budget gives.
+pub fn smaller_budget_is_real(entries: [Entry<Int>], limit: Budget, budget: Budget) -> Bool {
+  require budget <= limit
+  claim if succeeds { result }
+
+  choose(entries, limit).cost_at(budget) == choose(entries, budget).cost
+}
 
 pub fn with_words(entries: [Entry<Text>], limit: Budget) -> Int { choose(entries, limit).cost }
 

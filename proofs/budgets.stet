@@ -1,0 +1,84 @@
+// The cost that's shown for each smaller budget is one that some allowed set of prefixes has.
+
+part of prefixes
+
+// The candidates that make one cell of the table, from left to right.
+spec fn picked(candidates: [Candidate], rules: Int, count: Int) -> [Candidate] {
+  decreases count
+
+  if rules <= 0 or count <= 0 or count > candidates.size { return [] }
+  if best(candidates, rules, count) == best(candidates, rules, count - 1) {
+    return picked(candidates, rules, count - 1)
+  }
+
+  last = candidates[count - 1]
+  picked(candidates, rules - 1, ended_by(candidates[..count - 1], last.node.start)) + [last]
+}
+
+proof fn first_ones_have_ended(candidates: [Candidate], position: Int) {
+  require are_in_order(candidates)
+  claim every i in 0..ended_by(candidates, position) { candidates[i].node.end <= position }
+  decreases candidates.size
+
+  if candidates.size > 0 {
+    first_ones_have_ended(candidates[..candidates.size - 1], position)
+  }
+}
+
+proof fn picked_make_the_cell(candidates: [Candidate], rules: Int, count: Int) {
+  require are_in_order(candidates), rules >= 0, 0 <= count <= candidates.size
+
+  spec chosen = picked(candidates, rules, count)
+  claim chosen.size <= min(rules, count), are_apart(chosen)
+  claim every rule in chosen {
+    candidates.has(rule) and rule.node.end <= candidates[count - 1].node.end
+  }
+
+  claim chosen.sum(rule => rule.gain) == best(candidates, rules, count)
+
+  decreases count
+
+  if rules == 0 or count == 0 { return }
+  if best(candidates, rules, count) == best(candidates, rules, count - 1) {
+    picked_make_the_cell(candidates, rules, count - 1)
+  } else {
+    start = candidates[count - 1].node.start
+    first_ones_have_ended(candidates[..count - 1], start)
+    picked_make_the_cell(candidates, rules - 1, ended_by(candidates[..count - 1], start))
+  }
+}
+
+proof fn cell_is_attained<Symbol: Equal + Owned>(
+  entries: [Entry<Symbol>],
+  sorted: [Entry<Symbol>],
+  nodes: [Node],
+  candidates: [Candidate],
+  budget: Int,
+) {
+  require is_permutation(sorted, entries), every node in nodes { is_exact(sorted, node) }
+  require are_candidates(sorted, nodes, candidates), are_in_order(candidates), budget >= 0
+  claim is_attainable(
+    entries,
+    budget,
+    total_wanted(entries) - best(candidates, budget, candidates.size),
+  )
+
+  chosen = picked(candidates, budget, candidates.size)
+  picked_make_the_cell(candidates, budget, candidates.size)
+  prove every rule in chosen { is_exact(sorted, rule.node) }
+  prefixes = chosen.map(rule => sorted[rule.node.start].key[..rule.node.depth])
+  prefixes_make_the_gain(sorted, chosen, prefixes)
+  order_changes_nothing(sorted, entries, prefixes)
+  is_an_example(entries, budget, prefixes)
+}
+
+proof fn is_an_example<Symbol: Equal + Owned>(
+  entries: [Entry<Symbol>],
+  budget: Int,
+  prefixes: [List<Symbol>],
+) {
+  require prefixes.size <= budget, spares_protected(entries, prefixes)
+  claim is_attainable(entries, budget, cost_of(entries, prefixes))
+
+  unfold is_attainable(entries, budget, cost_of(entries, prefixes))
+}
