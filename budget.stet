@@ -63,9 +63,14 @@ pub spec fn is_best_plan(candidates: [Candidate], limit: Int, plan: Plan) -> Boo
 
 pub fn best_plan(candidates: [Candidate], limit: Int) -> Plan {
   proved require are_in_order(candidates), limit >= 0
+  proved require best(candidates, candidates.size, candidates.size) <= Int.max_value()
   claim is_best_plan(candidates, limit, result)
 
   steps = steps_of(candidates)
+  proof {
+    cell_is_best(candidates, steps, steps.size, steps.size)
+    enough_rules_are_unlimited(steps, steps.size, steps.size)
+  }
 
   // Reaching this ends the search, however large the limit is. A rule that gains nothing doesn't,
   // since it may take several narrow rules together to beat one wide one.
@@ -113,7 +118,7 @@ fn steps_of(candidates: [Candidate]) -> List<Step> {
 
 // Returns the best gain with any number of rules.
 fn unlimited_gain(steps: [Step]) -> Int {
-  proved require look_back(steps)
+  proved require look_back(steps), unlimited(steps, steps.size) <= Int.max_value()
   claim every rules: Int { cell(steps, rules, steps.size) <= result }
 
   var gains: List<Int> = [0]
@@ -121,6 +126,7 @@ fn unlimited_gain(steps: [Step]) -> Int {
     invariant gains.size == at + 1
     invariant every count in 0..at + 1 { gains[count] == unlimited(steps, count) }
 
+    proof unlimited_grows(steps, at + 1, steps.size)
     gains.push(max(gains[at], gains[step.earlier] + step.gain))
   }
 
@@ -139,6 +145,7 @@ fn fill_row(steps: [Step], previous: [Int], edit row: [Int], rules: ProofOnly<In
     rules >= 1,
     is_row(steps, rules - 1, previous),
     row.size == previous.size
+  proved require unlimited(steps, steps.size) <= Int.max_value()
   claim is_row(steps, rules, row), are_taken(steps, rules, result)
 
   var taken = BitSet.new(), most = 0
@@ -148,6 +155,11 @@ fn fill_row(steps: [Step], previous: [Int], edit row: [Int], rules: ProofOnly<In
     invariant every count in 0..at + 1 { row[count] == cell(steps, rules, count) }
     invariant every i in 0..steps.size {
       taken.has(i) == (i < at and cell(steps, rules, i + 1) > cell(steps, rules, i))
+    }
+
+    proof {
+      no_cell_beats_unlimited(steps, rules, at + 1)
+      unlimited_grows(steps, at + 1, steps.size)
     }
 
     // A tie leaves the candidate out, so a node has to beat its children to be taken.

@@ -1,6 +1,7 @@
 // Works out what a rule at each node of the prefix tree would gain.
 
 import ./entries { Entry, total_gain }
+import ./meaning { total_wanted }
 import ./tree { Node, is_in_end_order }
 
 // A node that's worth a rule. Its gain is the wanted weight that it catches, less the unwanted.
@@ -45,8 +46,8 @@ pub spec fn are_in_order(candidates: [Candidate]) -> Bool {
 }
 
 // Returns the nodes that catch no protected key and gain something, in the order that they came.
-// The wanted weights have to add up to an Int.
 pub fn candidates_of<Symbol: Owned>(entries: [Entry<Symbol>], nodes: [Node]) -> List<Candidate> {
+  proved require total_wanted(entries) <= Int.max_value()
   proved require is_in_end_order(nodes),
     every node in nodes { node.start < node.end <= entries.size }
   claim are_candidates(entries, nodes, result), are_in_order(result)
@@ -59,9 +60,11 @@ pub fn candidates_of<Symbol: Owned>(entries: [Entry<Symbol>], nodes: [Node]) -> 
       every i in at..nodes.size { candidate.node.end <= nodes[i].end }
     }
 
+    prove totals[node.end].gain - totals[node.start].gain
+      == total_gain(entries[node.start..node.end])
+    proof gain_is_within_reach(entries, node.start, node.end)
     gain = totals[node.end].gain - totals[node.start].gain
     spares_protected = totals[node.end].protected == totals[node.start].protected
-    prove gain == total_gain(entries[node.start..node.end])
     prove spares_protected == is_safe(entries, node) by {
       prove entries[..node.end] == entries[..node.start] + entries[node.start..node.end]
     }
@@ -99,4 +102,11 @@ fn running_totals<Symbol: Owned>(entries: [Entry<Symbol>]) -> List<Totals> {
   }
 
   totals
+}
+
+proof fn gain_is_within_reach<Symbol: Owned>(entries: [Entry<Symbol>], start: Int, end: Int) {
+  require 0 <= start <= end <= entries.size
+  claim -Int.max_value() * (end - start) <= total_gain(entries[start..end]) <= total_wanted(entries)
+
+  prove total_gain(entries[start..end]) <= total_wanted(entries[start..end])
 }

@@ -3,6 +3,8 @@
 
 pub module
 
+must not panic
+
 part proofs/attained, proofs/budgets, proofs/optimal
 
 import ./budget { are_apart, best, best_plan, ended_by }
@@ -48,7 +50,8 @@ pub type Choice<Symbol: Owned> {
   // The least cost with 0, 1, 2 … rules. It stops where the rest up to the limit are the same, so
   // that a huge limit takes no room.
   costs: List<Int>,
-} where costs.size > 0
+}
+  claim @costs.size > 0 and every cost in @costs { cost >= 0 }
 
 // Returns the least cost that any set of at most `budget` prefixes has.
 pub fn Choice.cost_at(self, budget: Budget) -> Int {
@@ -72,6 +75,7 @@ pub fn choose<Symbol: Ordered + Key + Copy + Owned>(
   entries: [Entry<Symbol>],
   limit: Budget,
 ) -> Choice<Symbol> fails TooHeavy {
+  claim terminates
   claim fails == (total_wanted(entries) > Int.max_value())
   claim if succeeds { result.limit == limit and result.prefixes.size <= limit }
   claim if succeeds { spares_protected(entries, result.prefixes) }
@@ -115,10 +119,13 @@ pub fn choose<Symbol: Ordered + Key + Copy + Owned>(
 
   wanted = wanted_weight(entries)
   sorted = in_key_order(entries)
+  prove total_wanted(sorted) == wanted
   nodes = nodes_of(sorted)
   candidates = candidates_of(sorted, nodes)
+  proof gain_is_bounded(sorted, nodes, candidates, candidates.size)
   plan = best_plan(candidates, limit)
-  prefixes = plan.chosen.map(rule => copy sorted[rule.node.start].key[..rule.node.depth])
+  prove every rule in plan.chosen { is_exact(sorted, rule.node) }
+  prefixes = prefixes_of(sorted, plan.chosen)
   proof {
     prefixes_make_the_gain(sorted, plan.chosen, prefixes)
     order_changes_nothing(sorted, entries, prefixes)
@@ -132,14 +139,44 @@ pub fn choose<Symbol: Ordered + Key + Copy + Owned>(
   }
 
   mistakes = mistakes_of(sorted, plan.chosen, prefixes)
+  prove every budget in 0..plan.gains.size { 0 <= plan.gains[budget] <= wanted } by {
+    gain_is_bounded(sorted, nodes, candidates, budget)
+  }
+
+  costs = costs_of(plan.gains, wanted)
   Choice {
     prefixes,
     missed: mistakes.missed,
     wrongly_caught: mistakes.wrongly_caught,
-    cost: wanted - plan.gains[plan.gains.size - 1],
+    cost: costs[costs.size - 1],
     limit,
-    costs: plan.gains.map(gain => wanted - gain),
+    costs,
   }
+}
+
+fn prefixes_of<Symbol: Equal + Copy + Owned>(
+  sorted: [Entry<Symbol>],
+  chosen: [Candidate],
+) -> List<List<Symbol>> {
+  proved require every rule in chosen { is_exact(sorted, rule.node) }
+  claim result.size == chosen.size
+  claim every at, rule in chosen {
+    catches_just(sorted, result[at], rule.node.start, rule.node.end)
+  }
+
+  var prefixes = List<List<Symbol>>()
+  for rule in chosen {
+    prefixes.push(copy sorted[rule.node.start].key[..rule.node.depth])
+  }
+
+  prefixes
+}
+
+fn costs_of(gains: [Int], wanted: Int) -> List<Int> {
+  proved require every gain in gains { 0 <= gain <= wanted }
+  claim result.size == gains.size and every at, cost in result { cost == wanted - gains[at] }
+
+  gains.map(gain => wanted - gain)
 }
 
 fn wanted_weight<Symbol: Owned>(entries: [Entry<Symbol>]) -> Int {

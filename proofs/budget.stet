@@ -98,3 +98,22 @@ proof fn cell_is_best(candidates: [Candidate], steps: [Step], rules: Int, count:
     cell_is_best(candidates, steps, rules - 1, steps[count - 1].earlier)
   }
 }
+
+proof fn enough_rules_are_unlimited(steps: [Step], rules: Int, count: Int) {
+  require count <= rules
+  claim cell(steps, rules, count) == unlimited(steps, count)
+  decreases count
+
+  if 0 < count <= steps.size {
+    enough_rules_are_unlimited(steps, rules, count - 1)
+    enough_rules_are_unlimited(steps, rules - 1, min(steps[count - 1].earlier, count - 1))
+  }
+}
+
+proof fn unlimited_grows(steps: [Step], count: Int, larger: Int) {
+  require 0 <= count <= larger <= steps.size
+  claim unlimited(steps, count) <= unlimited(steps, larger)
+  decreases larger
+
+  if count < larger { unlimited_grows(steps, count, larger - 1) }
+}

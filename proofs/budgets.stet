@@ -82,3 +82,22 @@ proof fn is_an_example<Symbol: Equal + Owned>(
 
   unfold is_attainable(entries, budget, cost_of(entries, prefixes))
 }
+
+// No cost is negative, so no gain is more than the wanted weight.
+proof fn gain_is_bounded<Symbol: Equal + Owned>(
+  entries: [Entry<Symbol>],
+  nodes: [Node],
+  candidates: [Candidate],
+  budget: Int,
+) {
+  require every node in nodes { is_exact(entries, node) }
+  require are_candidates(entries, nodes, candidates), are_in_order(candidates), budget >= 0
+  claim best(candidates, budget, candidates.size) <= total_wanted(entries)
+
+  chosen = picked(candidates, budget, candidates.size)
+  picked_make_the_cell(candidates, budget, candidates.size)
+  prove every rule in chosen { is_exact(entries, rule.node) }
+  prefixes = chosen.map(rule => entries[rule.node.start].key[..rule.node.depth])
+  prefixes_make_the_gain(entries, chosen, prefixes)
+  prove cost_of(entries, prefixes) >= 0
+}
