@@ -80,6 +80,8 @@ pub fn best_plan(candidates: [Candidate], limit: Int) -> Plan {
   var gains: List<Int> = [0], taken = List<BitSet>(), useful: Size = 0
   while taken.size < limit and row[steps.size] < ceiling {
     invariant useful <= taken.size <= limit and gains.size == taken.size + 1
+
+    // The row is always the table's, for as many rules as have been tried.
     invariant is_row(steps, taken.size, row), previous.size == row.size
     invariant every rules in 0..taken.size { are_taken(steps, rules + 1, taken[rules]) }
     invariant every rules in 0..gains.size { gains[rules] == cell(steps, rules, steps.size) }
@@ -96,7 +98,6 @@ pub fn best_plan(candidates: [Candidate], limit: Int) -> Plan {
   prove every rules in 0..limit + 1 {
     gains[min(rules, useful)] == best(candidates, rules, candidates.size)
   } by {
-    cell_is_best(candidates, steps, rules, steps.size)
     if rules > taken.size {
       more_rules_gain_no_less(steps, taken.size, rules, steps.size)
     }
@@ -184,16 +185,10 @@ fn trace_back(candidates: [Candidate], steps: [Step], taken: [BitSet]) -> List<C
 
   var chosen = List<Candidate>(), rules = taken.size, count = steps.size
   while rules > 0 and count > 0 {
-    invariant 0 <= rules and chosen.size + rules == taken.size and 0 <= count <= steps.size
     invariant chosen.sum(rule => rule.gain) + cell(steps, rules, count)
       == cell(steps, taken.size, steps.size)
-    invariant every rule in chosen { candidates.has(rule) }
     invariant every rule in chosen {
       every i in 0..count { candidates[i].node.end <= rule.node.start }
-    }
-
-    invariant every j in 0..chosen.size {
-      every i in 0..j { chosen[j].node.end <= chosen[i].node.start }
     }
 
     count -= 1

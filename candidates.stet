@@ -87,10 +87,6 @@ fn running_totals<Symbol: Owned>(entries: [Entry<Symbol>]) -> List<Totals> {
   var totals: List<Totals> = [so_far]
   for at, entry in entries {
     invariant totals.size == at + 1 and so_far == totals[at]
-    invariant every i in 0..at + 1 {
-      totals[i].gain == total_gain(entries[..i])
-        and totals[i].protected == entries[..i].count(each => each.role is :protected)
-    }
 
     match entry.role {
       :wanted(weight) => so_far.gain += weight
@@ -107,6 +103,4 @@ fn running_totals<Symbol: Owned>(entries: [Entry<Symbol>]) -> List<Totals> {
 proof fn gain_is_within_reach<Symbol: Owned>(entries: [Entry<Symbol>], start: Int, end: Int) {
   require 0 <= start <= end <= entries.size
   claim -Int.max_value() * (end - start) <= total_gain(entries[start..end]) <= total_wanted(entries)
-
-  prove total_gain(entries[start..end]) <= total_wanted(entries[start..end])
 }

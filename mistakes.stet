@@ -41,10 +41,6 @@ pub fn mistakes_of<Symbol: Equal + Copy + Owned>(
 
   var mistakes = Mistakes<Symbol> { missed: [], wrongly_caught: [] }
   for at, entry in entries {
-    invariant mistakes.missed == entries[..at].filter(each => is_missed(each, prefixes))
-    invariant mistakes.wrongly_caught
-      == entries[..at].filter(each => is_wrongly_caught(each, prefixes))
-
     if entry.role is :wanted(_) and not caught[at] { mistakes.missed.push(entry) }
     if entry.role is :unwanted(_) and caught[at] { mistakes.wrongly_caught.push(entry) }
   }

@@ -119,16 +119,13 @@ pub fn choose<Symbol: Ordered + Key + Copy + Owned>(
 
   wanted = wanted_weight(entries)
   sorted = in_key_order(entries)
-  prove total_wanted(sorted) == wanted
   nodes = nodes_of(sorted)
   candidates = candidates_of(sorted, nodes)
   proof gain_is_bounded(sorted, nodes, candidates, candidates.size)
   plan = best_plan(candidates, limit)
-  prove every rule in plan.chosen { is_exact(sorted, rule.node) }
   prefixes = prefixes_of(sorted, plan.chosen)
   proof {
     prefixes_make_the_gain(sorted, plan.chosen, prefixes)
-    order_changes_nothing(sorted, entries, prefixes)
     mistakes_add_up(sorted, prefixes)
     table_is_a_floor(entries, sorted, nodes, candidates, limit)
     prove every budget in 0..limit + 1 {
@@ -139,9 +136,6 @@ pub fn choose<Symbol: Ordered + Key + Copy + Owned>(
   }
 
   mistakes = mistakes_of(sorted, plan.chosen, prefixes)
-  prove every budget in 0..plan.gains.size { 0 <= plan.gains[budget] <= wanted } by {
-    gain_is_bounded(sorted, nodes, candidates, budget)
-  }
 
   costs = costs_of(plan.gains, wanted)
   Choice {
@@ -187,9 +181,7 @@ fn wanted_weight<Symbol: Owned>(entries: [Entry<Symbol>]) -> Int {
   }
 
   var total = 0
-  for at, entry in entries {
-    invariant total == total_wanted(entries[..at])
-
+  for entry in entries {
     if entry.role is :wanted(weight) { total = total.checked_add(weight) else fail TooHeavy {} }
   }
 

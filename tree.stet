@@ -63,12 +63,10 @@ pub fn nodes_of<Symbol: Ordered + Owned>(entries: [Entry<Symbol>]) -> List<Node>
     invariant is_in_end_order(nodes), has_runs_before(entries, nodes, at)
 
     starts.grow_to(entry.key.size + 1, at)
-    prove every depth in 0..starts.size { starts[depth] == run_start(entries, at, depth) }
 
     // The prefixes that also catch the next key stay open, and the others' runs end here.
     open = prefixes_shared_with_next(entries, at)
     for depth in reverse open..starts.size {
-      invariant every node in nodes { is_run(entries, node) and node.end <= at + 1 }
       invariant is_in_end_order(nodes), has_runs_before(entries, nodes, at)
       invariant every done in depth..starts.size {
         has_node(nodes, run_start(entries, at, done), at + 1)

@@ -75,9 +75,7 @@ proof fn gains_add_up<Symbol: Equal + Owned>(
 
   decreases done
 
-  if done == 0 {
-    gap_gains_nothing(entries, prefixes, 0, until)
-  } else {
+  if done > 0 {
     node = chosen[done - 1].node
     gains_add_up(entries, chosen, prefixes, done - 1)
     caught_run_gains(entries, prefixes, node.start, node.end)
@@ -100,8 +98,6 @@ proof fn prefixes_make_the_gain<Symbol: Equal + Owned>(
   claim catch_the_same(entries, chosen, prefixes), spares_protected(entries, prefixes)
   claim cost_of(entries, prefixes) == total_wanted(entries) - chosen.sum(rule => rule.gain)
 
-  prove catch_the_same(entries, chosen, prefixes)
-
   gains_add_up(entries, chosen, prefixes, chosen.size)
   cost_is_what_is_left(entries, prefixes, entries.size)
 }
@@ -113,22 +109,4 @@ proof fn mistakes_add_up<Symbol: Equal + Owned>(
   claim cost_of(entries, prefixes)
     == entries.filter(entry => is_missed(entry, prefixes)).sum(entry => entry.weight())
       + entries.filter(entry => is_wrongly_caught(entry, prefixes)).sum(entry => entry.weight())
-}
-
-proof fn order_changes_nothing<Symbol: Equal + Owned>(
-  a: [Entry<Symbol>],
-  b: [Entry<Symbol>],
-  prefixes: [List<Symbol>],
-) {
-  require is_permutation(a, b)
-  claim cost_of(a, prefixes) == cost_of(b, prefixes), total_wanted(a) == total_wanted(b)
-  claim spares_protected(a, prefixes) == spares_protected(b, prefixes)
-  claim is_permutation(
-    a.filter(entry => is_missed(entry, prefixes)),
-    b.filter(entry => is_missed(entry, prefixes)),
-  )
-  claim is_permutation(
-    a.filter(entry => is_wrongly_caught(entry, prefixes)),
-    b.filter(entry => is_wrongly_caught(entry, prefixes)),
-  )
 }

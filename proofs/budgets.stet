@@ -65,22 +65,8 @@ proof fn cell_is_attained<Symbol: Equal + Owned>(
 
   chosen = picked(candidates, budget, candidates.size)
   picked_make_the_cell(candidates, budget, candidates.size)
-  prove every rule in chosen { is_exact(sorted, rule.node) }
   prefixes = chosen.map(rule => sorted[rule.node.start].key[..rule.node.depth])
   prefixes_make_the_gain(sorted, chosen, prefixes)
-  order_changes_nothing(sorted, entries, prefixes)
-  is_an_example(entries, budget, prefixes)
-}
-
-proof fn is_an_example<Symbol: Equal + Owned>(
-  entries: [Entry<Symbol>],
-  budget: Int,
-  prefixes: [List<Symbol>],
-) {
-  require prefixes.size <= budget, spares_protected(entries, prefixes)
-  claim is_attainable(entries, budget, cost_of(entries, prefixes))
-
-  unfold is_attainable(entries, budget, cost_of(entries, prefixes))
 }
 
 // No cost is negative, so no gain is more than the wanted weight.
@@ -96,8 +82,6 @@ proof fn gain_is_bounded<Symbol: Equal + Owned>(
 
   chosen = picked(candidates, budget, candidates.size)
   picked_make_the_cell(candidates, budget, candidates.size)
-  prove every rule in chosen { is_exact(entries, rule.node) }
   prefixes = chosen.map(rule => entries[rule.node.start].key[..rule.node.depth])
   prefixes_make_the_gain(entries, chosen, prefixes)
-  prove cost_of(entries, prefixes) >= 0
 }

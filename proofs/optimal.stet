@@ -76,10 +76,6 @@ proof fn table_weighs(candidates: [Candidate], rules: Int, at: Int) {
   claim best_before(candidates, rules - 1, node.start) + candidates[at].gain
     <= best_before(candidates, rules, node.end)
 
-  prove candidates == candidates[..at] + candidates[at..]
-  prove ended_by(candidates[at..], node.start) == 0
-  prove ended_by(candidates, node.start) == ended_by(candidates[..at], node.start)
-  prove candidates == candidates[..at + 1] + candidates[at + 1..]
   prove ended_by(candidates[..at + 1], node.end) == at + 1
   best_grows(candidates, rules, rules, at + 1, ended_by(candidates, node.end))
 }
@@ -104,30 +100,6 @@ proof fn table_allows<Symbol: Owned>(
   }
 }
 
-proof fn same_catch_same_gain<Symbol: Equal + Owned>(
-  entries: [Entry<Symbol>],
-  a: [List<Symbol>],
-  b: [List<Symbol>],
-  count: Int,
-) {
-  require 0 <= count <= entries.size
-  require every i in 0..count { is_caught(entries[i].key, a) == is_caught(entries[i].key, b) }
-  claim gained(entries, a, count) == gained(entries, b, count)
-  decreases count
-
-  if count > 0 { same_catch_same_gain(entries, a, b, count - 1) }
-}
-
-proof fn dropping_a_prefix<Symbol: Equal + Owned>(
-  entry: Entry<Symbol>,
-  prefixes: [List<Symbol>],
-  at: Int,
-) {
-  require 0 <= at < prefixes.size
-  claim is_caught(entry.key, prefixes)
-    == (catches(prefixes[at], entry.key) or is_caught(entry.key, prefixes.without(at)))
-}
-
 // A prefix that reached across the start of the shortest one's run would be shorter still.
 proof fn shortest_starts_at_a_cut<Symbol: Equal + Owned>(
   entries: [Entry<Symbol>],
@@ -140,16 +112,6 @@ proof fn shortest_starts_at_a_cut<Symbol: Equal + Owned>(
     0 <= at == shortest(prefixes, entries[end - 1].key, prefixes.size)
   require catches_just(entries, prefixes[at], start, end)
   claim is_cut(entries, prefixes, start)
-
-  if start > 0 {
-    prove catches(prefixes[at], entries[start].key)
-      and not catches(prefixes[at], entries[start - 1].key)
-    prove every prefix in prefixes {
-      if catches(prefix, entries[start].key) and catches(prefix, entries[start - 1].key) {
-        prefix.size < prefixes[at].size and catches(prefix, entries[end - 1].key)
-      }
-    }
-  }
 }
 
 proof fn no_set_gains_more<Symbol: Equal + Owned>(
@@ -176,25 +138,18 @@ proof fn no_set_gains_more<Symbol: Equal + Owned>(
     return
   }
 
-  unfold is_complete(entries, nodes)
-  prove key[..prefixes[at].size] == prefixes[at]
   prove any node in nodes { catches_just(entries, prefixes[at], node.start, node.end) }
   if nodes.first_where(node => catches_just(entries, prefixes[at], node.start, node.end))
       is some(node) {
     rest = prefixes.without(at)
-    prove node.start < end <= node.end
-    prove if end < entries.size { not catches(prefixes[at], entries[end].key) }
-    prove node.end == end
     prove every entry in entries {
       is_caught(entry.key, prefixes)
         == (catches(prefixes[at], entry.key) or is_caught(entry.key, rest))
-    } by {
-      dropping_a_prefix(entry, prefixes, at)
     }
 
+    // This is why the keys before the node can be treated on their own.
     shortest_starts_at_a_cut(entries, prefixes, at, node.start, end)
     no_set_gains_more(entries, nodes, candidates, rest, node.start)
-    same_catch_same_gain(entries, prefixes, rest, node.start)
     caught_run_gains(entries, prefixes, node.start, end)
     table_allows(entries, nodes, candidates, prefixes.size, node)
   }
@@ -214,7 +169,6 @@ proof fn no_set_costs_less<Symbol: Equal + Owned>(
     >= total_wanted(entries) - best(candidates, budget, candidates.size)
 
   no_set_gains_more(entries, nodes, candidates, prefixes, entries.size)
-  cost_is_what_is_left(entries, prefixes, entries.size)
   best_grows(candidates, prefixes.size, budget, ended_by(candidates, entries.size), candidates.size)
 }
 
@@ -236,9 +190,6 @@ proof fn table_is_a_floor<Symbol: Equal + Owned>(
       }
     }
   } by {
-    order_changes_nothing(sorted, entries, others)
-    prove others.size <= budget
-    prove spares_protected(sorted, others)
     no_set_costs_less(sorted, nodes, candidates, others, budget)
   }
 }

@@ -50,16 +50,6 @@ spec fn has_runs_before<Symbol: Equal + Owned>(
   }
 }
 
-// A prefix of one neighbor catches the other exactly if it's one of their links.
-proof fn neighbors<Symbol: Equal + Owned>(entries: [Entry<Symbol>], at: Int, prefix: [Symbol]) {
-  require 0 < at < entries.size
-  require catches(prefix, entries[at - 1].key) or catches(prefix, entries[at].key)
-  claim (catches(prefix, entries[at - 1].key) and catches(prefix, entries[at].key))
-    == (prefix.size < links(entries, at))
-
-  unfold links(entries, at)
-}
-
 // A prefix that catches two sorted keys catches those between them.
 proof fn between<Symbol: Ordered + Owned>(
   entries: [Entry<Symbol>],
@@ -86,14 +76,7 @@ proof fn caught_back_to_start<Symbol: Ordered + Owned>(
   decreases at
 
   if at > 0 {
-    neighbors(entries, at, prefix)
-    if prefix.size < links(entries, at) {
-      caught_back_to_start(entries, prefix, at - 1)
-    } else {
-      prove every i in 0..at { not catches(prefix, entries[i].key) } by {
-        between(entries, prefix, i, at - 1, at)
-      }
-    }
+    if prefix.size < links(entries, at) { caught_back_to_start(entries, prefix, at - 1) }
   }
 }
 
@@ -107,8 +90,9 @@ proof fn catches_its_run<Symbol: Ordered + Owned>(
   claim catches_just(entries, prefix, run_start(entries, last, prefix.size), last + 1)
 
   caught_back_to_start(entries, prefix, last)
+
+  // The prefix misses the next key, so in a sorted list it misses all the later ones.
   prove every i in last + 1..entries.size { not catches(prefix, entries[i].key) } by {
-    neighbors(entries, last + 1, prefix)
     between(entries, prefix, last, last + 1, i)
   }
 }
@@ -119,7 +103,6 @@ proof fn run_is_exact<Symbol: Ordered + Owned>(entries: [Entry<Symbol>], node: N
 
   prefix = entries[node.end - 1].key[..node.depth]
   catches_its_run(entries, prefix, node.end - 1)
-  prove catches(prefix, entries[node.start].key)
 }
 
 // Follows a prefix to the last key that it catches, where its node was made.
@@ -135,11 +118,9 @@ proof fn prefix_has_node<Symbol: Ordered + Owned>(
   decreases entries.size - at
 
   if prefix.size < links(entries, at + 1) {
-    neighbors(entries, at + 1, prefix)
     prefix_has_node(entries, nodes, prefix, at + 1)
   } else {
     catches_its_run(entries, prefix, at)
-    prove has_node(nodes, run_start(entries, at, prefix.size), at + 1)
   }
 }
 
@@ -147,7 +128,6 @@ proof fn runs_are_complete<Symbol: Ordered + Owned>(entries: [Entry<Symbol>], no
   require is_in_key_order(entries), has_runs_before(entries, nodes, entries.size)
   claim is_complete(entries, nodes)
 
-  unfold is_complete(entries, nodes)
   prove every at in 0..entries.size {
     every depth in 0..entries[at].key.size + 1 {
       any node in nodes {
