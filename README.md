@@ -1,2 +1,93 @@
 # prefixes
-Chooses a limited number of prefix rules that catch the keys you want, and as little else as possible.
+A Stet package that chooses a limited number of prefix rules to catch the keys you want, and as
+little else as possible. It's for a filter, watch list or subscription that has room for fifty
+prefixes when thousands of keys need covering. It finds the best set exactly, and shows what each
+rule buys.
+
+Add it to your program with `stet add PATH/TO/THIS/FOLDER local/prefixes`. Then:
+
+```stet
+import local/prefixes { Entry }
+
+fn main() {
+  entries: List<Entry<Char>> = [
+    Entry { key: "cat".char_list(), role: :wanted(5) },
+    Entry { key: "cub".char_list(), role: :wanted(3) },
+    Entry { key: "dog".char_list(), role: :wanted(4) },
+    Entry { key: "cow".char_list(), role: :unwanted(1) },
+    Entry { key: "elk".char_list(), role: :protected },
+  ]
+
+  choice = prefixes.choose(entries, 2)
+  for prefix in choice.prefixes { Console.print(Text.from_chars(prefix)) }  // c, dog
+  for entry in choice.wrongly_caught { Console.print(Text.from_chars(entry.key)) }  // cow
+  for budget in 0..=2 { Console.print("{choice.cost_at(budget)}") }  // 12, 5, 1
+}
+```
+
+demo/main.stet is a longer example, which fills a phone's block list. Build it with
+`stet build demo/main.stet -o tmp/demo`.
+
+## What you give
+A key is a list of symbols: characters, bytes, the bits of an address, the parts of a path, or any
+other type that can be ordered and be a Map's key. A prefix catches every key that starts with it,
+including a key that equals it. The empty prefix catches everything.
+
+| Role | Meaning |
+|-|-|
+| `:wanted(weight)` | Missing the key costs its weight. |
+| `:unwanted(weight)` | Catching the key costs its weight. |
+| `:protected` | The key is never caught, even if it's also listed as wanted. |
+
+A key that's listed twice counts twice. Weights and the limit are Ints from 0 up, and a negative one
+panics, so test a number from outside with `Weight.of(n)` or `Budget.of(n)`.
+
+## What you get
+`choose(entries, limit)` returns a Choice. It fails with `TooHeavy` if the wanted weights add up to
+more than an Int can hold.
+
+| Part | What it is |
+|-|-|
+| `prefixes` | The rules, in dictionary order. Each is as long as it can be without letting go of a key. |
+| `missed` | The wanted entries that no prefix catches, in dictionary order. |
+| `wrongly_caught` | The unwanted entries that some prefix catches, in dictionary order. |
+| `cost` | The total weight of those two lists. An entry's is `entry.weight()`. |
+| `cost_at(budget)` | The least cost with at most that many rules, for a budget from 0 to `limit`. |
+| `saving_at(budget)` | How much less that is than with one rule fewer, for a budget from 1 to `limit`. |
+
+You get fewer prefixes than the limit if more wouldn't help. Savings don't always shrink: the second
+rule may save nothing, and the third let three narrow rules replace a wide one. So the best set for a
+smaller budget needn't be part of this one, and to get it you call `choose` with that budget.
+
+## Speed
+The keys are sorted, and a table over their prefix tree is filled a rule at a time. Time grows with
+keys × rules, and the table takes up to two bits for each key and rule. It stops once no more rules
+could help, so a huge limit is fine. These times are from test/large.stet, with ten-digit keys:
+
+| Keys | Rules | Time |
+|-:|-:|-:|
+| 10,000 | 50 | 3 ms |
+| 1,000,000 | 50 | 0.4 s |
+| 50,000 | no limit (17,171 used) | 3 s |
+
+## What's proved
+These hold for every list of entries and every limit. They're the claims of `choose`, in the terms
+that meaning.stet defines.
+- There are no more prefixes than the limit, and they catch no protected key.
+- `cost` is the mistaken weight of those prefixes. No set that fits the limit and spares the protected
+  keys costs less, and every smaller one costs more.
+- `missed` and `wrongly_caught` hold exactly the entries that the prefixes get wrong, and their
+  weights add up to `cost`.
+- `cost_at(budget)` is the least cost that such a set can have within that budget, and is what
+  `choose` gives with that budget as its limit.
+- `choose` always ends. It fails exactly when the wanted weights don't fit in an Int, and doesn't
+  overflow or panic, unless memory runs out.
+
+Generic code is proved one type at a time. The proofs are checked for symbols of Int, u8, Char, Bool,
+Text and `(Text, Int)`, apart from the comparison of two calls of `choose`, which is for Int.
+
+## What's only tested
+The order of the lists, that each prefix is as long as it can be, that the order of the entries
+doesn't matter, and `saving_at`. The tests check those on small inputs, where they also compare every
+cost with a search of all sets of prefixes. A budget outside the range of `cost_at` or `saving_at` is
+checked at run time, and panics.
