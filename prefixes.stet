@@ -52,6 +52,8 @@ pub type Choice<Symbol: Owned> {
   costs: List<Int>,
 }
   claim @costs.size > 0 and every cost in @costs { cost >= 0 }
+  // One more rule never does harm.
+  claim every at in 1..@costs.size { @costs[at] <= @costs[at - 1] }
 
 // Returns the least cost that any set of at most `budget` prefixes has.
 pub fn Choice.cost_at(self, budget: Budget) -> Int {
@@ -64,6 +66,7 @@ pub fn Choice.cost_at(self, budget: Budget) -> Int {
 // before it did, so a saving of 0 doesn't mean that more rules are useless.
 pub fn Choice.saving_at(self, budget: Budget) -> Int {
   require 1 <= budget <= @limit
+  claim result >= 0
 
   @cost_at(budget - 1) - @cost_at(budget)
 }
@@ -117,6 +120,12 @@ pub fn choose<Symbol: Ordered + Key + Copy + Owned>(
     every budget in 0..result.prefixes.size { result.cost < result.cost_at(budget) }
   }
 
+  // Savings start from the whole wanted weight, and the rules that were left unused save nothing.
+  claim if succeeds { result.cost_at(0) == total_wanted(entries) }
+  claim if succeeds {
+    every budget in result.prefixes.size + 1..limit + 1 { result.saving_at(budget) == 0 }
+  }
+
   wanted = wanted_weight(entries)
   sorted = in_key_order(entries)
   nodes = nodes_of(sorted)
@@ -138,6 +147,14 @@ pub fn choose<Symbol: Ordered + Key + Copy + Owned>(
   mistakes = mistakes_of(sorted, plan.chosen, prefixes)
 
   costs = costs_of(plan.gains, wanted)
+  prove every at in 1..costs.size { costs[at] <= costs[at - 1] } by {
+    best_grows(candidates, at - 1, at, candidates.size, candidates.size)
+  }
+
+  // If the plan had fewer rules than its last gain needs, they would beat the table.
+  proof no_set_costs_less(sorted, nodes, candidates, prefixes, prefixes.size)
+  prove costs.size == prefixes.size + 1
+  prove costs[0] == wanted - best(candidates, 0, candidates.size)
   Choice {
     prefixes,
     missed: mistakes.missed,
