@@ -60,3 +60,16 @@ pub spec fn is_attainable<Symbol: Equal + Owned>(
       and cost_of(entries, prefixes) == cost
   }
 }
+
+// Whether the prefixes are in dictionary order, and none starts with another.
+pub spec fn are_sorted_and_separate<Symbol: Ordered + Owned>(prefixes: [List<Symbol>]) -> Bool {
+  opaque
+
+  every j in 0..prefixes.size {
+    every i in 0..j {
+      prefixes[i] < prefixes[j]
+        and not catches(prefixes[i], prefixes[j])
+        and not catches(prefixes[j], prefixes[i])
+    }
+  }
+}

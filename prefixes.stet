@@ -5,13 +5,14 @@ pub module
 
 must not panic
 
-part proofs/attained, proofs/budgets, proofs/optimal
+part proofs/attained, proofs/budgets, proofs/optimal, proofs/order
 
 import ./budget { are_apart, best, best_plan, ended_by }
 import ./candidates { Candidate, are_candidates, are_in_order, candidates_of, is_safe }
-import ./entries { catches, gain_of, in_key_order, total_gain }
+import ./entries { catches, gain_of, in_key_order, is_in_key_order, total_gain }
 import ./meaning {
-  cost_of, is_attainable, is_caught, is_missed, is_wrongly_caught, spares_protected, total_wanted,
+  are_sorted_and_separate, cost_of, is_attainable, is_caught, is_missed, is_wrongly_caught,
+  spares_protected, total_wanted,
 }
 import ./mistakes { catch_the_same, is_covered, mistakes_of }
 import ./tree { Node, catches_just, is_complete, is_exact, nodes_of }
@@ -126,6 +127,12 @@ pub fn choose<Symbol: Ordered + Key + Copy + Owned>(
     every budget in result.prefixes.size + 1..limit + 1 { result.saving_at(budget) == 0 }
   }
 
+  // Each list is in dictionary order, and no prefix starts with another.
+  claim if succeeds { are_sorted_and_separate(result.prefixes) }
+  claim if succeeds {
+    is_in_key_order(result.missed) and is_in_key_order(result.wrongly_caught)
+  }
+
   wanted = wanted_weight(entries)
   sorted = in_key_order(entries)
   nodes = nodes_of(sorted)
@@ -136,6 +143,8 @@ pub fn choose<Symbol: Ordered + Key + Copy + Owned>(
   proof {
     prefixes_make_the_gain(sorted, plan.chosen, prefixes)
     mistakes_add_up(sorted, prefixes)
+    prefixes_are_sorted(sorted, plan.chosen, prefixes)
+    mistakes_are_sorted(sorted, prefixes)
     table_is_a_floor(entries, sorted, nodes, candidates, limit)
     prove every budget in 0..limit + 1 {
       is_attainable(entries, budget, wanted - best(candidates, budget, candidates.size))
