@@ -73,3 +73,14 @@ pub spec fn are_sorted_and_separate<Symbol: Ordered + Owned>(prefixes: [List<Sym
     }
   }
 }
+
+// Whether adding any symbol to the prefix would let go of a key that it catches.
+pub spec fn is_longest<Symbol: Equal + Owned>(entries: [Entry<Symbol>], prefix: [Symbol]) -> Bool {
+  opaque
+
+  every symbol: Symbol {
+    any entry in entries {
+      catches(prefix, entry.key) and not catches(prefix + [symbol], entry.key)
+    }
+  }
+}

@@ -5,17 +5,17 @@ pub module
 
 must not panic
 
-part proofs/attained, proofs/budgets, proofs/optimal, proofs/order
+part proofs/attained, proofs/budgets, proofs/longest, proofs/optimal, proofs/order
 
 import ./budget { are_apart, best, best_plan, ended_by }
 import ./candidates { Candidate, are_candidates, are_in_order, candidates_of, is_safe }
 import ./entries { catches, gain_of, in_key_order, is_in_key_order, total_gain }
 import ./meaning {
-  are_sorted_and_separate, cost_of, is_attainable, is_caught, is_missed, is_wrongly_caught,
-  spares_protected, total_wanted,
+  are_sorted_and_separate, cost_of, is_attainable, is_caught, is_longest, is_missed,
+  is_wrongly_caught, spares_protected, total_wanted,
 }
 import ./mistakes { catch_the_same, is_covered, mistakes_of }
-import ./tree { Node, catches_just, is_complete, is_exact, nodes_of }
+import ./tree { Node, catches_just, is_complete, is_deepest, is_exact, nodes_of }
 
 // A key and its role: `Entry { key: [4, 1, 5], role: :wanted(20) }`.
 pub type Entry<Symbol: Owned> = entries.Entry<Symbol>
@@ -127,6 +127,10 @@ pub fn choose<Symbol: Ordered + Key + Copy + Owned>(
     every budget in result.prefixes.size + 1..limit + 1 { result.saving_at(budget) == 0 }
   }
 
+  claim if succeeds {
+    every prefix in result.prefixes { is_longest(entries, prefix) }
+  }
+
   // Each list is in dictionary order, and no prefix starts with another.
   claim if succeeds { are_sorted_and_separate(result.prefixes) }
   claim if succeeds {
@@ -145,6 +149,10 @@ pub fn choose<Symbol: Ordered + Key + Copy + Owned>(
     mistakes_add_up(sorted, prefixes)
     prefixes_are_sorted(sorted, plan.chosen, prefixes)
     mistakes_are_sorted(sorted, prefixes)
+    prove every at, prefix in prefixes { is_longest(entries, prefix) } by {
+      deepest_is_longest(entries, sorted, plan.chosen[at].node, prefix)
+    }
+
     table_is_a_floor(entries, sorted, nodes, candidates, limit)
     prove every budget in 0..limit + 1 {
       is_attainable(entries, budget, wanted - best(candidates, budget, candidates.size))
@@ -181,7 +189,8 @@ fn prefixes_of<Symbol: Equal + Copy + Owned>(
   proved require every rule in chosen { is_exact(sorted, rule.node) }
   claim result.size == chosen.size
   claim every at, rule in chosen {
-    catches_just(sorted, result[at], rule.node.start, rule.node.end)
+    result[at].size == rule.node.depth
+      and catches_just(sorted, result[at], rule.node.start, rule.node.end)
   }
 
   var prefixes = List<List<Symbol>>()

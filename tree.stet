@@ -26,6 +26,14 @@ pub spec fn catches_just<Symbol: Equal + Owned>(
   every i in 0..entries.size { catches(prefix, entries[i].key) == (start <= i < end) }
 }
 
+// Whether the node's prefix is all that its first and last keys share.
+pub spec fn is_deepest<Symbol: Equal + Owned>(entries: [Entry<Symbol>], node: Node) -> Bool {
+  opaque
+
+  node.start < node.end <= entries.size
+    and node.depth == entries[node.start].key.common_prefix(entries[node.end - 1].key).size
+}
+
 // Whether every prefix of every key catches just the keys of some node.
 pub spec fn is_complete<Symbol: Equal + Owned>(entries: [Entry<Symbol>], nodes: [Node]) -> Bool {
   opaque
@@ -49,7 +57,7 @@ pub spec fn is_in_end_order(nodes: [Node]) -> Bool {
 // several prefixes catch the same run, the node has the longest.
 pub fn nodes_of<Symbol: Ordered + Owned>(entries: [Entry<Symbol>]) -> List<Node> {
   proved require is_in_key_order(entries)
-  claim every node in result { is_exact(entries, node) }
+  claim every node in result { is_exact(entries, node) and is_deepest(entries, node) }
   claim is_complete(entries, result), is_in_end_order(result)
 
   var nodes = List<Node>()
@@ -60,6 +68,7 @@ pub fn nodes_of<Symbol: Ordered + Owned>(entries: [Entry<Symbol>]) -> List<Node>
     invariant starts.size == links(entries, at)
     invariant every depth in 0..starts.size { starts[depth] == run_start(entries, at, depth) }
     invariant every node in nodes { is_run(entries, node) and node.end <= at }
+    invariant every node in nodes { is_deepest(entries, node) }
     invariant is_in_end_order(nodes), has_runs_before(entries, nodes, at)
 
     starts.grow_to(entry.key.size + 1, at)
@@ -68,13 +77,16 @@ pub fn nodes_of<Symbol: Ordered + Owned>(entries: [Entry<Symbol>]) -> List<Node>
     open = prefixes_shared_with_next(entries, at)
     for depth in reverse open..starts.size {
       invariant is_in_end_order(nodes), has_runs_before(entries, nodes, at)
+      invariant every node in nodes { is_deepest(entries, node) }
       invariant every done in depth..starts.size {
         has_node(nodes, run_start(entries, at, done), at + 1)
       }
 
       is_longest = depth == entry.key.size or starts[depth] != starts[depth + 1]
       if is_longest {
-        nodes.push(Node { start: starts[depth], end: at + 1, depth })
+        node = Node { start: starts[depth], end: at + 1, depth }
+        proof run_is_deepest(entries, node)
+        nodes.push(node)
       }
     }
 

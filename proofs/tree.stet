@@ -105,6 +105,32 @@ proof fn run_is_exact<Symbol: Ordered + Owned>(entries: [Entry<Symbol>], node: N
   catches_its_run(entries, prefix, node.end - 1)
 }
 
+// If the first key shared one more symbol with the last, the longer prefix would have the same run.
+proof fn run_is_deepest<Symbol: Ordered + Owned>(entries: [Entry<Symbol>], node: Node) {
+  require is_in_key_order(entries), is_run(entries, node)
+  require node.depth == entries[node.end - 1].key.size
+    or node.start != run_start(entries, node.end - 1, node.depth + 1)
+  claim is_deepest(entries, node)
+
+  first = entries[node.start].key
+  last = entries[node.end - 1].key
+  caught_back_to_start(entries, last[..node.depth], node.end - 1)
+  prove catches(last[..node.depth], first)
+  if node.depth < last.size {
+    caught_back_to_start(entries, last[..node.depth + 1], node.end - 1)
+    deeper_runs_start_later(entries, node.end - 1, node.depth)
+    prove not catches(last[..node.depth + 1], first)
+  }
+}
+
+proof fn deeper_runs_start_later<Symbol: Equal + Owned>(
+  entries: [Entry<Symbol>],
+  at: Int,
+  depth: Int,
+) {
+  claim run_start(entries, at, depth) <= run_start(entries, at, depth + 1)
+}
+
 // Follows a prefix to the last key that it catches, where its node was made.
 proof fn prefix_has_node<Symbol: Ordered + Owned>(
   entries: [Entry<Symbol>],
