@@ -49,6 +49,17 @@ pub spec fn are_apart(chosen: [Candidate]) -> Bool {
   }
 }
 
+// Whether a rule gains more than each narrower candidate inside it.
+pub spec fn beats_its_parts(candidates: [Candidate], rule: Candidate) -> Bool {
+  opaque
+
+  every other in candidates {
+    is_inside = rule.node.start <= other.node.start and other.node.end <= rule.node.end
+    is_narrower = rule.node.start < other.node.start or other.node.end < rule.node.end
+    if is_inside and is_narrower { other.gain < rule.gain }
+  }
+}
+
 pub spec fn is_best_plan(candidates: [Candidate], limit: Int, plan: Plan) -> Bool {
   useful = plan.gains.size - 1
   plan.chosen.size <= useful <= limit
@@ -56,7 +67,7 @@ pub spec fn is_best_plan(candidates: [Candidate], limit: Int, plan: Plan) -> Boo
       plan.gains[min(rules, useful)] == best(candidates, rules, candidates.size)
     })
     and (every rules in 0..useful { plan.gains[rules] < plan.gains[useful] })
-    and (every rule in plan.chosen { candidates.has(rule) })
+    and (every rule in plan.chosen { candidates.has(rule) and beats_its_parts(candidates, rule) })
     and are_apart(plan.chosen)
     and plan.chosen.sum(rule => rule.gain) == plan.gains[useful]
 }
@@ -182,6 +193,7 @@ fn trace_back(candidates: [Candidate], steps: [Step], taken: [BitSet]) -> List<C
   proved require every rules in 0..taken.size { are_taken(steps, rules + 1, taken[rules]) }
   claim result.size <= taken.size, are_apart(result), every rule in result { candidates.has(rule) }
   claim result.sum(rule => rule.gain) == cell(steps, taken.size, steps.size)
+  claim every rule in result { beats_its_parts(candidates, rule) }
 
   var chosen = List<Candidate>(), rules = taken.size, count = steps.size
   while rules > 0 and count > 0 {
@@ -193,6 +205,7 @@ fn trace_back(candidates: [Candidate], steps: [Step], taken: [BitSet]) -> List<C
 
     count -= 1
     if taken[rules - 1].has(count) {
+      proof taken_beats_its_parts(candidates, steps, rules, count)
       chosen.push(candidates[count])
       count = steps[count].earlier
       rules -= 1

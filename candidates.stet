@@ -2,7 +2,7 @@
 
 import ./entries { Entry, total_gain }
 import ./meaning { total_wanted }
-import ./tree { Node, is_in_end_order }
+import ./tree { Node, are_children_first, comes_before }
 
 // A node that's worth a rule. Its gain is the wanted weight that it catches, less the unwanted.
 pub data Candidate { node: Node, gain: Int }
@@ -37,18 +37,18 @@ pub spec fn are_candidates<Symbol: Owned>(
     }
 }
 
-// Whether no candidate is empty, and each ends no sooner than those before it.
+// Whether no candidate is empty, and they're in the tree's order.
 pub spec fn are_in_order(candidates: [Candidate]) -> Bool {
   every j in 0..candidates.size {
     candidates[j].node.start < candidates[j].node.end
-      and every i in 0..j { candidates[i].node.end <= candidates[j].node.end }
+      and every i in 0..j { comes_before(candidates[i].node, candidates[j].node) }
   }
 }
 
 // Returns the nodes that catch no protected key and gain something, in the order that they came.
 pub fn candidates_of<Symbol: Owned>(entries: [Entry<Symbol>], nodes: [Node]) -> List<Candidate> {
   proved require total_wanted(entries) <= Int.max_value()
-  proved require is_in_end_order(nodes),
+  proved require are_children_first(nodes),
     every node in nodes { node.start < node.end <= entries.size }
   claim are_candidates(entries, nodes, result), are_in_order(result)
 
@@ -57,7 +57,7 @@ pub fn candidates_of<Symbol: Owned>(entries: [Entry<Symbol>], nodes: [Node]) -> 
   for at, node in nodes {
     invariant are_candidates(entries, nodes[..at], candidates), are_in_order(candidates)
     invariant every candidate in candidates {
-      every i in at..nodes.size { candidate.node.end <= nodes[i].end }
+      every i in at..nodes.size { comes_before(candidate.node, nodes[i]) }
     }
 
     prove totals[node.end].gain - totals[node.start].gain

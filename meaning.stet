@@ -74,13 +74,26 @@ pub spec fn are_sorted_and_separate<Symbol: Ordered + Owned>(prefixes: [List<Sym
   }
 }
 
-// Whether adding any symbol to the prefix would let go of a key that it catches.
+// Whether the entry is wanted, and missing it would cost something.
+pub spec fn is_needed<Symbol: Owned>(entry: Entry<Symbol>) -> Bool {
+  entry.role is :wanted(weight) and weight > 0
+}
+
+// Whether the prefix catches a needed key that it would let go of with this symbol added.
+pub spec fn would_lose_a_key<Symbol: Equal + Owned>(
+  entries: [Entry<Symbol>],
+  prefix: [Symbol],
+  symbol: Symbol,
+) -> Bool {
+  opaque
+
+  any entry in entries {
+    is_needed(entry) and catches(prefix, entry.key) and not catches(prefix + [symbol], entry.key)
+  }
+}
+
 pub spec fn is_longest<Symbol: Equal + Owned>(entries: [Entry<Symbol>], prefix: [Symbol]) -> Bool {
   opaque
 
-  every symbol: Symbol {
-    any entry in entries {
-      catches(prefix, entry.key) and not catches(prefix + [symbol], entry.key)
-    }
-  }
+  every symbol: Symbol { would_lose_a_key(entries, prefix, symbol) }
 }

@@ -7,12 +7,12 @@ must not panic
 
 part proofs/attained, proofs/budgets, proofs/longest, proofs/optimal, proofs/order
 
-import ./budget { are_apart, best, best_plan, ended_by }
+import ./budget { are_apart, beats_its_parts, best, best_plan, ended_by }
 import ./candidates { Candidate, are_candidates, are_in_order, candidates_of, is_safe }
 import ./entries { catches, gain_of, in_key_order, is_in_key_order, total_gain }
 import ./meaning {
-  are_sorted_and_separate, cost_of, is_attainable, is_caught, is_longest, is_missed,
-  is_wrongly_caught, spares_protected, total_wanted,
+  are_sorted_and_separate, cost_of, is_attainable, is_caught, is_longest, is_missed, is_needed,
+  would_lose_a_key, is_wrongly_caught, spares_protected, total_wanted,
 }
 import ./mistakes { catch_the_same, is_covered, mistakes_of }
 import ./tree { Node, catches_just, is_complete, is_deepest, is_exact, nodes_of }
@@ -127,6 +127,7 @@ pub fn choose<Symbol: Ordered + Key + Copy + Owned>(
     every budget in result.prefixes.size + 1..limit + 1 { result.saving_at(budget) == 0 }
   }
 
+  // No prefix catches more than it has to, even of the keys that weren't listed.
   claim if succeeds {
     every prefix in result.prefixes { is_longest(entries, prefix) }
   }
@@ -150,7 +151,7 @@ pub fn choose<Symbol: Ordered + Key + Copy + Owned>(
     prefixes_are_sorted(sorted, plan.chosen, prefixes)
     mistakes_are_sorted(sorted, prefixes)
     prove every at, prefix in prefixes { is_longest(entries, prefix) } by {
-      deepest_is_longest(entries, sorted, plan.chosen[at].node, prefix)
+      rule_is_longest(entries, sorted, nodes, candidates, plan.chosen[at], prefix)
     }
 
     table_is_a_floor(entries, sorted, nodes, candidates, limit)

@@ -27,6 +27,11 @@ test "protecting the empty key rules out the empty prefix, and no other" {
   expect chosen(animals() + [("", :protected)], 1) == (["c"], 5)
 }
 
+test "a prefix isn't shortened to catch a key that weighs nothing" {
+  free: List<(Str, Role)> = [(each("a", "aba", "abd"), each(Role.wanted(0), :unwanted(0)))]
+  expect chosen(free + [("abc", :wanted(2))], 1) == (["abc"], 0)
+}
+
 test "a key that's listed more than once counts each time" {
   expect chosen([("a", :wanted(2)), ("a", :unwanted(3)), ("a", :wanted(2))], 1) == (["a"], 3)
 }

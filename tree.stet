@@ -47,9 +47,14 @@ pub spec fn is_complete<Symbol: Equal + Owned>(entries: [Entry<Symbol>], nodes: 
   }
 }
 
-pub spec fn is_in_end_order(nodes: [Node]) -> Bool {
+// Nodes are ordered by where they end, and then from the narrowest to the widest.
+pub spec fn comes_before(a: Node, b: Node) -> Bool {
+  a.end < b.end or (a.end == b.end and a.start > b.start)
+}
+
+pub spec fn are_children_first(nodes: [Node]) -> Bool {
   every j in 0..nodes.size {
-    every i in 0..j { nodes[i].end <= nodes[j].end }
+    every i in 0..j { comes_before(nodes[i], nodes[j]) }
   }
 }
 
@@ -58,7 +63,7 @@ pub spec fn is_in_end_order(nodes: [Node]) -> Bool {
 pub fn nodes_of<Symbol: Ordered + Owned>(entries: [Entry<Symbol>]) -> List<Node> {
   proved require is_in_key_order(entries)
   claim every node in result { is_exact(entries, node) and is_deepest(entries, node) }
-  claim is_complete(entries, result), is_in_end_order(result)
+  claim is_complete(entries, result), are_children_first(result)
 
   var nodes = List<Node>()
 
@@ -69,19 +74,27 @@ pub fn nodes_of<Symbol: Ordered + Owned>(entries: [Entry<Symbol>]) -> List<Node>
     invariant every depth in 0..starts.size { starts[depth] == run_start(entries, at, depth) }
     invariant every node in nodes { is_run(entries, node) and node.end <= at }
     invariant every node in nodes { is_deepest(entries, node) }
-    invariant is_in_end_order(nodes), has_runs_before(entries, nodes, at)
+    invariant are_children_first(nodes), has_runs_before(entries, nodes, at)
 
     starts.grow_to(entry.key.size + 1, at)
 
     // The prefixes that also catch the next key stay open, and the others' runs end here.
     open = prefixes_shared_with_next(entries, at)
     for depth in reverse open..starts.size {
-      invariant is_in_end_order(nodes), has_runs_before(entries, nodes, at)
+      invariant are_children_first(nodes), has_runs_before(entries, nodes, at)
       invariant every node in nodes { is_deepest(entries, node) }
+      invariant every node in nodes {
+        node.end <= at
+          or (node.end == at + 1
+            and depth < starts.size
+            and run_start(entries, at, depth) <= node.start)
+      }
+
       invariant every done in depth..starts.size {
         has_node(nodes, run_start(entries, at, done), at + 1)
       }
 
+      proof deeper_runs_start_later(entries, at, depth)
       is_longest = depth == entry.key.size or starts[depth] != starts[depth + 1]
       if is_longest {
         node = Node { start: starts[depth], end: at + 1, depth }

@@ -117,3 +117,27 @@ proof fn unlimited_grows(steps: [Step], count: Int, larger: Int) {
 
   if count < larger { unlimited_grows(steps, count, larger - 1) }
 }
+
+proof fn more_steps_gain_no_less(steps: [Step], rules: Int, count: Int, larger: Int) {
+  require 0 <= count <= larger <= steps.size
+  claim cell(steps, rules, count) <= cell(steps, rules, larger)
+  decreases larger
+
+  if count < larger { more_steps_gain_no_less(steps, rules, count, larger - 1) }
+}
+
+// A candidate inside this one came earlier, and leaves at least as much room for the other rules.
+// So if it gained as much, this one wouldn't have improved the table.
+proof fn taken_beats_its_parts(candidates: [Candidate], steps: [Step], rules: Int, at: Int) {
+  require are_in_order(candidates), are_steps_of(candidates, steps), look_back(steps)
+  require rules >= 1, 0 <= at < steps.size, cell(steps, rules, at + 1) > cell(steps, rules, at)
+  claim beats_its_parts(candidates, candidates[at])
+
+  prove every i in 0..at {
+    if candidates[at].node.start <= candidates[i].node.start { steps[i].gain < steps[at].gain }
+  } by {
+    prove steps[at].earlier <= steps[i].earlier
+    more_steps_gain_no_less(steps, rules - 1, steps[at].earlier, steps[i].earlier)
+    more_steps_gain_no_less(steps, rules, i + 1, at)
+  }
+}

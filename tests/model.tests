@@ -73,11 +73,14 @@ fn expect_best(entries: [Entry<Int>], limit: Size) {
     == sorted.filter(entry => entry.role is :unwanted(_) and is_caught(entry.key, choice.prefixes))
   expect (choice.missed + choice.wrongly_caught).sum(entry => entry.weight()) == choice.cost
 
-  // Each prefix is as long as it can be without letting go of a key.
+  // Each prefix is as long as it can be without letting go of a wanted key that has weight.
   for prefix in choice.prefixes {
     for letter in 0..=2 {
       expect entries.any(entry => {
-        entry.key.starts_with(prefix) and not entry.key.starts_with(prefix + [letter])
+        entry.role is :wanted(weight)
+          and weight > 0
+          and entry.key.starts_with(prefix)
+          and not entry.key.starts_with(prefix + [letter])
       })
     }
   }
