@@ -190,7 +190,7 @@ fn prefixes_of<Symbol: Equal + Copy + Owned>(
   proved require every rule in chosen { is_exact(sorted, rule.node) }
   claim result.size == chosen.size
   claim every at, rule in chosen {
-    result[at].size == rule.node.depth
+    result[at] == sorted[rule.node.start].key[..rule.node.depth]
       and catches_just(sorted, result[at], rule.node.start, rule.node.end)
   }
 

@@ -3,8 +3,14 @@
 // Generic code is proved just for the types that it's called with. So each type of symbol that
 // README.md promises has a function here, which has `choose` and the laws below proved for it.
 
-import ./meaning { total_wanted }
+part proofs/shuffled
+
+import ./budget { best_plan }
+import ./candidates { Candidate, are_candidates, are_in_order, candidates_of, is_safe }
+import ./entries { catches, gain_of, in_key_order, is_in_key_order, total_gain }
+import ./meaning { cost_of, is_attainable, spares_protected, total_wanted }
 import ./prefixes { Budget, Entry, choose }
+import ./tree { Node, catches_just, comes_before, is_complete, is_deepest, is_exact, nodes_of }
 
 pub fn with_ints(trial: Trial<Int>) -> Bool { keeps_the_laws(trial) }
 
@@ -19,13 +25,20 @@ pub fn with_words(trial: Trial<Text>) -> Bool { keeps_the_laws(trial) }
 pub fn with_pairs(trial: Trial<(Text, Int)>) -> Bool { keeps_the_laws(trial) }
 
 // The arguments of the laws.
-pub data Trial<Symbol: Owned> { entries: List<Entry<Symbol>>, limit: Budget, budget: Budget }
+pub data Trial<Symbol: Owned> {
+  entries: List<Entry<Symbol>>,
+  shuffled: List<Entry<Symbol>>,
+  limit: Budget,
+  budget: Budget,
+}
 
 fn keeps_the_laws<Symbol: Ordered + Key + Copy + Owned>(trial: Trial<Symbol>) -> Bool {
   budget = min(trial.budget, trial.limit)
   smaller_budget_is_real(trial.entries, trial.limit, budget)
     and (budget == 0 or saving_is_real(trial.entries, trial.limit, budget))
     and savings_add_up(trial.entries, trial.limit)
+    and order_leaves_the_prefixes(trial.entries, trial.shuffled, trial.limit)
+    and order_leaves_the_costs(trial.entries, trial.shuffled, trial.limit, budget)
 }
 
 // The cost that's shown for a smaller budget is what asking with that budget gives.
@@ -73,4 +86,65 @@ fn savings_add_up<Symbol: Ordered + Key + Copy + Owned>(
   }
 
   left == choice.cost
+}
+
+// The order of the entries makes no difference to the prefixes.
+fn order_leaves_the_prefixes<Symbol: Ordered + Key + Copy + Owned>(
+  entries: [Entry<Symbol>],
+  shuffled: [Entry<Symbol>],
+  limit: Budget,
+) -> Bool {
+  claim if is_permutation(entries, shuffled) and total_wanted(entries) <= Int.max_value() {
+    succeeds and result
+  }
+
+  first = choose(entries, limit)
+  second = choose(shuffled, limit)
+  proof if is_permutation(entries, shuffled) {
+    a = in_key_order(entries)
+    b = in_key_order(shuffled)
+    a_candidates = candidates_of(a, nodes_of(a))
+    b_candidates = candidates_of(b, nodes_of(b))
+    keys_line_up(a, b)
+    candidates_agree(a, b, nodes_of(a), nodes_of(b), a_candidates, b_candidates)
+    prove identical(a_candidates, b_candidates)
+    prove first.prefixes.size == best_plan(a_candidates, limit).chosen.size
+    prove second.prefixes.size == best_plan(b_candidates, limit).chosen.size
+    prove first.prefixes.size == second.prefixes.size
+    prove every at, rule in best_plan(a_candidates, limit).chosen {
+      first.prefixes[at] == a[rule.node.start].key[..rule.node.depth]
+    }
+
+    prove every at, rule in best_plan(b_candidates, limit).chosen {
+      second.prefixes[at] == b[rule.node.start].key[..rule.node.depth]
+    }
+
+    prove every at in 0..first.prefixes.size { first.prefixes[at] == second.prefixes[at] }
+  }
+
+  first.prefixes == second.prefixes
+}
+
+// Nor does it to the cost at any budget.
+fn order_leaves_the_costs<Symbol: Ordered + Key + Copy + Owned>(
+  entries: [Entry<Symbol>],
+  shuffled: [Entry<Symbol>],
+  limit: Budget,
+  budget: Budget,
+) -> Bool {
+  require budget <= limit
+  claim if is_permutation(entries, shuffled) and total_wanted(entries) <= Int.max_value() {
+    succeeds and result
+  }
+
+  first = choose(entries, limit).cost_at(budget)
+  second = choose(shuffled, limit).cost_at(budget)
+  proof if is_permutation(entries, shuffled) {
+    attainable_in_any_order(entries, shuffled, budget, first)
+    attainable_in_any_order(shuffled, entries, budget, second)
+    prove first <= second
+    prove second <= first
+  }
+
+  first == second
 }
