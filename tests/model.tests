@@ -1,7 +1,9 @@
-// Compares the package with a search of every set of prefixes. The model is written from the spec's
-// words, and calls none of the package's code.
+// Compares the package with two models: a search of every set of prefixes, and for inputs that are
+// too large for that, a recursion over the prefix tree. Both are written from the spec's words, and
+// call none of the package's code.
 
-import prefixes { Entry, choose }
+import prefixes { Entry, Role, choose }
+import random
 
 type Letter = Int where 0 <= it <= 2
 
@@ -53,9 +55,42 @@ fn least_costs(entries: [Entry<Int>], limit: Size) -> List<Int> {
   })
 }
 
+// The same, for keys that all share their first `depth` symbols. Either one rule catches them all,
+// or the budget is split in some way among the branches below.
+fn least_costs_below(entries: [Entry<Int>], depth: Size, limit: Size) -> List<Int> {
+  missed_here = cost_of(entries.filter(entry => entry.key.size == depth), [])
+    else panic("having no rules is always allowed")
+  var least = List.filled(limit + 1, missed_here)
+  longer = entries.filter(entry => entry.key.size > depth)
+  for _, branch in longer.group_by(entry => entry.key[depth]) {
+    below = least_costs_below(branch, depth + 1, limit)
+    for budget in reverse 0..=limit {
+      var cheapest = least[budget] + below[0]
+      for spent in 1..=budget {
+        cheapest = min(cheapest, least[budget - spent] + below[spent])
+      }
+
+      least[budget] = cheapest
+    }
+  }
+
+  if cost_of(entries, [[]]) is some(all_caught) {
+    for budget in 1..=limit { least[budget] = min(least[budget], all_caught) }
+  }
+
+  least
+}
+
 fn expect_best(entries: [Entry<Int>], limit: Size) {
-  choice = choose(entries, limit)
   least = least_costs(entries, limit)
+  expect least_costs_below(entries, 0, limit) == least
+  expect_costs(entries, least)
+}
+
+// Checks the whole answer, given the least cost for each budget up to the limit.
+fn expect_costs(entries: [Entry<Int>], least: [Int]) {
+  limit = least.size - 1
+  choice = choose(entries, limit)
   expect choice.cost == least[limit]
   expect cost_of(entries, choice.prefixes) == choice.cost
   expect least.find(choice.cost) == choice.prefixes.size
@@ -75,17 +110,22 @@ fn expect_best(entries: [Entry<Int>], limit: Size) {
 
   // Each prefix is as long as it can be without letting go of a wanted key that has weight.
   for prefix in choice.prefixes {
-    for letter in 0..=2 {
-      expect entries.any(entry => {
-        entry.role is :wanted(weight)
-          and weight > 0
-          and entry.key.starts_with(prefix)
-          and not entry.key.starts_with(prefix + [letter])
-      })
-    }
+    needed = entries.filter(entry => {
+      entry.role is :wanted(weight) and weight > 0 and entry.key.starts_with(prefix)
+    })
+
+    var shared = needed[0].key[..]
+    for entry in needed { shared = shared.common_prefix(entry.key) }
+    expect prefix == shared
   }
 
-  expect choose(entries.reversed(), limit).prefixes == choice.prefixes
+  var shuffled = copy entries, rng = random.new(1)
+  rng.shuffle(edit shuffled)
+  for reordered in [shuffled, entries.reversed()] {
+    other = choose(reordered, limit)
+    expect other.prefixes == choice.prefixes
+    for budget in 0..=limit { expect other.cost_at(budget) == least[budget] }
+  }
 }
 
 test "no set of prefixes beats the one that's chosen" (words: Words, limit: SmallLimit) {
@@ -103,7 +143,7 @@ test "no set of prefixes beats the one that's chosen" (words: Words, limit: Smal
 
 test "every way of giving roles to a small tree gets the best prefixes" {
   keys: List<List<Int>> = [[0], [0, 0], [0, 1], [0, 2], [1, 0]]
-  roles: List<prefixes.Role> = [:wanted(2), :wanted(3), :unwanted(1), :protected]
+  roles: List<Role> = [:wanted(2), :wanted(3), :unwanted(1), :protected]
   for number in 0..roles.size.pow(keys.size) {
     entries = List.filled_by(keys.size, at => {
       Entry { key: keys[at], role: roles[number / roles.size.pow(at) % roles.size] }
@@ -111,4 +151,38 @@ test "every way of giving roles to a small tree gets the best prefixes" {
 
     for limit in 0..=3 { expect_best(entries, limit) }
   }
+}
+
+// Half of the keys branch off an earlier one, so that they nest and repeat in any alphabet.
+fn random_entries(seed: Int, count: Size, letters: Size, heaviest: Int) -> List<Entry<Int>> {
+  var rng = random.new(seed), entries = List<Entry<Int>>()
+  for _ in 0..count {
+    var key = List<Int>()
+    if rng.chance(0.5) and rng.choice(entries) is some(earlier) {
+      key.extend(earlier.key[..rng.below(earlier.key.size + 1)])
+    }
+
+    for _ in 0..rng.below(9) { key.push(rng.below(letters)) }
+    weight = rng.below(heaviest + 1)
+    role: Role = match rng.below(20) {
+      0 => :protected
+      1..=7 => :unwanted(weight)
+      else => :wanted(weight)
+    }
+
+    entries.push(Entry { key, role })
+  }
+
+  entries
+}
+
+// Light weights often tie, and the heavy ones come close to filling an Int together.
+test "hundreds of keys and fifty rules agree with the recursion" (seed: Int) {
+  entries = random_entries(seed, 200, each(2, 10, 256), each(2, Int.max_value() / 200))
+  expect_costs(entries, least_costs_below(entries, 0, 50))
+}
+
+test "a limit that's more than the keys can use agrees with the recursion" (seed: Int) {
+  entries = random_entries(seed, 40, each(2, 4), 3)
+  expect_costs(entries, least_costs_below(entries, 0, 40))
 }
