@@ -1,3 +1,6 @@
+import sim
+import tasks
+
 fn entries_of(words: [(Str, Role)]) -> List<Entry<Char>> {
   words.map(((word, role)) => Entry { key: word.char_list(), role })
 }
@@ -77,3 +80,36 @@ test "only a total of wanted weights that no cost could hold is refused" {
   expect chosen([("a", :unwanted(most)), ("b", :unwanted(most)), ("c", :wanted(1))], 1)
     == (["c"], 0)
 }
+
+expect "{TooHeavy {}}" == "the weights of the wanted keys add up to more than an Int can hold"
+
+test "entries with the same key are reported in the order that they were given" {
+  given = entries_of([("b", :wanted(2)), ("a", :wanted(9)), ("b", :wanted(1)), ("b", :wanted(3))])
+  expect choose(given, 0).missed == [given[1], given[0], given[2], given[3]]
+}
+
+test "a protected entry weighs nothing" { expect entries_of([("a", :protected)])[0].weight() == 0 }
+
+// The table isn't filled past the limit, so any answer there could be wrong.
+test "asking for the cost of a budget that's out of range panics" {
+  sim.allow_panics(1)
+  choice = choose(entries_of(animals()), 2)
+  budget = each(-1, 3)
+  expect tasks.isolated(() => choice.cost_at(budget)) fails tasks.StopReport { .. }
+}
+
+test "asking for the saving of a budget that's out of range panics" {
+  sim.allow_panics(1)
+  choice = choose(entries_of(animals()), 2)
+  budget = each(0, 3)
+  expect tasks.isolated(() => choice.saving_at(budget)) fails tasks.StopReport { .. }
+}
+
+test "a negative limit or weight panics" {
+  sim.allow_panics(1)
+  (limit, weight) = each((-1, 1), (1, -1))
+  expect tasks.isolated(() => chosen([("a", :wanted(weight))], limit)) fails tasks.StopReport { .. }
+}
+
+expect Budget.of(-1) is none and Weight.of(-1) is none
+expect Budget.of(0) == 0 and Weight.of(0) == 0
