@@ -1,5 +1,5 @@
-// Runs the package on large inputs, checks each answer against its own prefixes, and prints the
-// times.
+// Runs the package on large inputs, checks each answer against its own prefixes and against a
+// shuffled run, and prints the times.
 
 import prefixes { Choice, Entry, Role }
 import random
@@ -47,11 +47,37 @@ fn check(entries: [Entry<u8>], choice: Choice<u8>) {
   if choice.prefixes.size > choice.limit { panic("there are too many prefixes") }
 }
 
+fn check_order(choice: Choice<u8>) {
+  for at in 1..choice.prefixes.size {
+    earlier = choice.prefixes[at - 1]
+    later = choice.prefixes[at]
+    if later < earlier or later.starts_with(earlier) {
+      panic("the prefixes are out of order or nest")
+    }
+  }
+
+  for mistakes in [choice.missed, choice.wrongly_caught] {
+    if not mistakes.is_sorted_by(entry => entry.key[..]) { panic("the mistakes are out of order") }
+  }
+}
+
+fn check_shuffled(entries: [Entry<u8>], choice: Choice<u8>) {
+  var shuffled = copy entries, rng = random.new(2)
+  rng.shuffle(edit shuffled)
+  other = prefixes.choose(shuffled, choice.limit)
+  if other.prefixes != choice.prefixes { panic("shuffling the entries changed the prefixes") }
+  for budget in 0..=choice.prefixes.size {
+    if other.cost_at(budget) != choice.cost_at(budget) { panic("shuffling changed a cost") }
+  }
+}
+
 fn run(name: Str, entries: [Entry<u8>], limit: prefixes.Budget) {
   start = Clock.monotonic()
   choice = prefixes.choose(entries, limit)
   time = Clock.monotonic() - start
+  check_order(choice)
   check(entries, choice)
+  check_shuffled(entries, choice)
   Console.print("{name}: {entries.size} keys and {choice.prefixes.size} rules in {time}")
 }
 

@@ -1,0 +1,32 @@
+#!/bin/sh
+# Adds the package to a new program, as README.md says to, and tries it from there.
+set -eu
+
+package=$PWD
+program=$(mktemp -d)
+trap 'rm -rf "$program"' EXIT
+cd "$program"
+stet new . tool empty > /dev/null
+stet add "$package" local/prefixes
+
+# README.md's example prints what its comments say.
+awk '/^```$/ { on = 0 } on; /^```stet$/ { on = 1 }' "$package/README.md" > src/main.stet
+sed -n 's|.*Console\.print.*  // ||p' src/main.stet | tr -d ' ' | tr ',' '\n' > expected.txt
+test -s expected.txt
+stet run src/main.stet > printed.txt
+diff expected.txt printed.txt
+
+# Floats are refused as symbols. A NaN would spoil the sort, and a protected key could be caught.
+cat > src/main.stet <<'STET'
+import local/prefixes { Entry }
+
+fn main() {
+  entries: List<Entry<F64>> = [Entry { key: [0.5], role: :wanted(1) }]
+  Console.print("{prefixes.choose(entries, 1).cost}")
+}
+STET
+if stet check src/main.stet > refusal.txt 2>&1; then
+  echo "a float was accepted as a symbol" >&2
+  exit 1
+fi
+grep 'unmet-trait.*F64' refusal.txt
