@@ -3,7 +3,7 @@
 // Generic code is proved just for the types that it's called with. So each type of symbol that
 // README.md promises has a function here, which has `choose` and the laws below proved for it.
 
-part proofs/shuffled
+part proofs/least, proofs/shuffled
 
 import ./budget { best_plan }
 import ./candidates { Candidate, are_candidates, are_in_order, candidates_of, is_safe }
@@ -50,7 +50,12 @@ fn smaller_budget_is_real<Symbol: Ordered + Key + Copy + Owned>(
   require budget <= limit
   claim if total_wanted(entries) <= Int.max_value() { succeeds and result }
 
-  choose(entries, limit).cost_at(budget) == choose(entries, budget).cost
+  shown = choose(entries, limit).cost_at(budget)
+  asked = choose(entries, budget)
+
+  // Each is the least cost within the budget, and there's only one of those.
+  proof least_costs_agree(entries, entries, budget, shown, asked.cost_at(budget))
+  shown == asked.cost
 }
 
 // What a rule is said to save is what raising the limit by that rule really saves.
@@ -139,11 +144,10 @@ fn order_leaves_the_costs<Symbol: Ordered + Key + Copy + Owned>(
 
   first = choose(entries, limit).cost_at(budget)
   second = choose(shuffled, limit).cost_at(budget)
+
+  // Each is the least cost within the budget, and there's only one of those.
   proof if is_permutation(entries, shuffled) {
-    attainable_in_any_order(entries, shuffled, budget, first)
-    attainable_in_any_order(shuffled, entries, budget, second)
-    prove first <= second
-    prove second <= first
+    least_costs_agree(entries, shuffled, budget, first, second)
   }
 
   first == second

@@ -1,4 +1,4 @@
-// The order of the entries makes no difference to the candidates, or to the costs.
+// The order of the entries makes no difference to the candidates.
 //
 // Sorting leaves only the entries of one key in the caller's order, and a node has all of those or
 // none. So the nodes and their gains are the same, and there's just one order for them.
@@ -113,19 +113,4 @@ proof fn candidates_agree<Symbol: Equal + Owned>(
   candidates_are_in_both(a, b, a_nodes, b_nodes, a_candidates, b_candidates)
   candidates_are_in_both(b, a, b_nodes, a_nodes, b_candidates, a_candidates)
   same_members_sorted(a_candidates, b_candidates, (x, y) => comes_before(x.node, y.node))
-}
-
-proof fn attainable_in_any_order<Symbol: Equal + Owned>(
-  a: [Entry<Symbol>],
-  b: [Entry<Symbol>],
-  budget: Int,
-  cost: Int,
-) {
-  require is_permutation(a, b), is_attainable(a, budget, cost)
-  claim is_attainable(b, budget, cost)
-
-  prove every prefixes: List<List<Symbol>> {
-    cost_of(a, prefixes) == cost_of(b, prefixes)
-      and if spares_protected(a, prefixes) { spares_protected(b, prefixes) }
-  }
 }

@@ -1,0 +1,47 @@
+// A budget has just one least cost, whatever order the entries are in.
+
+part of proved
+
+spec fn is_a_floor<Symbol: Equal + Owned>(
+  entries: [Entry<Symbol>],
+  budget: Int,
+  cost: Int,
+) -> Bool {
+  every others: List<List<Symbol>> {
+    if others.size <= budget and spares_protected(entries, others) {
+      cost <= cost_of(entries, others)
+    }
+  }
+}
+
+proof fn floor_is_no_higher<Symbol: Equal + Owned>(
+  a: [Entry<Symbol>],
+  b: [Entry<Symbol>],
+  budget: Int,
+  cost: Int,
+  floor: Int,
+) {
+  require is_permutation(a, b), is_attainable(a, budget, cost), is_a_floor(b, budget, floor)
+  claim floor <= cost
+
+  prove every prefixes: List<List<Symbol>> {
+    cost_of(a, prefixes) == cost_of(b, prefixes)
+      and if spares_protected(a, prefixes) { spares_protected(b, prefixes) }
+  }
+}
+
+proof fn least_costs_agree<Symbol: Equal + Owned>(
+  a: [Entry<Symbol>],
+  b: [Entry<Symbol>],
+  budget: Int,
+  a_cost: Int,
+  b_cost: Int,
+) {
+  require is_permutation(a, b)
+  require is_attainable(a, budget, a_cost), is_a_floor(a, budget, a_cost)
+  require is_attainable(b, budget, b_cost), is_a_floor(b, budget, b_cost)
+  claim a_cost == b_cost
+
+  floor_is_no_higher(a, b, budget, a_cost, b_cost)
+  floor_is_no_higher(b, a, budget, b_cost, a_cost)
+}
