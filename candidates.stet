@@ -55,6 +55,7 @@ pub fn candidates_of<Symbol: Owned>(entries: [Entry<Symbol>], nodes: [Node]) -> 
   totals = running_totals(entries)
   var candidates = List<Candidate>()
   for at, node in nodes {
+    // The nodes so far have been sifted, and those that were kept come before all the rest.
     invariant are_candidates(entries, nodes[..at], candidates), are_in_order(candidates)
     invariant every candidate in candidates {
       every i in at..nodes.size { comes_before(candidate.node, nodes[i]) }

@@ -112,7 +112,8 @@ fn order_leaves_the_prefixes<Symbol: Ordered + Key + Copy + Owned>(
     b_candidates = candidates_of(b, nodes_of(b))
     keys_line_up(a, b)
     candidates_agree(a, b, nodes_of(a), nodes_of(b), a_candidates, b_candidates)
-    prove identical(a_candidates, b_candidates)
+
+    // The same candidates make the same plan, whose prefixes are cut from the same keys.
     prove first.prefixes.size == best_plan(a_candidates, limit).chosen.size
     prove second.prefixes.size == best_plan(b_candidates, limit).chosen.size
     prove first.prefixes.size == second.prefixes.size

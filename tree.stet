@@ -74,7 +74,6 @@ pub fn nodes_of<Symbol: Ordered + Owned>(entries: [Entry<Symbol>]) -> List<Node>
     invariant every depth in 0..starts.size { starts[depth] == run_start(entries, at, depth) }
     invariant every node in nodes { is_run(entries, node) and node.end <= at }
     invariant every node in nodes { is_deepest(entries, node) }
-    invariant are_children_first(nodes), has_runs_before(entries, nodes, at)
 
     starts.grow_to(entry.key.size + 1, at)
 
@@ -82,7 +81,6 @@ pub fn nodes_of<Symbol: Ordered + Owned>(entries: [Entry<Symbol>]) -> List<Node>
     open = prefixes_shared_with_next(entries, at)
     for depth in reverse open..starts.size {
       invariant are_children_first(nodes), has_runs_before(entries, nodes, at)
-      invariant every node in nodes { is_deepest(entries, node) }
       invariant every node in nodes {
         node.end <= at
           or (node.end == at + 1

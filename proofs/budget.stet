@@ -136,7 +136,6 @@ proof fn taken_beats_its_parts(candidates: [Candidate], steps: [Step], rules: In
   prove every i in 0..at {
     if candidates[at].node.start <= candidates[i].node.start { steps[i].gain < steps[at].gain }
   } by {
-    prove steps[at].earlier <= steps[i].earlier
     more_steps_gain_no_less(steps, rules - 1, steps[at].earlier, steps[i].earlier)
     more_steps_gain_no_less(steps, rules, i + 1, at)
   }

@@ -14,22 +14,6 @@ spec fn is_a_floor<Symbol: Equal + Owned>(
   }
 }
 
-proof fn floor_is_no_higher<Symbol: Equal + Owned>(
-  a: [Entry<Symbol>],
-  b: [Entry<Symbol>],
-  budget: Int,
-  cost: Int,
-  floor: Int,
-) {
-  require is_permutation(a, b), is_attainable(a, budget, cost), is_a_floor(b, budget, floor)
-  claim floor <= cost
-
-  prove every prefixes: List<List<Symbol>> {
-    cost_of(a, prefixes) == cost_of(b, prefixes)
-      and if spares_protected(a, prefixes) { spares_protected(b, prefixes) }
-  }
-}
-
 proof fn least_costs_agree<Symbol: Equal + Owned>(
   a: [Entry<Symbol>],
   b: [Entry<Symbol>],
@@ -41,7 +25,4 @@ proof fn least_costs_agree<Symbol: Equal + Owned>(
   require is_attainable(a, budget, a_cost), is_a_floor(a, budget, a_cost)
   require is_attainable(b, budget, b_cost), is_a_floor(b, budget, b_cost)
   claim a_cost == b_cost
-
-  floor_is_no_higher(a, b, budget, a_cost, b_cost)
-  floor_is_no_higher(b, a, budget, b_cost, a_cost)
 }

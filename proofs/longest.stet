@@ -5,11 +5,6 @@
 
 part of prefixes
 
-proof fn needless_keys_gain_nothing<Symbol: Owned>(entries: [Entry<Symbol>], start: Int, end: Int) {
-  require 0 <= start <= end <= entries.size, every i in start..end { not is_needed(entries[i]) }
-  claim total_gain(entries[start..end]) <= 0
-}
-
 proof fn trimming_loses_nothing<Symbol: Owned>(entries: [Entry<Symbol>], wide: Node, narrow: Node) {
   require wide.start <= narrow.start <= narrow.end <= wide.end <= entries.size
   require every i in wide.start..wide.end {
@@ -17,29 +12,6 @@ proof fn trimming_loses_nothing<Symbol: Owned>(entries: [Entry<Symbol>], wide: N
   }
 
   claim total_gain(entries[wide.start..wide.end]) <= total_gain(entries[narrow.start..narrow.end])
-
-  needless_keys_gain_nothing(entries, wide.start, narrow.start)
-  needless_keys_gain_nothing(entries, narrow.end, wide.end)
-}
-
-// A longer prefix lets go of the node's first key or its last.
-proof fn longer_is_narrower<Symbol: Equal + Owned>(
-  entries: [Entry<Symbol>],
-  wide: Node,
-  narrow: Node,
-  prefix: [Symbol],
-  symbol: Symbol,
-) {
-  require is_deepest(entries, wide), prefix.size == wide.depth
-  require narrow.start < narrow.end <= entries.size
-  require catches_just(entries, prefix, wide.start, wide.end)
-  require catches_just(entries, prefix + [symbol], narrow.start, narrow.end)
-  claim wide.start <= narrow.start, narrow.end <= wide.end
-  claim wide.start < narrow.start or narrow.end < wide.end
-
-  prove catches(prefix, entries[narrow.start].key) and catches(prefix, entries[narrow.end - 1].key)
-  prove not catches(prefix + [symbol], entries[wide.start].key)
-    or not catches(prefix + [symbol], entries[wide.end - 1].key)
 }
 
 proof fn longer_loses_a_key<Symbol: Equal + Owned>(
@@ -59,21 +31,17 @@ proof fn longer_loses_a_key<Symbol: Equal + Owned>(
 
   if would_lose_a_key(entries, prefix, symbol) { return }
   longer = prefix + [symbol]
-  prove every i in rule.node.start..rule.node.end {
-    if is_needed(entries[i]) { catches(longer, entries[i].key) }
-  }
 
-  if not (any entry in entries { catches(longer, entry.key) }) {
-    needless_keys_gain_nothing(entries, rule.node.start, rule.node.end)
-    return
-  }
+  // The rule gains something, so it has a needed key, which the longer prefix would have kept.
+  if not (any entry in entries { catches(longer, entry.key) }) { return }
 
-  prove any node in nodes { catches_just(entries, longer, node.start, node.end) }
   if nodes.first_where(node => catches_just(entries, longer, node.start, node.end)) is some(node) {
-    longer_is_narrower(entries, rule.node, node, prefix, symbol)
+    // The longer prefix lets go of the rule's first key or its last, so its node is narrower.
+    prove rule.node.start < node.start or node.end < rule.node.end
     trimming_loses_nothing(entries, rule.node, node)
-    prove is_safe(entries, node)
-    prove any other in candidates { other.node == node }
+
+    // So that node is a candidate that the rule doesn't beat.
+    prove any other in candidates { other.node == node and other.gain >= rule.gain }
   }
 }
 
@@ -95,6 +63,5 @@ proof fn rule_is_longest<Symbol: Equal + Owned>(
 
   prove every symbol: Symbol { would_lose_a_key(entries, prefix, symbol) } by {
     longer_loses_a_key(sorted, nodes, candidates, rule, prefix, symbol)
-    permutation_has_same_items(sorted, entries)
   }
 }

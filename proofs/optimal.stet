@@ -138,6 +138,7 @@ proof fn no_set_gains_more<Symbol: Equal + Owned>(
     return
   }
 
+  // The tree is complete, so the search below finds a node.
   prove any node in nodes { catches_just(entries, prefixes[at], node.start, node.end) }
   if nodes.first_where(node => catches_just(entries, prefixes[at], node.start, node.end))
       is some(node) {

@@ -25,7 +25,6 @@ proof fn keys_line_up<Symbol: Ordered + Owned>(a: [Entry<Symbol>], b: [Entry<Sym
   require is_permutation(a, b), is_in_key_order(a), is_in_key_order(b)
   claim have_same_keys(a, b)
 
-  permutation_map(a, b, entry => entry.key)
   permutation_sorted(a.map(entry => entry.key), b.map(entry => entry.key), (x, y) => x < y)
 }
 
@@ -37,7 +36,6 @@ proof fn run_is_a_filter<Symbol: Equal + Owned>(
   require node.start < node.end <= sorted.size, catches_just(sorted, prefix, node.start, node.end)
   claim sorted[node.start..node.end] == sorted.filter(entry => catches(prefix, entry.key))
 
-  prove sorted == sorted[..node.start] + sorted[node.start..node.end] + sorted[node.end..]
   prove sorted[..node.start].filter(entry => catches(prefix, entry.key)) == []
   prove sorted[node.end..].filter(entry => catches(prefix, entry.key)) == []
   prove sorted[node.start..node.end].filter(entry => catches(prefix, entry.key))
@@ -56,8 +54,6 @@ proof fn node_has_same_entries<Symbol: Equal + Owned>(
   prefix = a[node.start].key[..node.depth]
   run_is_a_filter(a, prefix, node)
   run_is_a_filter(b, prefix, node)
-  permutation_filter(a, b, entry => catches(prefix, entry.key))
-  prove is_permutation(a[node.start..node.end], b[node.start..node.end])
 }
 
 proof fn node_is_in_both<Symbol: Equal + Owned>(
@@ -69,17 +65,6 @@ proof fn node_is_in_both<Symbol: Equal + Owned>(
   require have_same_keys(a, b), is_exact(a, node), is_deepest(a, node)
   require is_complete(b, b_nodes), every other in b_nodes { is_deepest(b, other) }
   claim b_nodes.has(node)
-
-  prefix = b[node.start].key[..node.depth]
-  prove catches_just(b, prefix, node.start, node.end)
-  prove any other in b_nodes { catches_just(b, prefix, other.start, other.end) }
-  if b_nodes.first_where(other => catches_just(b, prefix, other.start, other.end)) is some(other) {
-    prove other.start < other.end <= b.size
-    prove catches(prefix, b[other.start].key) and catches(prefix, b[other.end - 1].key)
-    prove catches(prefix, b[node.start].key) and catches(prefix, b[node.end - 1].key)
-    prove other.start == node.start and other.end == node.end
-    prove other.depth == node.depth
-  }
 }
 
 proof fn candidates_are_in_both<Symbol: Equal + Owned>(

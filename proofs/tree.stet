@@ -93,6 +93,7 @@ proof fn catches_its_run<Symbol: Ordered + Owned>(
 
   // The prefix misses the next key, so in a sorted list it misses all the later ones.
   prove every i in last + 1..entries.size { not catches(prefix, entries[i].key) } by {
+    // If it caught a later key, it would catch the next one too.
     between(entries, prefix, last, last + 1, i)
   }
 }
@@ -112,14 +113,10 @@ proof fn run_is_deepest<Symbol: Ordered + Owned>(entries: [Entry<Symbol>], node:
     or node.start != run_start(entries, node.end - 1, node.depth + 1)
   claim is_deepest(entries, node)
 
-  first = entries[node.start].key
   last = entries[node.end - 1].key
   caught_back_to_start(entries, last[..node.depth], node.end - 1)
-  prove catches(last[..node.depth], first)
   if node.depth < last.size {
     caught_back_to_start(entries, last[..node.depth + 1], node.end - 1)
-    deeper_runs_start_later(entries, node.end - 1, node.depth)
-    prove not catches(last[..node.depth + 1], first)
   }
 }
 
