@@ -16,9 +16,11 @@
    catch, and their weights add up to the reported cost.
 5. The cost shown for a smaller budget is what I'd get by asking with that budget.
 6. I'm never given a prefix that I could do without: no smaller set is as good.
+7. What a rule is said to save is what I'd save by raising my limit by that rule.
+8. No prefix is shorter than it has to be to keep the wanted keys with weight that it catches.
+9. The order of my entries makes no difference to the prefixes or the costs.
 
 ## Other rules
-- The order of the entries makes no difference to the prefixes or the costs.
 - A key of weight 0 is reported like any other if it's missed or wrongly caught, but no rule is spent
   on it.
 - Where several sets are equally good and equally small, which one is returned isn't promised.

@@ -48,7 +48,7 @@ more than an Int can hold.
 
 | Part | What it is |
 |-|-|
-| `prefixes` | The rules, in dictionary order. Each is as long as it can be without letting go of a key. |
+| `prefixes` | The rules, in dictionary order. Each is as long as it can be without letting go of a wanted key that has weight. |
 | `missed` | The wanted entries that no prefix catches, in dictionary order. |
 | `wrongly_caught` | The unwanted entries that some prefix catches, in dictionary order. |
 | `cost` | The total weight of those two lists. An entry's is `entry.weight()`. |
@@ -71,8 +71,8 @@ could help, so a huge limit is fine. These times are from test/large.stet, with 
 | 50,000 | no limit (17,171 used) | 3 s |
 
 ## What's proved
-These hold for every list of entries and every limit. They're the claims of `choose`, in the terms
-that meaning.stet defines.
+These hold for every list of entries and every limit. They're the claims of `choose` and `saving_at`,
+in the terms that meaning.stet defines, and the laws in proved.stet, which compare several calls.
 - There are no more prefixes than the limit, and they catch no protected key.
 - `cost` is the mistaken weight of those prefixes. No set that fits the limit and spares the protected
   keys costs less, and every smaller one costs more.
@@ -80,14 +80,30 @@ that meaning.stet defines.
   weights add up to `cost`.
 - `cost_at(budget)` is the least cost that such a set can have within that budget, and is what
   `choose` gives with that budget as its limit.
+- `saving_at(budget)` is how much less `choose` costs with that limit than with one rule fewer. It's
+  never negative, and it's 0 for each rule that was left unused. The savings add up to the total
+  wanted weight less `cost`.
+- Adding any symbol to a prefix would let go of a wanted key that weighs more than 0.
+- The three lists are in dictionary order, and no prefix starts with another.
+- The order of the entries makes no difference to the prefixes, or to the cost at any budget.
 - `choose` always ends. It fails exactly when the wanted weights don't fit in an Int, and doesn't
   overflow or panic, unless memory runs out.
 
-Generic code is proved one type at a time. The proofs are checked for symbols of Int, u8, Char, Bool,
-Text and `(Text, Int)`, apart from the comparison of two calls of `choose`, which is for Int.
+Where the proofs stop:
+- Generic code is proved one type at a time. proved.stet has all of the above checked for symbols of
+  Int, u8, Char, Bool, Text and `(Text, Int)`. Other types run the same code, but aren't checked here.
+- They assume the claims of Stet's own std and bitset.
+- They say nothing of time or memory, or of which set you get when several are equally good.
 
 ## What's only tested
-The order of the lists, that each prefix is as long as it can be, that the order of the entries
-doesn't matter, and `saving_at`. The tests check those on small inputs, where they also compare every
-cost with a search of all sets of prefixes. A budget outside the range of `cost_at` or `saving_at` is
-checked at run time, and panics.
+- Entries that share a key are reported in the order that you gave them.
+- The example above works from another program, and a float is refused as a symbol.
+- The large inputs under Speed finish, with answers that are consistent. Their times are measured,
+  but no test holds them to a limit.
+
+The tests also compare whole answers with two models that share no code with the package: a search of
+all sets of prefixes on up to seven entries, and a recursion over the prefix tree on 200 entries and
+50 rules.
+
+## What's checked at run time
+A negative weight or limit panics, and so does a budget outside the range of `cost_at` or `saving_at`.

@@ -12,7 +12,7 @@ import ./candidates { Candidate, are_candidates, are_in_order, candidates_of, is
 import ./entries { catches, gain_of, in_key_order, is_in_key_order, total_gain }
 import ./meaning {
   are_sorted_and_separate, cost_of, is_attainable, is_caught, is_longest, is_missed, is_needed,
-  would_lose_a_key, is_wrongly_caught, spares_protected, total_wanted,
+  is_wrongly_caught, spares_protected, total_wanted, would_lose_a_key,
 }
 import ./mistakes { catch_the_same, is_covered, mistakes_of }
 import ./tree { Node, catches_just, is_complete, is_deepest, is_exact, nodes_of }
@@ -127,7 +127,7 @@ pub fn choose<Symbol: Ordered + Key + Copy + Owned>(
     every budget in result.prefixes.size + 1..limit + 1 { result.saving_at(budget) == 0 }
   }
 
-  // No prefix catches more than it has to, even of the keys that weren't listed.
+  // No prefix could be made longer, to catch fewer unlisted keys, without losing a needed one.
   claim if succeeds {
     every prefix in result.prefixes { is_longest(entries, prefix) }
   }
