@@ -16,6 +16,11 @@ test -s expected.txt
 stet run src/main.stet > printed.txt
 diff expected.txt printed.txt
 
+# It can be shipped too. Only a release checks what the package asks its importers to prove.
+stet release
+out/main > printed.txt
+diff expected.txt printed.txt
+
 # Floats are refused as symbols. A NaN would spoil the sort, and a protected key could be caught.
 cat > src/main.stet <<'STET'
 import local/prefixes { Entry }
