@@ -3,8 +3,6 @@
 
 pub module
 
-must not panic
-
 part proofs/attained, proofs/budgets, proofs/longest, proofs/optimal, proofs/order
 
 import ./budget { are_apart, beats_its_parts, best, best_plan, ended_by }

@@ -3,6 +3,10 @@
 // Generic code is proved just for the types that it's called with. So each type of symbol that
 // README.md promises has a function here, which has `choose` and the laws below proved for it.
 
+// This covers the whole package. It can't go in prefixes.stet, since an importer's release would
+// check it again without the claims that it rests on, and fail.
+must not panic
+
 part proofs/least, proofs/shuffled
 
 import ./budget { best_plan }
