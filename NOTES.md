@@ -19,6 +19,7 @@
 7. What a rule is said to save is what I'd save by raising my limit by that rule.
 8. No prefix is shorter than it has to be to keep the wanted keys with weight that it catches.
 9. The order of my entries makes no difference to the prefixes or the costs.
+10. A program that imports the package can be released, whichever allowed type its symbols have.
 
 ## Other rules
 - A key of weight 0 is reported like any other if it's missed or wrongly caught, but no rule is spent

@@ -72,7 +72,7 @@ pub spec fn is_best_plan(candidates: [Candidate], limit: Int, plan: Plan) -> Boo
     and plan.chosen.sum(rule => rule.gain) == plan.gains[useful]
 }
 
-pub fn best_plan(candidates: [Candidate], limit: Int) -> Plan {
+internal fn best_plan(candidates: [Candidate], limit: Int) -> Plan {
   proved require are_in_order(candidates), limit >= 0
   proved require best(candidates, candidates.size, candidates.size) <= Int.max_value()
   claim is_best_plan(candidates, limit, result)

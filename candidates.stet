@@ -46,7 +46,10 @@ pub spec fn are_in_order(candidates: [Candidate]) -> Bool {
 }
 
 // Returns the nodes that catch no protected key and gain something, in the order that they came.
-pub fn candidates_of<Symbol: Owned>(entries: [Entry<Symbol>], nodes: [Node]) -> List<Candidate> {
+internal fn candidates_of<Symbol: Owned>(
+  entries: [Entry<Symbol>],
+  nodes: [Node],
+) -> List<Candidate> {
   proved require total_wanted(entries) <= Int.max_value()
   proved require are_children_first(nodes),
     every node in nodes { node.start < node.end <= entries.size }

@@ -23,7 +23,7 @@ pub spec fn catch_the_same<Symbol: Equal + Owned>(
     and every at, entry in entries { is_caught(entry.key, prefixes) == is_covered(chosen, at) }
 }
 
-pub fn mistakes_of<Symbol: Equal + Copy + Owned>(
+internal fn mistakes_of<Symbol: Equal + Copy + Owned>(
   entries: [Entry<Symbol>],
   chosen: [Candidate],
   prefixes: [List<Symbol>],  // Only the claims read these.

@@ -60,7 +60,7 @@ pub spec fn are_children_first(nodes: [Node]) -> Bool {
 
 // Returns a node for each run that some prefix catches, with children before their parents. Where
 // several prefixes catch the same run, the node has the longest.
-pub fn nodes_of<Symbol: Ordered + Owned>(entries: [Entry<Symbol>]) -> List<Node> {
+internal fn nodes_of<Symbol: Ordered + Owned>(entries: [Entry<Symbol>]) -> List<Node> {
   proved require is_in_key_order(entries)
   claim every node in result { is_exact(entries, node) and is_deepest(entries, node) }
   claim is_complete(entries, result), are_children_first(result)
