@@ -84,7 +84,8 @@ in the terms that meaning.stet defines, and the laws in proved.stet, which compa
   never negative, and it's 0 for each rule that was left unused. The savings add up to the total
   wanted weight less `cost`.
 - Adding any symbol to a prefix would let go of a wanted key that weighs more than 0.
-- The three lists are in dictionary order, and no prefix starts with another.
+- The three lists are in dictionary order, and no prefix starts with another. Entries that share a
+  key are reported in the order that you gave them.
 - The order of the entries makes no difference to the prefixes, or to the cost at any budget.
 - `choose` always ends. It fails exactly when the wanted weights don't fit in an Int, and doesn't
   overflow or panic, unless memory runs out.
@@ -96,7 +97,6 @@ Where the proofs stop:
 - They say nothing of time or memory, or of which set you get when several are equally good.
 
 ## What's only tested
-- Entries that share a key are reported in the order that you gave them.
 - The example above works from another program, and a float is refused as a symbol.
 - The large inputs under Speed finish, with answers that are consistent. Their times are measured,
   but no test holds them to a limit.

@@ -42,10 +42,12 @@ pub spec fn is_in_key_order<Symbol: Ordered + Owned>(entries: [Entry<Symbol>]) -
 }
 
 // Returns the entries in dictionary order, in which the keys that share a prefix are neighbors.
+// Entries with the same key stay in the order that they came.
 pub fn in_key_order<Symbol: Ordered + Copy + Owned>(
   entries: [Entry<Symbol>],
 ) -> List<Entry<Symbol>> {
   claim is_in_key_order(result), is_permutation(result, entries)
+  claim keeps_ties(result, entries, (a, b) => a.key < b.key)
 
   entries.sorted_by(entry => entry.key[..])
 }

@@ -136,6 +136,13 @@ pub fn choose<Symbol: Ordered + Key + Copy + Owned>(
     is_in_key_order(result.missed) and is_in_key_order(result.wrongly_caught)
   }
 
+  // Entries that share a key stay in the caller's order, which `in_key_order` claims to keep.
+  spec listed = in_key_order(entries)
+  claim if succeeds {
+    result.missed == listed.filter(entry => is_missed(entry, result.prefixes))
+      and result.wrongly_caught == listed.filter(entry => is_wrongly_caught(entry, result.prefixes))
+  }
+
   wanted = wanted_weight(entries)
   sorted = in_key_order(entries)
   nodes = nodes_of(sorted)
