@@ -21,6 +21,31 @@ stet release
 out/main > printed.txt
 diff expected.txt printed.txt
 
+# A claim of the program's own can rest on the package's, which are then proved for its symbols.
+cat > src/main.stet <<'STET'
+must only panic explicitly
+
+import local/prefixes { Budget, Entry }
+
+type Symbol = List<Int>
+
+fn rules(entries: [Entry<Symbol>], limit: Budget) -> List<List<Symbol>> {
+  claim never panics
+  claim if succeeds { result.size <= limit }
+  claim if succeeds {
+    every entry in entries {
+      if entry.role is :protected { not result.any(rule => entry.key.starts_with(rule)) }
+    }
+  }
+
+  prefixes.choose(entries, limit).prefixes
+}
+
+fn main() { Console.print("{rules([Entry { key: [[1, 2]], role: :wanted(1) }], 3)}") }
+STET
+stet release
+test "$(out/main)" = "[[[1, 2]]]"
+
 # Floats are refused as symbols. A NaN would spoil the sort, and a protected key could be caught.
 cat > src/main.stet <<'STET'
 import local/prefixes { Entry }
