@@ -28,6 +28,14 @@ pub fn with_words(trial: Trial<Text>) -> Bool { keeps_the_laws(trial) }
 
 pub fn with_pairs(trial: Trial<(Text, Int)>) -> Bool { keeps_the_laws(trial) }
 
+pub fn with_lists(trial: Trial<List<Int>>) -> Bool { keeps_the_laws(trial) }
+
+pub fn with_records(trial: Trial<Part>) -> Bool { keeps_the_laws(trial) }
+
+// This stands for a record of a caller's own.
+pub data Part { name: Text, number: u16 }
+Part is Ordered
+
 // The arguments of the laws.
 pub data Trial<Symbol: Owned> {
   entries: List<Entry<Symbol>>,
