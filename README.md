@@ -92,7 +92,8 @@ in the terms that meaning.stet defines, and the laws in proved.stet, which compa
 
 Where the proofs stop:
 - Generic code is proved one type at a time. proved.stet has all of the above checked for symbols of
-  Int, u8, Char, Bool, Text and `(Text, Int)`. Other types run the same code, but aren't checked here.
+  Int, u8, Char, Bool, Text, `(Text, Int)`, `List<Int>` and a record of a Text and a u16. Other types
+  run the same code, but aren't proved here.
 - They assume the claims of Stet's own std and bitset.
 - They say nothing of time or memory, or of which set you get when several are equally good.
 

@@ -49,5 +49,6 @@ pub fn in_key_order<Symbol: Ordered + Copy + Owned>(
   claim is_in_key_order(result), is_permutation(result, entries)
   claim keeps_ties(result, entries, (a, b) => a.key < b.key)
 
+  prove is_strict_weak_order(entries, (a, b) => a.key < b.key)
   entries.sorted_by(entry => entry.key[..])
 }

@@ -1,4 +1,7 @@
 // The cost that's shown for each smaller budget is one that some allowed set of prefixes has.
+//
+// The lemmas that call `prefixes_of` require lists that code can hold. Only an importer's proof
+// needs that said, so it's test/importer.sh that fails without it.
 
 part of prefixes
 
@@ -48,13 +51,14 @@ proof fn picked_make_the_cell(candidates: [Candidate], rules: Int, count: Int) {
   }
 }
 
-proof fn cell_is_attained<Symbol: Equal + Owned>(
+proof fn cell_is_attained<Symbol: Equal + Copy + Owned>(
   entries: [Entry<Symbol>],
   sorted: [Entry<Symbol>],
   nodes: [Node],
   candidates: [Candidate],
   budget: Int,
 ) {
+  require sorted.size <= Size.max_items(), candidates.size <= Size.max_items()
   require is_permutation(sorted, entries), every node in nodes { is_exact(sorted, node) }
   require are_candidates(sorted, nodes, candidates), are_in_order(candidates), budget >= 0
   claim is_attainable(
@@ -65,23 +69,24 @@ proof fn cell_is_attained<Symbol: Equal + Owned>(
 
   chosen = picked(candidates, budget, candidates.size)
   picked_make_the_cell(candidates, budget, candidates.size)
-  prefixes = chosen.map(rule => sorted[rule.node.start].key[..rule.node.depth])
+  prefixes = prefixes_of(sorted, chosen)
   prefixes_make_the_gain(sorted, chosen, prefixes)
 }
 
 // No cost is negative, so no gain is more than the wanted weight.
-proof fn gain_is_bounded<Symbol: Equal + Owned>(
+proof fn gain_is_bounded<Symbol: Equal + Copy + Owned>(
   entries: [Entry<Symbol>],
   nodes: [Node],
   candidates: [Candidate],
   budget: Int,
 ) {
+  require entries.size <= Size.max_items(), candidates.size <= Size.max_items()
   require every node in nodes { is_exact(entries, node) }
   require are_candidates(entries, nodes, candidates), are_in_order(candidates), budget >= 0
   claim best(candidates, budget, candidates.size) <= total_wanted(entries)
 
   chosen = picked(candidates, budget, candidates.size)
   picked_make_the_cell(candidates, budget, candidates.size)
-  prefixes = chosen.map(rule => entries[rule.node.start].key[..rule.node.depth])
+  prefixes = prefixes_of(entries, chosen)
   prefixes_make_the_gain(entries, chosen, prefixes)
 }

@@ -142,7 +142,7 @@ proof fn no_set_gains_more<Symbol: Equal + Owned>(
   prove any node in nodes { catches_just(entries, prefixes[at], node.start, node.end) }
   if nodes.first_where(node => catches_just(entries, prefixes[at], node.start, node.end))
       is some(node) {
-    rest = prefixes.without(at)
+    rest = prefixes[..at] + prefixes[at + 1..]
     prove every entry in entries {
       is_caught(entry.key, prefixes)
         == (catches(prefixes[at], entry.key) or is_caught(entry.key, rest))
