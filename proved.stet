@@ -125,14 +125,17 @@ fn order_leaves_the_prefixes<Symbol: Ordered + Key + Copy + Owned>(
     keys_line_up(a, b)
     candidates_agree(a, b, nodes_of(a), nodes_of(b), a_candidates, b_candidates)
 
-    // The same candidates make the same plan, whose prefixes are cut from the same keys.
+    // The same candidates make the same plan.
     prove first.prefixes.size == best_plan(a_candidates, limit).chosen.size
     prove second.prefixes.size == best_plan(b_candidates, limit).chosen.size
     prove first.prefixes.size == second.prefixes.size
+
+    // Each prefix is cut from a sorted key,
     prove every at, rule in best_plan(a_candidates, limit).chosen {
       first.prefixes[at] == a[rule.node.start].key[..rule.node.depth]
     }
 
+    // and the shuffled entries have the same key in that place.
     prove every at, rule in best_plan(b_candidates, limit).chosen {
       second.prefixes[at] == b[rule.node.start].key[..rule.node.depth]
     }

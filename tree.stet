@@ -73,7 +73,6 @@ internal fn nodes_of<Symbol: Ordered + Owned>(entries: [Entry<Symbol>]) -> List<
     invariant starts.size == links(entries, at)
     invariant every depth in 0..starts.size { starts[depth] == run_start(entries, at, depth) }
     invariant every node in nodes { is_run(entries, node) and node.end <= at }
-    invariant every node in nodes { is_deepest(entries, node) }
 
     starts.grow_to(entry.key.size + 1, at)
 

@@ -38,6 +38,8 @@ proof fn run_is_a_filter<Symbol: Equal + Owned>(
 
   prove sorted[..node.start].filter(entry => catches(prefix, entry.key)) == []
   prove sorted[node.end..].filter(entry => catches(prefix, entry.key)) == []
+
+  // The filter drops all that's outside the run, and keeps all that's inside it.
   prove sorted[node.start..node.end].filter(entry => catches(prefix, entry.key))
     == sorted[node.start..node.end]
 }
