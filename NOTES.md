@@ -7,6 +7,9 @@
   none, since no gain may outweigh it.
 - **Is a key that's both wanted and protected an error?** Here it isn't. Protection wins, and the key
   is reported as missed.
+- **Must a huge limit work on hundreds of thousands of keys?** The spec speaks of fifty rules and
+  thousands of keys, so here it's accepted but slow: 200,000 keys take a minute and 2 GB. Working
+  rows of the table out again would save most of the memory, but take longer still.
 
 ## Rules that must always hold
 1. I never get more prefixes than my limit.

@@ -30,8 +30,9 @@ demo/main.stet is a longer example, which fills a phone's block list. Build it w
 
 ## What you give
 A key is a list of symbols: characters, bytes, the bits of an address, the parts of a path, or any
-other type that can be ordered and be a Map's key. A prefix catches every key that starts with it,
-including a key that equals it. The empty prefix catches everything.
+other type that can be ordered, can be a Map's key and owns its data. So a word is a Text, and not a
+Str. A prefix catches every key that starts with it, including a key that equals it. The empty prefix
+catches everything.
 
 | Role | Meaning |
 |-|-|
@@ -61,18 +62,23 @@ smaller budget needn't be part of this one, and to get it you call `choose` with
 
 ## Speed
 The keys are sorted, and a table over their prefix tree is filled a rule at a time. Time grows with
-keys × rules, and the table takes up to two bits for each key and rule. It stops once no more rules
-could help, so a huge limit is fine. These times are from test/large.stet, with ten-digit keys:
+keys × rules, and the table takes up to about four bits for each key and rule. It stops once no more
+rules could help. That may take as many rules as there are wanted keys, so with a huge limit, twice
+the keys take four times the time and memory. These were measured with the ten-digit keys that
+test/large.stet makes:
 
-| Keys | Rules | Time |
-|-:|-:|-:|
-| 10,000 | 50 | 3 ms |
-| 1,000,000 | 50 | 0.4 s |
-| 50,000 | no limit (17,171 used) | 3 s |
+| Keys | Rules | Time | Memory |
+|-:|-:|-:|-:|
+| 10,000 | 50 | 5 ms | 13 MB |
+| 1,000,000 | 50 | 0.9 s | 200 MB |
+| 10,000 | no limit (3,410 used) | 70 ms | 13 MB |
+| 50,000 | no limit (17,171 used) | 3 s | 150 MB |
+| 200,000 | no limit (67,619 used) | 60 s | 2.2 GB |
 
 ## What's proved
-These hold for every list of entries and every limit. They're the claims of `choose` and `saving_at`,
-in the terms that meaning.stet defines, and the laws in proved.stet, which compare several calls.
+These hold for every list of entries and every limit. They're the claims of `choose`, `saving_at` and
+`in_key_order`, in the terms that meaning.stet defines, and the laws in proved.stet, which compare
+several calls.
 - There are no more prefixes than the limit, and they catch no protected key.
 - `cost` is the mistaken weight of those prefixes. No set that fits the limit and spares the protected
   keys costs less, and every smaller one costs more.
@@ -98,9 +104,10 @@ Where the proofs stop:
 - They say nothing of time or memory, or of which set you get when several are equally good.
 
 ## What's only tested
-- The example above works from another program, and a float is refused as a symbol.
-- The large inputs under Speed finish, with answers that are consistent. Their times are measured,
-  but no test holds them to a limit.
+- Another program can import the package and be released, with the example above or with any of
+  twenty types of symbol. A float is refused as a symbol.
+- A million keys with 50 rules, and 50,000 with no limit, finish with answers that are consistent. No
+  test holds them to a time or a size.
 
 The tests also compare whole answers with two models that share no code with the package: a search of
 all sets of prefixes on up to seven entries, and a recursion over the prefix tree on 200 entries and
@@ -108,3 +115,10 @@ all sets of prefixes on up to seven entries, and a recursion over the prefix tre
 
 ## What's checked at run time
 A negative weight or limit panics, and so does a budget outside the range of `cost_at` or `saving_at`.
+
+The package's own indexes and sums are guarded too, so `stet add` reports guards that could panic.
+They're proved never to fail for the types in proved.stet. But Stet doesn't use that proof for an
+importer's `must not panic`, so code under that line can't call `choose`. Write
+`must only panic explicitly` there, and `claim never panics` on your function, as test/importer.sh
+does. A claim that rests on the package has it proved again for your symbols, which may not succeed
+for a type that proved.stet doesn't have.
