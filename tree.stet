@@ -109,7 +109,10 @@ internal fn nodes_of<Symbol: Ordered + Owned>(entries: [Entry<Symbol>]) -> List<
 }
 
 // Counts the prefixes of one key that catch the next key too. The empty prefix is one of them.
-fn prefixes_shared_with_next<Symbol: Equal + Owned>(entries: [Entry<Symbol>], at: Size) -> Size {
+internal fn prefixes_shared_with_next<Symbol: Equal + Owned>(
+  entries: [Entry<Symbol>],
+  at: Size,
+) -> Size {
   proved require at < entries.size
   claim result == links(entries, at + 1)
 
