@@ -65,7 +65,8 @@ pub fn Offer.room(self, rules: Size) -> Size {
 }
 
 // Returns the table for a branch that may take the offer, given its tables if it doesn't and does.
-pub fn with_offer(without: Table, inside: Table, offer: Offer, limit: Size) -> Table {
+pub fn with_offer(without: Table, inside: Table, offered: Offer?, limit: Size) -> Table {
+  offer = offered else return without
   most = min(max(without.most(), offer.room(inside.most() + 1) + 1), limit)
   var scores: List<Score> = List.filled_by(most + 1, rules => {
     if rules == 0 {
