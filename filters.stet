@@ -4,6 +4,9 @@
 // inside one. In a `:nested` one, the two sorts may lie inside each other to any depth.
 pub type Kind = no_exceptions | final | nested
 
+// A number of rules.
+pub type Budget = Int where it >= 0
+
 // A number of symbols.
 pub type Length = Int where it >= 0
 

@@ -3,6 +3,7 @@
 import ./candidates { Candidate }
 import ./entries { Entry }
 import ./meaning { is_caught, is_missed, is_wrongly_caught }
+import ./nesting { Placed }
 
 pub data Mistakes<Symbol: Owned> {
   missed: List<Entry<Symbol>>,
@@ -39,6 +40,23 @@ internal fn mistakes_of<Symbol: Equal + Copy + Owned>(
     caught[rule.node.start..rule.node.end].fill(true)
   }
 
+  sifted(entries, caught)
+}
+
+// The same, for rules that may lie inside each other. Each comes after those inside it.
+internal fn mistakes_under<Symbol: Equal + Copy + Owned>(
+  entries: [Entry<Symbol>],
+  placed: [Placed],
+) -> Mistakes<Symbol> {
+  var caught = List.filled(entries.size, false)
+  for rule in reverse placed {
+    caught[rule.branch.start..rule.branch.end].fill(rule.sort == :catching)
+  }
+
+  sifted(entries, caught)
+}
+
+fn sifted<Symbol: Copy + Owned>(entries: [Entry<Symbol>], caught: [Bool]) -> Mistakes<Symbol> {
   var mistakes = Mistakes<Symbol> { missed: [], wrongly_caught: [] }
   for at, entry in entries {
     if entry.role is :wanted(_) and not caught[at] { mistakes.missed.push(entry) }

@@ -7,7 +7,7 @@
 
 import ./branches { Branch }
 import ./entries { Role }
-import ./filters { Filter, Sort }
+import ./filters { Budget, Filter, Sort }
 import ./scores { Offer, Split, Table, best_split, joined, price, with_offer }
 
 pub data Tables { free: Table, caught: Table }
@@ -43,7 +43,7 @@ internal fn tables_of(
   branches: [Branch],
   roles: [Role],
   filter: Filter,
-  limit: Size,
+  limit: Budget,
 ) -> List<Tables> {
   var tables = List.filled(branches.size, Tables { free: Table.flat(0), caught: Table.flat(0) })
   for at, branch in reverse branches {
@@ -64,7 +64,7 @@ fn without_a_rule(
   roles: [Role],
   tables: [Tables],
   is_caught: Bool,
-  limit: Size,
+  limit: Budget,
 ) -> Table {
   if branch.is_leaf() { return Table.flat(price(roles[branch.start], is_caught)) }
   joined(tables[branch.left].under(is_caught), tables[branch.left + 1].under(is_caught), limit)

@@ -5,14 +5,18 @@ pub module
 
 part proofs/attained, proofs/budgets, proofs/longest, proofs/optimal, proofs/order
 
+import ./branches { branches_of }
 import ./budget { are_apart, beats_its_parts, best, best_plan, ended_by }
 import ./candidates { Candidate, are_candidates, are_in_order, candidates_of, is_safe }
 import ./entries { catches, gain_of, in_key_order, is_in_key_order, total_gain }
+import ./filters
 import ./meaning {
   are_sorted_and_separate, cost_of, is_attainable, is_caught, is_longest, is_missed, is_needed,
   is_wrongly_caught, spares_protected, total_wanted, would_lose_a_key,
 }
-import ./mistakes { catch_the_same, is_covered, mistakes_of }
+import ./mistakes { catch_the_same, is_covered, mistakes_of, mistakes_under }
+import ./nesting { Placed, placed_by, tables_of }
+import ./scores { Table, unit }
 import ./tree { Node, catches_just, is_complete, is_deepest, is_exact, nodes_of }
 
 // A key and its role: `Entry { key: [4, 1, 5], role: :wanted(20) }`.
@@ -25,7 +29,22 @@ pub type Role = entries.Role
 pub type Weight = entries.Weight
 
 // A number of rules.
-pub type Budget = Int where it >= 0
+pub type Budget = filters.Budget
+
+// What your filter can hold: `Filter { kind: :final, least_length: 8 }`.
+pub type Filter = filters.Filter
+
+// `:no_exceptions`, `:final` if no catching rule may lie inside an exception, or `:nested`.
+pub type Kind = filters.Kind
+
+// The fewest symbols that a catching rule may have. It's any Int from 0 up.
+pub type Length = filters.Length
+
+// A prefix and its sort: `Rule { prefix: [4, 1], sort: :catching }`.
+pub type Rule<Symbol: Owned> = filters.Rule<Symbol>
+
+// `:catching` or `:exception`.
+pub type Sort = filters.Sort
 
 // With no rules, the cost is the total wanted weight, so that total has to fit in an Int.
 pub data TooHeavy {}
@@ -212,6 +231,91 @@ fn costs_of(gains: [Int], wanted: Int) -> List<Int> {
   claim result.size == gains.size and every at, cost in result { cost == wanted - gains[at] }
 
   gains.map(gain => wanted - gain)
+}
+
+pub type FilterChoice<Symbol: Owned> {
+  // The rules, in dictionary order, except that each comes after all those that lie inside it. So
+  // the first one that matches a key is the one that decides it.
+  pub readonly rules: List<Rule<Symbol>>,
+  // The wanted keys that aren't caught, in dictionary order.
+  pub readonly missed: List<Entry<Symbol>>,
+  // The unwanted keys that are caught, in dictionary order.
+  pub readonly wrongly_caught: List<Entry<Symbol>>,
+  // The total weight of those two lists.
+  pub readonly cost: Int,
+  pub readonly limit: Budget,
+  // As in a Choice.
+  costs: List<Int>,
+}
+
+// Returns the least cost that any set of at most `budget` rules has, in the same filter.
+pub fn FilterChoice.cost_at(self, budget: Budget) -> Int {
+  require budget <= @limit
+
+  @costs[min(budget, @costs.size - 1)]
+}
+
+// Returns how much less `budget` rules cost than one rule fewer.
+pub fn FilterChoice.saving_at(self, budget: Budget) -> Int {
+  require 1 <= budget <= @limit
+
+  @cost_at(budget - 1) - @cost_at(budget)
+}
+
+// Returns the cheapest set of at most `limit` rules that fits the filter and catches no protected
+// key. If there's a tie, it has the fewest rules, and then the fewest exceptions.
+pub fn choose_for<Symbol: Ordered + Key + Copy + Owned>(
+  entries: [Entry<Symbol>],
+  limit: Budget,
+  filter: Filter,
+) -> FilterChoice<Symbol> fails TooHeavy {
+  // The filter makes no difference here, and the prefixes have to be those of `choose`, which
+  // breaks ties in its own way.
+  if entries.is_empty() or filter == Filter { kind: :no_exceptions } {
+    return without_exceptions(choose(entries, limit))
+  }
+
+  _ = wanted_weight(entries)
+  sorted = in_key_order(entries)
+  branches = branches_of(sorted)
+  roles = sorted.map(entry => entry.role)
+  tables = tables_of(branches, roles, filter, limit)
+  costs = useful_costs(tables[0].free)
+  placed = placed_by(branches, roles, filter, tables, costs.size - 1)
+  mistakes = mistakes_under(sorted, placed)
+  FilterChoice {
+    rules: rules_of(sorted, placed),
+    missed: mistakes.missed,
+    wrongly_caught: mistakes.wrongly_caught,
+    cost: costs[costs.size - 1],
+    limit,
+    costs,
+  }
+}
+
+fn without_exceptions<Symbol: Copy + Owned>(take choice: Choice<Symbol>) -> FilterChoice<Symbol> {
+  FilterChoice {
+    rules: choice.prefixes.map(prefix => Rule { prefix, sort: :catching }),
+    missed: choice.missed,
+    wrongly_caught: choice.wrongly_caught,
+    cost: choice.cost,
+    limit: choice.limit,
+    costs: choice.costs,
+  }
+}
+
+fn rules_of<Symbol: Copy + Owned>(sorted: [Entry<Symbol>], placed: [Placed]) -> List<Rule<Symbol>> {
+  placed.map(rule => {
+    Rule { prefix: copy sorted[rule.branch.start].key[..rule.branch.depth], sort: rule.sort }
+  })
+}
+
+// Returns the cost at each budget, up to the first that has the least. A larger budget may have a
+// better score, but only by spending more rules to have fewer exceptions.
+fn useful_costs(table: Table) -> List<Int> {
+  var costs = List.filled_by(table.most() + 1, rules => Int(table.at(rules) / unit))
+  while costs.size > 1 and costs[costs.size - 2] == costs[costs.size - 1] { _ = costs.pop() }
+  costs
 }
 
 fn wanted_weight<Symbol: Owned>(entries: [Entry<Symbol>]) -> Int {

@@ -1,6 +1,7 @@
 // Scores, which rank sets of rules, and tables of the best score at each budget.
 
 import ./entries { Role }
+import ./filters { Budget }
 
 // A score is a cost in these units, plus one for each exception. No budget is as large as a unit,
 // so the exceptions only break ties.
@@ -49,7 +50,7 @@ pub fn best_split(left: Table, right: Table, rules: Size) -> Split {
 }
 
 // Returns the table for the keys of two halves together.
-pub fn joined(left: Table, right: Table, limit: Size) -> Table {
+pub fn joined(left: Table, right: Table, limit: Budget) -> Table {
   most = min(left.most() + right.most(), limit)
   Table { scores: List.filled_by(most + 1, rules => best_split(left, right, rules).score) }
 }
@@ -65,7 +66,7 @@ pub fn Offer.room(self, rules: Size) -> Size {
 }
 
 // Returns the table for a branch that may take the offer, given its tables if it doesn't and does.
-pub fn with_offer(without: Table, inside: Table, offered: Offer?, limit: Size) -> Table {
+pub fn with_offer(without: Table, inside: Table, offered: Offer?, limit: Budget) -> Table {
   offer = offered else return without
   most = min(max(without.most(), offer.room(inside.most() + 1) + 1), limit)
   var scores: List<Score> = List.filled_by(most + 1, rules => {
