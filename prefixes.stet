@@ -262,6 +262,12 @@ pub fn FilterChoice.saving_at(self, budget: Budget) -> Int {
   @cost_at(budget - 1) - @cost_at(budget)
 }
 
+// Returns the rule that decides a key, which is the longest that it starts with. The key is caught
+// if that's a catching rule, and isn't if it's an exception or there's none.
+pub fn FilterChoice.rule_for<Symbol: Equal + Owned>(self, key: [Symbol]) -> read Rule<Symbol>? {
+  @rules.first_where(rule => key.starts_with(rule.prefix))
+}
+
 // Returns the cheapest set of at most `limit` rules that fits the filter and catches no protected
 // key. If there's a tie, it has the fewest rules, and then the fewest exceptions.
 pub fn choose_for<Symbol: Ordered + Key + Copy + Owned>(

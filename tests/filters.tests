@@ -69,6 +69,16 @@ test "only a nested filter may catch inside an exception" {
   expect [1, 2, 3].map(budget => choice.saving_at(budget)) == [17, 10, 0]
 }
 
+test "a key is decided by the longest rule that it starts with, whether or not it's listed" {
+  choice = chosen(layers(), 3, :nested)
+  decider = ["adx", "adxy", "ad", "adq", "a", "az", "b", ""].map(word => {
+    if choice.rule_for(word.char_list()) is some(rule) { spelled(rule) } else { "none" }
+  })
+
+  expect decider
+    == ["catch adx", "catch adx", "except ad", "except ad", "catch a", "catch a", "none", "none"]
+}
+
 test "an exception is only used if it lowers the cost or the number of rules" {
   words: Words = [("a", :wanted(1)), ("b", :wanted(1)), ("c", :protected)]
   expect_choice(chosen(words, 3, :nested), ["catch a", "catch b"], [2, 1, 0, 0])
