@@ -4,15 +4,7 @@
 
 import prefixes { Entry, Role, choose }
 import random
-
-type Letter = Int where 0 <= it <= 2
-
-// With few letters, short keys and small weights, generated keys often nest, repeat and tie.
-type Word = List<Letter> where it.size <= 3
-type SmallWeight = Int where 0 <= it <= 9
-type SmallRole = wanted(SmallWeight) | unwanted(SmallWeight) | protected
-type Words = List<(Word, SmallRole)> where it.size <= 7
-type SmallLimit = Int where 0 <= it <= 4
+import ./samples { SmallLimit, Words, entries_of, random_entries }
 
 fn is_caught(key: [Int], rules: [List<Int>]) -> Bool { rules.any(rule => key.starts_with(rule)) }
 
@@ -129,16 +121,7 @@ fn expect_costs(entries: [Entry<Int>], least: [Int]) {
 }
 
 test "no set of prefixes beats the one that's chosen" (words: Words, limit: SmallLimit) {
-  entries = words.map(((word, role)) => Entry<Int> {
-    key: word.map(letter => Int(letter)),
-    role: match role {
-      :wanted(weight) => :wanted(weight)
-      :unwanted(weight) => :unwanted(weight)
-      :protected => :protected
-    },
-  })
-
-  expect_best(entries, limit)
+  expect_best(entries_of(words), limit)
 }
 
 test "every way of giving roles to a small tree gets the best prefixes" {
@@ -151,29 +134,6 @@ test "every way of giving roles to a small tree gets the best prefixes" {
 
     for limit in 0..=3 { expect_best(entries, limit) }
   }
-}
-
-// Half of the keys branch off an earlier one, so that they nest and repeat in any alphabet.
-fn random_entries(seed: Int, count: Size, letters: Size, heaviest: Int) -> List<Entry<Int>> {
-  var rng = random.new(seed), entries = List<Entry<Int>>()
-  for _ in 0..count {
-    var key = List<Int>()
-    if rng.chance(0.5) and rng.choice(entries) is some(earlier) {
-      key.extend(earlier.key[..rng.below(earlier.key.size + 1)])
-    }
-
-    for _ in 0..rng.below(9) { key.push(rng.below(letters)) }
-    weight = rng.below(heaviest + 1)
-    role: Role = match rng.below(20) {
-      0 => :protected
-      1..=7 => :unwanted(weight)
-      else => :wanted(weight)
-    }
-
-    entries.push(Entry { key, role })
-  }
-
-  entries
 }
 
 // Light weights often tie, and the heavy ones come close to filling an Int together.
