@@ -1,7 +1,7 @@
 // Runs the package on large inputs, checks each answer against its own prefixes and against a
 // shuffled run, and prints the times.
 
-import prefixes { Choice, Entry, Role }
+import prefixes { Choice, Entry, Filter, Kind, Role }
 import random
 
 // Ten-digit numbers, whose chance of being wanted depends on their first three digits.
@@ -30,6 +30,19 @@ fn comb(count: Size) -> List<Entry<u8>> {
     role: Role = if at % 3 == 0 { :unwanted(3) } else { :wanted(2) }
     Entry { key: List.filled(at, u8(0)) + [1], role }
   })
+}
+
+// Each key starts with the one before it, and has the other role, so rules nest as deep as can be.
+fn chain(count: Size) -> List<Entry<u8>> {
+  List.filled_by(count, at => {
+    role: Role = if at % 2 == 0 { :wanted(2) } else { :unwanted(3) }
+    Entry { key: List.filled(at, u8(0)), role }
+  })
+}
+
+// Keys that share nothing, and can each use a rule of their own, which makes the widest tree.
+fn fan(count: Size) -> List<Entry<Int>> {
+  List.filled_by(count, at => Entry { key: [at], role: :wanted(at + 1) })
 }
 
 fn check(entries: [Entry<u8>], choice: Choice<u8>) {
@@ -81,10 +94,51 @@ fn run(name: Str, entries: [Entry<u8>], limit: prefixes.Budget) {
   Console.print("{name}: {entries.size} keys and {choice.prefixes.size} rules in {time}")
 }
 
+fn run_for<Symbol: Ordered + Key + Copy + Owned>(
+  name: Str,
+  entries: [Entry<Symbol>],
+  limit: prefixes.Budget,
+  filter: Filter,
+) {
+  start = Clock.monotonic()
+  choice = prefixes.choose_for(entries, limit, filter)
+  time = Clock.monotonic() - start
+
+  var cost = 0
+  for entry in entries {
+    is_caught = choice.rule_for(entry.key) is some(rule) and rule.sort == :catching
+    if is_caught and entry.role is :protected { panic("a protected key was caught") }
+    if is_caught != (entry.role is :wanted(_)) { cost += entry.weight() }
+  }
+
+  reported = (choice.missed + choice.wrongly_caught).sum(entry => Int(entry.weight()))
+  if cost != choice.cost or cost != reported { panic("the costs disagree") }
+  if choice.rules.size > limit { panic("there are too many rules") }
+  if prefixes.choose_for(entries.reversed(), limit, filter).rules != choice.rules {
+    panic("reversing the entries changed the rules")
+  }
+
+  Console.print(
+    "{name}, {filter.kind.name}: {entries.size} keys and {choice.rules.size} rules in {time}"
+  )
+}
+
 fn main() {
   run("phone numbers", phone_numbers(10_000), 50)
   run("phone numbers", phone_numbers(1_000_000), 50)
   run("no limit", phone_numbers(50_000), Int.max_value())
   run("comb", comb(10_000), 50)
   run("long key", [Entry { key: List.filled(5_000_000, u8(7)), role: :wanted(1) }], 1)
+
+  for kind in Kind.all {
+    filter = Filter { kind, least_length: 1 }
+    run_for("phone numbers", phone_numbers(100_000), 50, filter)
+    run_for("no limit", phone_numbers(10_000), Int.max_value(), filter)
+    run_for("fan", fan(10_000), Int.max_value(), filter)
+  }
+
+  nested = Filter { kind: :nested }
+  run_for("comb", comb(10_000), Int.max_value(), nested)
+  run_for("chain", chain(10_000), Int.max_value(), nested)
+  run_for("long key", [Entry { key: List.filled(5_000_000, u8(7)), role: :wanted(1) }], 1, nested)
 }
