@@ -3,7 +3,7 @@
 part of tree
 
 // How many prefixes catch both the key at `at` and the one before it.
-spec fn links<Symbol: Equal + Owned>(entries: [Entry<Symbol>], at: Int) -> Int {
+internal spec fn links<Symbol: Equal + Owned>(entries: [Entry<Symbol>], at: Int) -> Int {
   opaque
 
   claim result >= 0
@@ -51,7 +51,7 @@ spec fn has_runs_before<Symbol: Equal + Owned>(
 }
 
 // A prefix that catches two sorted keys catches those between them.
-proof fn between<Symbol: Ordered + Owned>(
+internal proof fn between<Symbol: Ordered + Owned>(
   entries: [Entry<Symbol>],
   prefix: [Symbol],
   i: Int,
