@@ -1,5 +1,7 @@
 // Scores, which rank sets of rules, and tables of the best score at each budget.
 
+part proofs/scores
+
 import ./entries { Role }
 import ./filters { Budget }
 
@@ -25,6 +27,7 @@ pub fn price(role: Role, is_caught: Bool) -> Score {
 
 // The best score with at most 0, 1, 2 … rules. It stops where the rest are the same.
 pub type Table { scores: List<Score> } where scores.size > 0
+  claim never_rises(@scores)
 
 // A table for keys that no rule can help.
 pub fn Table.flat(score: Score) -> Table { Table { scores: [score] } }
@@ -34,14 +37,44 @@ pub fn Table.most(self) -> Size { @scores.size - 1 }
 
 pub fn Table.at(self, rules: Size) -> Score { @scores[min(rules, @most())] }
 
+pub spec fn score_at(table: Table, rules: Int) -> Int {
+  claim 0 <= result <= ruled_out
+
+  table.scores[max(0, min(rules, table.scores.size - 1))]
+}
+
+// The score of two halves together, if the second gets `share` of the rules.
+pub spec fn shared_score(left: Table, right: Table, rules: Int, share: Int) -> Int {
+  min(score_at(left, rules - share) + score_at(right, share), ruled_out)
+}
+
+// The share that `best_split` picks.
+pub spec fn best_share(left: Table, right: Table, rules: Int) -> Int {
+  opaque
+
+  claim if rules >= 0 { 0 <= result <= rules }
+
+  best_share_below(left, right, rules, min(rules, right.most()))
+}
+
+pub spec fn best_score(left: Table, right: Table, rules: Int) -> Int {
+  shared_score(left, right, rules, best_share(left, right, rules))
+}
+
 // A way to share a budget between two halves, in which the second gets `share` rules.
 pub data Split { score: Score, share: Size }
 
 pub fn best_split(left: Table, right: Table, rules: Size) -> Split {
+  claim result.share == best_share(left, right, rules),
+    result.score == best_score(left, right, rules)
+
   // Neither half is given more than it can use while the other is short.
   most = min(rules, right.most())
   var best = Split { score: add(left.at(rules - most), right.at(most)), share: most }
   for share in max(rules - left.most(), 0)..most {
+    invariant best.share == best_share_below(left, right, rules, min(share, most))
+    invariant best.score == shared_score(left, right, rules, best.share)
+
     score = add(left.scores[rules - share], right.scores[share])
     if score < best.score { best = Split { score, share } }
   }
@@ -51,8 +84,23 @@ pub fn best_split(left: Table, right: Table, rules: Size) -> Split {
 
 // Returns the table for the keys of two halves together.
 pub fn joined(left: Table, right: Table, limit: Budget) -> Table {
+  claim every rules in 0..limit + 1 { score_at(result, rules) == best_score(left, right, rules) }
+
   most = min(left.most() + right.most(), limit)
-  Table { scores: List.filled_by(most + 1, rules => best_split(left, right, rules).score) }
+  scores = List.filled_by(most + 1, rules => best_split(left, right, rules).score)
+  prove every at, score in scores { score == best_score(left, right, at) }
+  prove every j in 0..scores.size {
+    every i in 0..j { scores[j] <= scores[i] }
+  } by {
+    more_rules_do_no_harm(left, right, i, j)
+  }
+
+  prove every rules in most + 1..limit + 1 { best_score(left, right, rules) == scores[most] } by {
+    spare_rules_are_idle(left, right, rules)
+    spare_rules_are_idle(left, right, most)
+  }
+
+  Table { scores }
 }
 
 // A rule that could go at a branch. It adds its fee to the score, and may have others inside it.
@@ -65,8 +113,24 @@ pub fn Offer.room(self, rules: Size) -> Size {
   if @nests { rules - 1 } else { 0 }
 }
 
+pub spec fn room_in(offer: Offer, rules: Int) -> Int {
+  if offer.nests { rules - 1 } else { 0 }
+}
+
+pub spec fn offered_score(without: Table, inside: Table, offered: Offer?, rules: Int) -> Int {
+  if offered is some(offer) and rules > 0 {
+    min(score_at(without, rules), offer.fee + score_at(inside, room_in(offer, rules)))
+  } else {
+    score_at(without, rules)
+  }
+}
+
 // Returns the table for a branch that may take the offer, given its tables if it doesn't and does.
 pub fn with_offer(without: Table, inside: Table, offered: Offer?, limit: Budget) -> Table {
+  claim every rules in 0..limit + 1 {
+    score_at(result, rules) == offered_score(without, inside, offered, rules)
+  }
+
   offer = offered else return without
   most = min(max(without.most(), offer.room(inside.most() + 1) + 1), limit)
   var scores: List<Score> = List.filled_by(most + 1, rules => {
@@ -77,6 +141,15 @@ pub fn with_offer(without: Table, inside: Table, offered: Offer?, limit: Budget)
     }
   })
 
-  while scores.size > 1 and scores[scores.size - 2] == scores[scores.size - 1] { _ = scores.pop() }
+  prove every at, score in scores { score == offered_score(without, inside, offered, at) }
+  while scores.size > 1 and scores[scores.size - 2] == scores[scores.size - 1] {
+    invariant scores.size > 0, never_rises(scores)
+    invariant every rules in 0..limit + 1 {
+      scores[min(rules, scores.size - 1)] == offered_score(without, inside, offered, rules)
+    }
+
+    _ = scores.pop()
+  }
+
   Table { scores }
 }

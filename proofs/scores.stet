@@ -1,0 +1,64 @@
+// No way of sharing a budget beats the one that `best_split` finds.
+
+part of scores
+
+spec fn never_rises(scores: [Score]) -> Bool {
+  every j in 0..scores.size {
+    every i in 0..j { scores[j] <= scores[i] }
+  }
+}
+
+// The best share that's been found before `until` is tried.
+spec fn best_share_below(left: Table, right: Table, rules: Int, until: Int) -> Int {
+  claim result == min(rules, right.most()) or 0 <= result < until
+  claim shared_score(left, right, rules, result)
+    <= shared_score(left, right, rules, min(rules, right.most()))
+  claim every share in max(rules - left.most(), 0)..until {
+    shared_score(left, right, rules, result) <= shared_score(left, right, rules, share)
+  }
+
+  decreases until
+
+  if until <= max(rules - left.most(), 0) { return min(rules, right.most()) }
+  so_far = best_share_below(left, right, rules, until - 1)
+  is_better = shared_score(left, right, rules, until - 1) < shared_score(left, right, rules, so_far)
+  if is_better { until - 1 } else { so_far }
+}
+
+internal proof fn table_never_rises(table: Table, fewer: Int, more: Int) {
+  require fewer <= more
+  claim score_at(table, more) <= score_at(table, fewer)
+}
+
+internal proof fn no_share_is_better(
+  left: Table,
+  right: Table,
+  rules: Int,
+  first: Int,
+  second: Int,
+) {
+  require first >= 0, second >= 0, first + second <= rules
+  claim best_score(left, right, rules) <= score_at(left, first) + score_at(right, second)
+
+  // This share is among those tried, and gives each half all that it can use of its rules.
+  share = min(max(second, rules - left.most()), right.most())
+  prove best_score(left, right, rules) <= shared_score(left, right, rules, share)
+  table_never_rises(left, min(first, left.most()), rules - share)
+  table_never_rises(right, min(second, right.most()), share)
+}
+
+proof fn more_rules_do_no_harm(left: Table, right: Table, fewer: Int, more: Int) {
+  require 0 <= fewer <= more
+  claim best_score(left, right, more) <= best_score(left, right, fewer)
+
+  share = best_share(left, right, fewer)
+  no_share_is_better(left, right, more, fewer - share, share)
+}
+
+proof fn spare_rules_are_idle(left: Table, right: Table, rules: Int) {
+  require rules >= left.most() + right.most()
+  claim best_score(left, right, rules)
+    == min(score_at(left, left.most()) + score_at(right, right.most()), ruled_out)
+
+  prove best_share(left, right, rules) == right.most()
+}
