@@ -5,14 +5,32 @@
 // they wouldn't. A branch either shares its budget between its halves, or spends a rule to reverse
 // the verdict and shares what's left.
 
-import ./branches { Branch }
+part proofs/nesting
+
+import ./branches { Branch, is_linked, is_tree }
 import ./entries { Role }
 import ./filters { Budget, Filter, Sort }
-import ./scores { Offer, Split, Table, best_split, joined, price, with_offer }
+import ./scores {
+  Offer, Split, Table, best_score, best_share, best_split, joined, no_share_is_better,
+  offered_score, price, room_in, ruled_out, score_at, table_never_rises, with_offer,
+}
 
-pub data Tables { free: Table, caught: Table }
+// The branches, with the tables that a filter and a limit give them.
+pub type ScoredTree {
+  pub readonly branches: List<Branch>,
+  // The role of each key.
+  pub readonly roles: List<Role>,
+  pub readonly filter: Filter,
+  pub readonly limit: Budget,
+  tables: List<Tables>,
+}
+  claim is_tree(@branches, @roles.size), @tables.size == @branches.size
+  claim @tables[0].free.most() <= @limit
+  claim every at, branch in @branches { is_filled(branch, @roles, @filter, @limit, @tables, at) }
 
-pub fn Tables.under(self, is_caught: Bool) -> read Table {
+data Tables { free: Table, caught: Table }
+
+fn Tables.under(self, is_caught: Bool) -> read Table {
   if is_caught { @caught } else { @free }
 }
 
@@ -38,24 +56,40 @@ fn offer_at(branch: Branch, filter: Filter, is_caught: Bool) -> Offer? {
   }
 }
 
-// Returns the tables of each branch. `roles` has the role of each key.
-internal fn tables_of(
-  branches: [Branch],
-  roles: [Role],
+internal fn ScoredTree.new(
+  take branches: List<Branch>,
+  take roles: List<Role>,
   filter: Filter,
   limit: Budget,
-) -> List<Tables> {
+) -> ScoredTree {
+  proved require is_tree(branches, roles.size)
+  claim result.branches == branches, result.roles == roles
+  claim result.filter == filter, result.limit == limit
+
   var tables = List.filled(branches.size, Tables { free: Table.flat(0), caught: Table.flat(0) })
   for at, branch in reverse branches {
+    invariant tables.size == branches.size, tables[0].free.most() <= limit
+    invariant every done in at..branches.size {
+      is_filled(branches[done], roles, filter, limit, tables, done)
+    }
+
+    spec before = tables
     free = without_a_rule(branch, roles, tables, false, limit)
     caught = without_a_rule(branch, roles, tables, true, limit)
     tables[at] = Tables {
       free: with_offer(free, caught, offer_at(branch, filter, false), limit),
       caught: with_offer(caught, free, offer_at(branch, filter, true), limit),
     }
+
+    prove is_filled(branch, roles, filter, limit, tables, at)
+    prove every done in at + 1..branches.size {
+      is_filled(branches[done], roles, filter, limit, tables, done)
+    } by {
+      stays_filled(branches[done], roles, filter, limit, before, tables, done)
+    }
   }
 
-  tables
+  ScoredTree { branches, roles, filter, limit, tables }
 }
 
 // Returns a branch's table for when it has no rule of its own.
@@ -66,53 +100,75 @@ fn without_a_rule(
   is_caught: Bool,
   limit: Budget,
 ) -> Table {
+  proved require branch.start < roles.size, branch.is_leaf() or branch.left + 1 < tables.size
+  claim result.most() <= limit
+  claim every rules in 0..limit + 1 {
+    score_at(result, rules) == unruled_score(branch, roles, tables, is_caught, rules)
+  }
+
   if branch.is_leaf() { return Table.flat(price(roles[branch.start], is_caught)) }
   joined(tables[branch.left].under(is_caught), tables[branch.left + 1].under(is_caught), limit)
 }
 
 // Returns one budget of that table, and how it's shared.
-fn split_at(
-  branch: Branch,
-  roles: [Role],
-  tables: [Tables],
-  is_caught: Bool,
-  rules: Size,
-) -> Split {
+fn ScoredTree.split(self, at: Size, is_caught: Bool, rules: Size) -> Split {
+  proved require at < @branches.size
+  claim result.score == unruled(self, at, is_caught, rules)
+  claim result.share == share_at(self, at, is_caught, rules)
+
+  branch = @branches[at]
   if branch.is_leaf() {
-    return Split { score: price(roles[branch.start], is_caught), share: 0 }
+    return Split { score: price(@roles[branch.start], is_caught), share: 0 }
   }
 
-  best_split(tables[branch.left].under(is_caught), tables[branch.left + 1].under(is_caught), rules)
+  best_split(
+    @tables[branch.left].under(is_caught),
+    @tables[branch.left + 1].under(is_caught),
+    rules,
+  )
 }
+
+// The best score for all the keys, at each budget.
+pub fn ScoredTree.table(self) -> read Table { @tables[0].free }
 
 // Follows the tables down from the root, and returns the rules that make its score at a budget.
 // They go from left to right, but each comes after those inside it.
-internal fn placed_by(
-  branches: [Branch],
-  roles: [Role],
-  filter: Filter,
-  tables: [Tables],
-  budget: Size,
-) -> List<Placed> {
+internal fn ScoredTree.placed(self, budget: Size) -> List<Placed> {
+  proved require budget <= @limit
+  claim result == picked(self, 0, false, budget)
+
   var placed = List<Placed>(), tasks: List<Task> = [Task { at: 0, is_caught: false, rules: budget }]
-  while tasks.pop() is some(task) {
-    branch = branches[task.at]
+  while tasks.size > 0 {
+    invariant every task in tasks { task.at < @branches.size and task.rules <= @limit }
+    invariant picked_for(self, tasks) + placed.reversed() == picked(self, 0, false, budget)
+    decreases tasks.sum(task => work_in(self, task))
+
+    spec before = tasks
+    task = tasks.remove(tasks.size - 1)
+    spec rest = tasks
+    spec done = placed
+    branch = @branches[task.at]
+    proof reads_its_table(self, task.at, task.is_caught, task.rules)
     var is_caught = task.is_caught, rules = task.rules
 
     // A tie leaves the rule out, so a rule is never shorter than it has to be.
-    if offer_at(branch, filter, is_caught) is some(offer)
-        and tables[task.at].under(is_caught).at(rules)
-          < split_at(branch, roles, tables, is_caught, rules).score {
+    if offer_at(branch, @filter, is_caught) is some(offer)
+        and @tables[task.at].under(is_caught).at(rules) < @split(task.at, is_caught, rules).score {
       placed.push(Placed { branch, sort: if is_caught { :exception } else { :catching } })
       is_caught = not is_caught
       rules = offer.room(rules)
     }
 
     if not branch.is_leaf() {
-      share = split_at(branch, roles, tables, is_caught, rules).share
+      share = @split(task.at, is_caught, rules).share
       tasks.push(Task { at: branch.left, is_caught, rules: rules - share })
       tasks.push(Task { at: branch.left + 1, is_caught, rules: share })
     }
+
+    prove picked_for(self, before)
+      == picked_for(self, rest) + picked(self, task.at, task.is_caught, task.rules)
+    prove picked_for(self, tasks)
+      == picked_for(self, rest) + picked_below(self, task.at, is_caught, rules)
   }
 
   placed.reverse()

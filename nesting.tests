@@ -20,12 +20,10 @@ fn layers() -> List<Entry<Char>> {
 
 // The best score with three rules, and where each of them starts and ends.
 fn planned(filter: Filter) -> (i128, List<(Int, Int, Sort)>) {
-  (branches, roles) = (branches_of(layers()), layers().map(entry => entry.role))
-  tables = tables_of(branches, roles, filter, 3)
-  placed = placed_by(branches, roles, filter, tables, 3)
+  tree = ScoredTree(branches_of(layers()), layers().map(entry => entry.role), filter, 3)
   (
-    tables[0].free.at(3),
-    placed.map(rule => (Int(rule.branch.start), Int(rule.branch.end), rule.sort)),
+    tree.table().at(3),
+    tree.placed(3).map(rule => (Int(rule.branch.start), Int(rule.branch.end), rule.sort)),
   )
 }
 

@@ -15,8 +15,8 @@ import ./meaning {
   is_wrongly_caught, spares_protected, total_wanted, would_lose_a_key,
 }
 import ./mistakes { catch_the_same, is_covered, mistakes_of, mistakes_under }
-import ./nesting { Placed, placed_by, tables_of }
-import ./scores { Table, unit }
+import ./nesting { Placed, ScoredTree }
+import ./scores { Table, score_at, unit }
 import ./tree { Node, catches_just, is_complete, is_deepest, is_exact, nodes_of }
 
 // A key and its role: `Entry { key: [4, 1, 5], role: :wanted(20) }`.
@@ -283,11 +283,9 @@ pub fn choose_for<Symbol: Ordered + Key + Copy + Owned>(
 
   _ = wanted_weight(entries)
   sorted = in_key_order(entries)
-  branches = branches_of(sorted)
-  roles = sorted.map(entry => entry.role)
-  tables = tables_of(branches, roles, filter, limit)
-  costs = useful_costs(tables[0].free)
-  placed = placed_by(branches, roles, filter, tables, costs.size - 1)
+  tree = ScoredTree(branches_of(sorted), sorted.map(entry => entry.role), filter, limit)
+  costs = useful_costs(tree.table())
+  placed = tree.placed(costs.size - 1)
   mistakes = mistakes_under(sorted, placed)
   FilterChoice {
     rules: rules_of(sorted, placed),
@@ -319,8 +317,23 @@ fn rules_of<Symbol: Copy + Owned>(sorted: [Entry<Symbol>], placed: [Placed]) -> 
 // Returns the cost at each budget, up to the first that has the least. A larger budget may have a
 // better score, but only by spending more rules to have fewer exceptions.
 fn useful_costs(table: Table) -> List<Int> {
+  claim 0 < result.size <= table.most() + 1
+  claim every budget: Budget {
+    result[min(budget, result.size - 1)] == score_at(table, budget) / unit
+  }
+
+  claim result.size == 1 or result[result.size - 1] != result[result.size - 2]
+
   var costs = List.filled_by(table.most() + 1, rules => Int(table.at(rules) / unit))
-  while costs.size > 1 and costs[costs.size - 2] == costs[costs.size - 1] { _ = costs.pop() }
+  while costs.size > 1 and costs[costs.size - 2] == costs[costs.size - 1] {
+    invariant 0 < costs.size <= table.most() + 1
+    invariant every budget: Budget {
+      costs[min(budget, costs.size - 1)] == score_at(table, budget) / unit
+    }
+
+    _ = costs.pop()
+  }
+
   costs
 }
 

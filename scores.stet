@@ -84,6 +84,7 @@ pub fn best_split(left: Table, right: Table, rules: Size) -> Split {
 
 // Returns the table for the keys of two halves together.
 pub fn joined(left: Table, right: Table, limit: Budget) -> Table {
+  claim result.most() <= limit
   claim every rules in 0..limit + 1 { score_at(result, rules) == best_score(left, right, rules) }
 
   most = min(left.most() + right.most(), limit)
@@ -127,6 +128,7 @@ pub spec fn offered_score(without: Table, inside: Table, offered: Offer?, rules:
 
 // Returns the table for a branch that may take the offer, given its tables if it doesn't and does.
 pub fn with_offer(without: Table, inside: Table, offered: Offer?, limit: Budget) -> Table {
+  claim result.most() <= max(without.most(), limit)
   claim every rules in 0..limit + 1 {
     score_at(result, rules) == offered_score(without, inside, offered, rules)
   }
