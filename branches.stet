@@ -96,6 +96,7 @@ internal fn branches_of<Symbol: Ordered + Owned>(entries: [Entry<Symbol>]) -> Li
 
 fn halved(shared: [Size], sizes: [Size]) -> List<Branch> {
   proved require are_links(shared, sizes)
+  claim terminates
   claim is_tree(result, sizes.size), every branch in result { is_measured(shared, sizes, branch) }
 
   var branches = List<Branch>(), spans: List<Span> = [Span { start: 0, end: sizes.size }]
@@ -106,7 +107,7 @@ fn halved(shared: [Size], sizes: [Size]) -> List<Branch> {
     invariant every span in spans { is_whole(shared, span) }
     invariant every at, branch in branches { is_made(shared, spans, at, branch) }
     invariant every branch in branches { is_measured(shared, sizes, branch) }
-    decreases spans[branches.size..].sum(span => 2 * (span.end - span.start) - 1)
+    decreases work_in(spans) - work_in(spans[..branches.size])
 
     Span { start, end } = spans[branches.size]
     shortest = max(shared[start], shared[end])

@@ -1,7 +1,10 @@
-// What a set of prefixes does to a list of entries, in the spec's words. The claims of `choose` are
-// stated in these terms, and no code uses them.
+// What a set of prefixes or rules does to a list of entries, in the spec's words. The claims of
+// `choose` and `choose_for` are stated in these terms, and no code uses them.
+
+part proofs/deciding
 
 import ./entries { Entry, catches }
+import ./filters { Filter, Rule }
 
 pub spec fn is_caught<Symbol: Exact + Equal>(key: [Symbol], prefixes: [List<Symbol>]) -> Bool {
   any prefix in prefixes { catches(prefix, key) }
@@ -96,4 +99,73 @@ pub spec fn is_longest<Symbol: Equal + Owned>(entries: [Entry<Symbol>], prefix: 
   opaque
 
   every symbol: Symbol { would_lose_a_key(entries, prefix, symbol) }
+}
+
+// The rest is for rules that may be exceptions.
+
+pub spec fn lies_inside<Symbol: Equal + Owned>(inner: Rule<Symbol>, outer: Rule<Symbol>) -> Bool {
+  inner.prefix.size > outer.prefix.size and catches(outer.prefix, inner.prefix)
+}
+
+// Whether this is the longest of the rules that the key starts with.
+pub spec fn decides<Symbol: Equal + Owned>(
+  rule: Rule<Symbol>,
+  key: [Symbol],
+  rules: [Rule<Symbol>],
+) -> Bool {
+  catches(rule.prefix, key) and every other in rules {
+    if catches(other.prefix, key) { other.prefix.size <= rule.prefix.size }
+  }
+}
+
+pub spec fn is_caught_under<Symbol: Equal + Owned>(key: [Symbol], rules: [Rule<Symbol>]) -> Bool {
+  opaque
+
+  any rule in rules { rule.sort == :catching and decides(rule, key, rules) }
+}
+
+pub spec fn is_missed_under<Symbol: Equal + Owned>(
+  entry: Entry<Symbol>,
+  rules: [Rule<Symbol>],
+) -> Bool {
+  entry.role is :wanted(_) and not is_caught_under(entry.key, rules)
+}
+
+pub spec fn is_wrongly_caught_under<Symbol: Equal + Owned>(
+  entry: Entry<Symbol>,
+  rules: [Rule<Symbol>],
+) -> Bool {
+  entry.role is :unwanted(_) and is_caught_under(entry.key, rules)
+}
+
+pub spec fn fits<Symbol: Equal + Owned>(rules: [Rule<Symbol>], filter: Filter) -> Bool {
+  opaque
+
+  (every j in 0..rules.size {
+    every i in 0..j { rules[i].prefix != rules[j].prefix }
+  })
+    and (every rule in rules {
+      if rule.sort == :catching { rule.prefix.size >= filter.least_length }
+    })
+    and match filter.kind {
+      :no_exceptions => every rule in rules { rule.sort == :catching }
+      :final => every outer in rules {
+        every inner in rules {
+          if outer.sort == :exception and inner.sort == :catching { not lies_inside(inner, outer) }
+        }
+      }
+      :nested => true
+    }
+}
+
+// Whether the rules are in dictionary order, except that each comes after those inside it.
+pub spec fn are_in_match_order<Symbol: Ordered + Owned>(rules: [Rule<Symbol>]) -> Bool {
+  opaque
+
+  every j in 0..rules.size {
+    every i in 0..j {
+      lies_inside(rules[i], rules[j])
+        or (rules[i].prefix < rules[j].prefix and not catches(rules[i].prefix, rules[j].prefix))
+    }
+  }
 }

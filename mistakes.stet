@@ -2,8 +2,12 @@
 
 import ./candidates { Candidate }
 import ./entries { Entry }
-import ./meaning { is_caught, is_missed, is_wrongly_caught }
-import ./nesting { Placed }
+import ./filters { Rule }
+import ./meaning {
+  is_caught, is_caught_under, is_missed, is_missed_under, is_wrongly_caught,
+  is_wrongly_caught_under,
+}
+import ./nesting { Placed, verdict }
 
 pub data Mistakes<Symbol: Owned> {
   missed: List<Entry<Symbol>>,
@@ -47,16 +51,30 @@ internal fn mistakes_of<Symbol: Equal + Copy + Owned>(
 internal fn mistakes_under<Symbol: Equal + Copy + Owned>(
   entries: [Entry<Symbol>],
   placed: [Placed],
+  rules: [Rule<Symbol>],  // Only the claims read these.
 ) -> Mistakes<Symbol> {
+  proved require every rule in placed { rule.branch.start < rule.branch.end <= entries.size }
+  proved require every at, entry in entries {
+    is_caught_under(entry.key, rules) == verdict(placed, at, false)
+  }
+
+  claim result.missed == entries.filter(entry => is_missed_under(entry, rules))
+  claim result.wrongly_caught == entries.filter(entry => is_wrongly_caught_under(entry, rules))
+
   var caught = List.filled(entries.size, false)
-  for rule in reverse placed {
+  for done, rule in reverse placed {
+    invariant every at in 0..entries.size { caught[at] == verdict(placed[done..], at, false) }
+
     caught[rule.branch.start..rule.branch.end].fill(rule.sort == :catching)
   }
 
   sifted(entries, caught)
 }
 
-fn sifted<Symbol: Copy + Owned>(entries: [Entry<Symbol>], caught: [Bool]) -> Mistakes<Symbol> {
+inline fn sifted<Symbol: Copy + Owned>(
+  entries: [Entry<Symbol>],
+  caught: [Bool],
+) -> Mistakes<Symbol> {
   var mistakes = Mistakes<Symbol> { missed: [], wrongly_caught: [] }
   for at, entry in entries {
     if entry.role is :wanted(_) and not caught[at] { mistakes.missed.push(entry) }

@@ -5,7 +5,7 @@
 // they wouldn't. A branch either shares its budget between its halves, or spends a rule to reverse
 // the verdict and shares what's left.
 
-part proofs/nesting
+part proofs/nesting, proofs/nested
 
 import ./branches { Branch, is_linked, is_tree }
 import ./entries { Role }
@@ -36,6 +36,14 @@ fn Tables.under(self, is_caught: Bool) -> read Table {
 
 // A rule, whose prefix is all that the keys of its branch share.
 pub data Placed { branch: Branch, sort: Sort }
+
+pub spec fn covers(rule: Placed, key: Int) -> Bool { rule.branch.start <= key < rule.branch.end }
+
+// Whether the first rule that covers a key catches it. If none does, the answer is `otherwise`.
+pub spec fn verdict(placed: [Placed], key: Int, otherwise: Bool) -> Bool {
+  first = placed.find_where(rule => covers(rule, key)) else return otherwise
+  placed[first].sort == :catching
+}
 
 // A branch that's still to be given its rules.
 data Task { at: Size, is_caught: Bool, rules: Size }
@@ -135,12 +143,12 @@ pub fn ScoredTree.table(self) -> read Table { @tables[0].free }
 // They go from left to right, but each comes after those inside it.
 internal fn ScoredTree.placed(self, budget: Size) -> List<Placed> {
   proved require budget <= @limit
-  claim result == picked(self, 0, false, budget)
+  claim result == best_set(self, 0, false, budget)
 
   var placed = List<Placed>(), tasks: List<Task> = [Task { at: 0, is_caught: false, rules: budget }]
   while tasks.size > 0 {
     invariant every task in tasks { task.at < @branches.size and task.rules <= @limit }
-    invariant picked_for(self, tasks) + placed.reversed() == picked(self, 0, false, budget)
+    invariant best_sets_for(self, tasks) + placed.reversed() == best_set(self, 0, false, budget)
     decreases tasks.sum(task => work_in(self, task))
 
     spec before = tasks
@@ -165,10 +173,10 @@ internal fn ScoredTree.placed(self, budget: Size) -> List<Placed> {
       tasks.push(Task { at: branch.left + 1, is_caught, rules: share })
     }
 
-    prove picked_for(self, before)
-      == picked_for(self, rest) + picked(self, task.at, task.is_caught, task.rules)
-    prove picked_for(self, tasks)
-      == picked_for(self, rest) + picked_below(self, task.at, is_caught, rules)
+    prove best_sets_for(self, before)
+      == best_sets_for(self, rest) + best_set(self, task.at, task.is_caught, task.rules)
+    prove best_sets_for(self, tasks)
+      == best_sets_for(self, rest) + best_set_below(self, task.at, is_caught, rules)
   }
 
   placed.reverse()

@@ -3,19 +3,21 @@
 
 pub module
 
-part proofs/attained, proofs/budgets, proofs/longest, proofs/optimal, proofs/order
+part proofs/attained, proofs/budgets, proofs/longest, proofs/optimal, proofs/order, proofs/rules
 
-import ./branches { branches_of }
+import ./branches { Branch, branches_of, describes, stays_inside }
 import ./budget { are_apart, beats_its_parts, best, best_plan, ended_by }
 import ./candidates { Candidate, are_candidates, are_in_order, candidates_of, is_safe }
 import ./entries { catches, gain_of, in_key_order, is_in_key_order, total_gain }
 import ./filters
 import ./meaning {
-  are_sorted_and_separate, cost_of, is_attainable, is_caught, is_longest, is_missed, is_needed,
-  is_wrongly_caught, spares_protected, total_wanted, would_lose_a_key,
+  are_in_match_order, decider, first_match_decides, matches_nest, decides, fits, is_caught_under,
+  is_missed_under, is_wrongly_caught_under, lies_inside, are_sorted_and_separate, cost_of,
+  is_attainable, is_caught, is_longest, is_missed, is_needed, is_wrongly_caught, spares_protected,
+  total_wanted, would_lose_a_key,
 }
 import ./mistakes { catch_the_same, is_covered, mistakes_of, mistakes_under }
-import ./nesting { Placed, ScoredTree }
+import ./nesting { Placed, ScoredTree, are_nested, covers, best_set, best_set_is_nested, verdict }
 import ./scores { Table, score_at, unit }
 import ./tree { Node, catches_just, is_complete, is_deepest, is_exact, nodes_of }
 
@@ -233,7 +235,7 @@ fn costs_of(gains: [Int], wanted: Int) -> List<Int> {
   gains.map(gain => wanted - gain)
 }
 
-pub type FilterChoice<Symbol: Owned> {
+pub type FilterChoice<Symbol: Ordered + Owned> {
   // The rules, in dictionary order, except that each comes after all those that lie inside it. So
   // the first one that matches a key is the one that decides it.
   pub readonly rules: List<Rule<Symbol>>,
@@ -247,6 +249,9 @@ pub type FilterChoice<Symbol: Owned> {
   // As in a Choice.
   costs: List<Int>,
 }
+  claim are_in_match_order(@rules)
+  claim @costs.size > 0 and every cost in @costs { cost >= 0 }
+  claim every at in 1..@costs.size { @costs[at] <= @costs[at - 1] }
 
 // Returns the least cost that any set of at most `budget` rules has, in the same filter.
 pub fn FilterChoice.cost_at(self, budget: Budget) -> Int {
@@ -258,13 +263,29 @@ pub fn FilterChoice.cost_at(self, budget: Budget) -> Int {
 // Returns how much less `budget` rules cost than one rule fewer.
 pub fn FilterChoice.saving_at(self, budget: Budget) -> Int {
   require 1 <= budget <= @limit
+  claim result >= 0
 
   @cost_at(budget - 1) - @cost_at(budget)
 }
 
 // Returns the rule that decides a key, which is the longest that it starts with. The key is caught
 // if that's a catching rule, and isn't if it's an exception or there's none.
-pub fn FilterChoice.rule_for<Symbol: Equal + Owned>(self, key: [Symbol]) -> read Rule<Symbol>? {
+pub fn FilterChoice.rule_for(self, key: [Symbol]) -> read Rule<Symbol>? {
+  claim (result is none) == every rule in @rules { not catches(rule.prefix, key) }
+  claim if result is some(found) {
+    any at, rule in @rules {
+      rule == found
+        and decides(rule, key, @rules)
+        and every i in 0..at { not catches(@rules[i].prefix, key) }
+    }
+  }
+
+  claim is_caught_under(key, @rules) == (result is some(found) and found.sort == :catching)
+
+  proof if @rules.find_where(rule => catches(rule.prefix, key)) is some(at) {
+    first_match_decides(@rules, key, at)
+  }
+
   @rules.first_where(rule => key.starts_with(rule.prefix))
 }
 
@@ -275,10 +296,40 @@ pub fn choose_for<Symbol: Ordered + Key + Copy + Owned>(
   limit: Budget,
   filter: Filter,
 ) -> FilterChoice<Symbol> fails TooHeavy {
+  claim terminates
+  claim fails == (total_wanted(entries) > Int.max_value())
+  claim if succeeds { result.limit == limit and result.rules.size <= limit }
+  claim if succeeds {
+    fits(result.rules, filter) and are_in_match_order(result.rules)
+  }
+
+  // The mistakes are in dictionary order, and entries that share a key stay in the caller's.
+  spec listed = in_key_order(entries)
+  claim if succeeds {
+    result.missed == listed.filter(entry => is_missed_under(entry, result.rules))
+      and result.wrongly_caught
+        == listed.filter(entry => is_wrongly_caught_under(entry, result.rules))
+  }
+
   // The filter makes no difference here, and the prefixes have to be those of `choose`, which
   // breaks ties in its own way.
   if entries.is_empty() or filter == Filter { kind: :no_exceptions } {
-    return without_exceptions(choose(entries, limit))
+    choice = choose(entries, limit)
+    rules = choice.prefixes.map(prefix => Rule { prefix, sort: :catching })
+    proof {
+      prove if entries.is_empty() { choice.cost_at(0) == 0 and rules.size == 0 }
+      prefixes_are_rules(listed, choice.prefixes, rules)
+      separate_prefixes_fit(choice.prefixes, rules, filter)
+    }
+
+    return FilterChoice {
+      rules,
+      missed: choice.missed,
+      wrongly_caught: choice.wrongly_caught,
+      cost: choice.cost,
+      limit,
+      costs: choice.costs,
+    }
   }
 
   _ = wanted_weight(entries)
@@ -286,9 +337,12 @@ pub fn choose_for<Symbol: Ordered + Key + Copy + Owned>(
   tree = ScoredTree(branches_of(sorted), sorted.map(entry => entry.role), filter, limit)
   costs = useful_costs(tree.table())
   placed = tree.placed(costs.size - 1)
-  mistakes = mistakes_under(sorted, placed)
+  proof best_set_is_nested(tree, 0, false, costs.size - 1)
+  rules = rules_of(sorted, placed)
+  proof rules_are_right(sorted, placed, filter, rules)
+  mistakes = mistakes_under(sorted, placed, rules)
   FilterChoice {
-    rules: rules_of(sorted, placed),
+    rules,
     missed: mistakes.missed,
     wrongly_caught: mistakes.wrongly_caught,
     cost: costs[costs.size - 1],
@@ -297,18 +351,13 @@ pub fn choose_for<Symbol: Ordered + Key + Copy + Owned>(
   }
 }
 
-fn without_exceptions<Symbol: Copy + Owned>(take choice: Choice<Symbol>) -> FilterChoice<Symbol> {
-  FilterChoice {
-    rules: choice.prefixes.map(prefix => Rule { prefix, sort: :catching }),
-    missed: choice.missed,
-    wrongly_caught: choice.wrongly_caught,
-    cost: choice.cost,
-    limit: choice.limit,
-    costs: choice.costs,
-  }
-}
+fn rules_of<Symbol: Equal + Copy + Owned>(
+  sorted: [Entry<Symbol>],
+  placed: [Placed],
+) -> List<Rule<Symbol>> {
+  proved require every rule in placed { describes(sorted, rule.branch) }
+  claim spell(sorted, placed, result)
 
-fn rules_of<Symbol: Copy + Owned>(sorted: [Entry<Symbol>], placed: [Placed]) -> List<Rule<Symbol>> {
   placed.map(rule => {
     Rule { prefix: copy sorted[rule.branch.start].key[..rule.branch.depth], sort: rule.sort }
   })
@@ -317,7 +366,8 @@ fn rules_of<Symbol: Copy + Owned>(sorted: [Entry<Symbol>], placed: [Placed]) -> 
 // Returns the cost at each budget, up to the first that has the least. A larger budget may have a
 // better score, but only by spending more rules to have fewer exceptions.
 fn useful_costs(table: Table) -> List<Int> {
-  claim 0 < result.size <= table.most() + 1
+  claim 0 < result.size <= table.most() + 1, every cost in result { cost >= 0 }
+  claim every at in 1..result.size { result[at] <= result[at - 1] }
   claim every budget: Budget {
     result[min(budget, result.size - 1)] == score_at(table, budget) / unit
   }

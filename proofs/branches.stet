@@ -32,6 +32,9 @@ spec fn is_made(shared: [Size], spans: [Span], at: Int, branch: Branch) -> Bool 
         and shared[spans[branch.left].end] == branch.depth + 1))
 }
 
+// How many branches these spans and their parts make.
+spec fn work_in(spans: [Span]) -> Int { spans.sum(span => max(2 * (span.end - span.start) - 1, 0)) }
+
 spec fn is_measured(shared: [Size], sizes: [Size], branch: Branch) -> Bool {
   branch.start < branch.end <= sizes.size
     and branch.end < shared.size
@@ -93,4 +96,20 @@ proof fn neighbors_tell_all<Symbol: Ordered + Owned>(
     if j < branch.start { cut_limits(entries, j, branch.start, i) }
     if j >= branch.end { cut_limits(entries, i, branch.end, j) }
   }
+}
+
+// A prefix that's long enough for a branch, and catches one of its keys, catches none outside it.
+internal proof fn stays_inside<Symbol: Equal + Owned>(
+  entries: [Entry<Symbol>],
+  branch: Branch,
+  prefix: [Symbol],
+  i: Int,
+  j: Int,
+) {
+  require describes(entries, branch), prefix.size >= branch.shortest
+  require branch.start <= i < branch.end <= entries.size, 0 <= j < entries.size
+  require catches(prefix, entries[i].key), catches(prefix, entries[j].key)
+  claim branch.start <= j < branch.end
+
+  prove entries[i].key.common_prefix(entries[j].key).size >= prefix.size
 }

@@ -128,27 +128,27 @@ spec fn taken(tree: ScoredTree, at: Int, is_caught: Bool, rules: Int) -> Offer? 
 }
 
 // The rules that make a branch's best score.
-internal spec fn picked(tree: ScoredTree, at: Int, is_caught: Bool, rules: Int) -> [Placed] {
+internal spec fn best_set(tree: ScoredTree, at: Int, is_caught: Bool, rules: Int) -> [Placed] {
   decreases (tree.branches.size - at, 1)
 
   if not (0 <= at < tree.branches.size) { return [] }
-  offer = taken(tree, at, is_caught, rules) else return picked_below(tree, at, is_caught, rules)
-  picked_below(tree, at, not is_caught, room_in(offer, rules))
+  offer = taken(tree, at, is_caught, rules) else return best_set_below(tree, at, is_caught, rules)
+  best_set_below(tree, at, not is_caught, room_in(offer, rules))
     + [Placed { branch: tree.branches[at], sort: if is_caught { :exception } else { :catching } }]
 }
 
-spec fn picked_below(tree: ScoredTree, at: Int, is_caught: Bool, rules: Int) -> [Placed] {
+spec fn best_set_below(tree: ScoredTree, at: Int, is_caught: Bool, rules: Int) -> [Placed] {
   decreases (tree.branches.size - at, 0)
 
   if not (0 <= at < tree.branches.size) or tree.branches[at].is_leaf() { return [] }
   left = tree.branches[at].left
   share = share_at(tree, at, is_caught, rules)
-  picked(tree, left, is_caught, rules - share) + picked(tree, left + 1, is_caught, share)
+  best_set(tree, left, is_caught, rules - share) + best_set(tree, left + 1, is_caught, share)
 }
 
-spec fn picked_for(tree: ScoredTree, tasks: [Task]) -> [Placed] {
+spec fn best_sets_for(tree: ScoredTree, tasks: [Task]) -> [Placed] {
   last = tasks.last() else return []
-  picked_for(tree, tasks[..tasks.size - 1]) + picked(tree, last.at, last.is_caught, last.rules)
+  best_sets_for(tree, tasks[..tasks.size - 1]) + best_set(tree, last.at, last.is_caught, last.rules)
 }
 
 // How many branches a task will visit.

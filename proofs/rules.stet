@@ -1,0 +1,169 @@
+// The rules' prefixes do to the keys what their branches do to the positions.
+
+part of prefixes
+
+// Whether each rule has the prefix and the sort of the placed one at the same position.
+spec fn spell<Symbol: Equal + Owned>(
+  sorted: [Entry<Symbol>],
+  placed: [Placed],
+  rules: [Rule<Symbol>],
+) -> Bool {
+  rules.size == placed.size and every at, rule in placed {
+    rules[at].sort == rule.sort and is_prefix_at(sorted, rule.branch, rules[at].prefix)
+  }
+}
+
+spec fn is_prefix_at<Symbol: Equal + Owned>(
+  sorted: [Entry<Symbol>],
+  branch: Branch,
+  prefix: [Symbol],
+) -> Bool {
+  describes(sorted, branch)
+    and branch.start < branch.end <= sorted.size
+    and prefix.size == branch.depth
+    and catches(prefix, sorted[branch.start].key)
+}
+
+proof fn node_catches_its_keys<Symbol: Equal + Owned>(
+  sorted: [Entry<Symbol>],
+  branch: Branch,
+  prefix: [Symbol],
+) {
+  require is_prefix_at(sorted, branch, prefix), branch.is_node()
+  claim catches_just(sorted, prefix, branch.start, branch.end)
+
+  prove prefix == sorted[branch.start].key[..branch.depth]
+  prove every i in 0..sorted.size {
+    if catches(prefix, sorted[i].key) { branch.start <= i < branch.end }
+  } by {
+    stays_inside(sorted, branch, prefix, branch.start, i)
+  }
+}
+
+proof fn pair_is_in_order<Symbol: Ordered + Owned>(
+  sorted: [Entry<Symbol>],
+  placed: [Placed],
+  filter: Filter,
+  rules: [Rule<Symbol>],
+  i: Int,
+  j: Int,
+) {
+  require is_in_key_order(sorted), spell(sorted, placed, rules), are_nested(placed, filter)
+  require 0 <= i < j < rules.size
+  claim if lies_inside(rules[i], rules[j]) {
+    not (filter.kind == :final and rules[j].sort == :exception)
+  } else {
+    rules[i].prefix < rules[j].prefix and not catches(rules[i].prefix, rules[j].prefix)
+  }
+
+  first = placed[i].branch
+  second = placed[j].branch
+  node_catches_its_keys(sorted, first, rules[i].prefix)
+  node_catches_its_keys(sorted, second, rules[j].prefix)
+  if first.end <= second.start {
+    order_follows_keys(
+      rules[i].prefix,
+      rules[j].prefix,
+      sorted[first.start].key,
+      sorted[second.start].key,
+    )
+  } else {
+    matches_nest(rules[i].prefix, rules[j].prefix, sorted[first.start].key)
+  }
+}
+
+proof fn rules_fit<Symbol: Ordered + Owned>(
+  sorted: [Entry<Symbol>],
+  placed: [Placed],
+  filter: Filter,
+  rules: [Rule<Symbol>],
+) {
+  require is_in_key_order(sorted), spell(sorted, placed, rules), are_nested(placed, filter)
+  claim fits(rules, filter), are_in_match_order(rules)
+
+  prove every j in 0..rules.size {
+    every i in 0..j {
+      if lies_inside(rules[i], rules[j]) {
+        not (filter.kind == :final and rules[j].sort == :exception)
+      } else {
+        rules[i].prefix < rules[j].prefix and not catches(rules[i].prefix, rules[j].prefix)
+      }
+    }
+  } by {
+    pair_is_in_order(sorted, placed, filter, rules, i, j)
+  }
+}
+
+proof fn rules_are_right<Symbol: Ordered + Owned>(
+  sorted: [Entry<Symbol>],
+  placed: [Placed],
+  filter: Filter,
+  rules: [Rule<Symbol>],
+) {
+  require is_in_key_order(sorted), spell(sorted, placed, rules), are_nested(placed, filter)
+  claim fits(rules, filter), are_in_match_order(rules)
+  claim every at, entry in sorted {
+    is_caught_under(entry.key, rules) == verdict(placed, at, false)
+  }
+
+  rules_fit(sorted, placed, filter, rules)
+  prove every at, rule in placed {
+    catches_just(sorted, rules[at].prefix, rule.branch.start, rule.branch.end)
+  } by {
+    node_catches_its_keys(sorted, rule.branch, rules[at].prefix)
+  }
+
+  prove every at, entry in sorted {
+    is_caught_under(entry.key, rules) == verdict(placed, at, false)
+  } by {
+    if placed.find_where(rule => covers(rule, at)) is some(first) {
+      first_match_decides(rules, entry.key, first)
+    }
+  }
+}
+
+// A list of prefixes means the same as the catching rules that have them.
+spec fn are_catching<Symbol: Equal + Owned>(
+  prefixes: [List<Symbol>],
+  rules: [Rule<Symbol>],
+) -> Bool {
+  rules.size == prefixes.size
+    and every at, rule in rules { rule.sort == :catching and rule.prefix == prefixes[at] }
+}
+
+proof fn catching_rules_agree<Symbol: Equal + Owned>(
+  prefixes: [List<Symbol>],
+  rules: [Rule<Symbol>],
+  key: [Symbol],
+) {
+  require are_catching(prefixes, rules)
+  claim is_caught_under(key, rules) == is_caught(key, prefixes)
+
+  at = decider(rules, key, rules.size)
+  prove if at >= 0 {
+    decides(rules[at], key, rules) and catches(prefixes[at], key)
+  }
+}
+
+proof fn prefixes_are_rules<Symbol: Ordered + Owned>(
+  entries: [Entry<Symbol>],
+  prefixes: [List<Symbol>],
+  rules: [Rule<Symbol>],
+) {
+  require are_catching(prefixes, rules)
+  claim every entry in entries {
+    is_caught_under(entry.key, rules) == is_caught(entry.key, prefixes)
+  } by {
+    catching_rules_agree(prefixes, rules, entry.key)
+  }
+}
+
+proof fn separate_prefixes_fit<Symbol: Ordered + Owned>(
+  prefixes: [List<Symbol>],
+  rules: [Rule<Symbol>],
+  filter: Filter,
+) {
+  require are_catching(prefixes, rules), are_sorted_and_separate(prefixes)
+  require filter.least_length == 0 or rules.size == 0
+  claim fits(rules, filter), are_in_match_order(rules)
+}
