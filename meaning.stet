@@ -169,3 +169,36 @@ pub spec fn are_in_match_order<Symbol: Ordered + Owned>(rules: [Rule<Symbol>]) -
     }
   }
 }
+
+pub spec fn spares_protected_under<Symbol: Equal + Owned>(
+  entries: [Entry<Symbol>],
+  rules: [Rule<Symbol>],
+) -> Bool {
+  every entry in entries {
+    if entry.role is :protected { not is_caught_under(entry.key, rules) }
+  }
+}
+
+pub spec fn is_allowed<Symbol: Equal + Owned>(
+  entries: [Entry<Symbol>],
+  filter: Filter,
+  budget: Int,
+  rules: [Rule<Symbol>],
+) -> Bool {
+  rules.size <= budget and fits(rules, filter) and spares_protected_under(entries, rules)
+}
+
+pub spec fn cost_under<Symbol: Equal + Owned>(
+  entries: [Entry<Symbol>],
+  rules: [Rule<Symbol>],
+) -> Int {
+  entries.sum(entry => match entry.role {
+    :wanted(weight) => if is_caught_under(entry.key, rules) { 0 } else { weight }
+    :unwanted(weight) => if is_caught_under(entry.key, rules) { weight } else { 0 }
+    :protected => 0
+  })
+}
+
+pub spec fn exceptions_in<Symbol: Owned>(rules: [Rule<Symbol>]) -> [Rule<Symbol>] {
+  rules.filter(rule => rule.sort == :exception)
+}

@@ -5,11 +5,14 @@
 // they wouldn't. A branch either shares its budget between its halves, or spends a rule to reverse
 // the verdict and shares what's left.
 
-part proofs/nesting, proofs/nested
+part proofs/floor, proofs/nesting, proofs/nested
 
-import ./branches { Branch, is_linked, is_tree }
-import ./entries { Role }
-import ./filters { Budget, Filter, Sort }
+import ./branches { Branch, are_halves, describes, is_linked, is_tree, stays_inside }
+import ./entries { Entry, Role, catches }
+import ./filters { Budget, Filter, Rule, Sort }
+import ./meaning {
+  change_has_a_rule, decider, exceptions_in, fits, is_caught_under, rule_has_the_last_word,
+}
 import ./scores {
   Offer, Split, Table, best_score, best_share, best_split, joined, no_share_is_better,
   offered_score, price, room_in, ruled_out, score_at, table_never_rises, with_offer,

@@ -3,7 +3,13 @@
 
 pub module
 
-part proofs/attained, proofs/budgets, proofs/longest, proofs/optimal, proofs/order, proofs/rules
+part proofs/attained
+part proofs/budgets
+part proofs/costs
+part proofs/longest
+part proofs/optimal
+part proofs/order
+part proofs/rules
 
 import ./branches { Branch, branches_of, describes, stays_inside }
 import ./budget { are_apart, beats_its_parts, best, best_plan, ended_by }
@@ -11,14 +17,18 @@ import ./candidates { Candidate, are_candidates, are_in_order, candidates_of, is
 import ./entries { catches, gain_of, in_key_order, is_in_key_order, total_gain }
 import ./filters
 import ./meaning {
-  are_in_match_order, decider, first_match_decides, matches_nest, decides, fits, is_caught_under,
-  is_missed_under, is_wrongly_caught_under, lies_inside, are_sorted_and_separate, cost_of,
-  is_attainable, is_caught, is_longest, is_missed, is_needed, is_wrongly_caught, spares_protected,
-  total_wanted, would_lose_a_key,
+  are_in_match_order, cost_under, exceptions_in, is_allowed, spares_protected_under, decider,
+  first_match_decides, matches_nest, decides, fits, is_caught_under, is_missed_under,
+  is_wrongly_caught_under, lies_inside, are_sorted_and_separate, cost_of, is_attainable, is_caught,
+  is_longest, is_missed, is_needed, is_wrongly_caught, spares_protected, total_wanted,
+  would_lose_a_key,
 }
 import ./mistakes { catch_the_same, is_covered, mistakes_of, mistakes_under }
-import ./nesting { Placed, ScoredTree, are_nested, covers, best_set, best_set_is_nested, verdict }
-import ./scores { Table, score_at, unit }
+import ./nesting {
+  Placed, ScoredTree, are_nested, are_verdicts, is_tree_of, priced, root_is_a_floor, covers,
+  best_set, best_set_is_nested, verdict,
+}
+import ./scores { Table, ruled_out, score_at, unit }
 import ./tree { Node, catches_just, is_complete, is_deepest, is_exact, nodes_of }
 
 // A key and its role: `Entry { key: [4, 1, 5], role: :wanted(20) }`.
@@ -311,6 +321,18 @@ pub fn choose_for<Symbol: Ordered + Key + Copy + Owned>(
         == listed.filter(entry => is_wrongly_caught_under(entry, result.rules))
   }
 
+  // No allowed set is cheaper, at the limit or at any smaller budget.
+  claim if succeeds { result.cost == result.cost_at(limit) }
+  claim if succeeds {
+    every budget in 0..limit + 1 {
+      every others: List<Rule<Symbol>> {
+        if is_allowed(entries, filter, budget, others) {
+          result.cost_at(budget) <= cost_under(entries, others)
+        }
+      }
+    }
+  }
+
   // The filter makes no difference here, and the prefixes have to be those of `choose`, which
   // breaks ties in its own way.
   if entries.is_empty() or filter == Filter { kind: :no_exceptions } {
@@ -320,6 +342,17 @@ pub fn choose_for<Symbol: Ordered + Key + Copy + Owned>(
       prove if entries.is_empty() { choice.cost_at(0) == 0 and rules.size == 0 }
       prefixes_are_rules(listed, choice.prefixes, rules)
       separate_prefixes_fit(choice.prefixes, rules, filter)
+      prove every budget in 0..limit + 1 {
+        every others: List<Rule<Symbol>> {
+          if is_allowed(entries, filter, budget, others) {
+            choice.cost_at(budget) <= cost_under(entries, others)
+          }
+        }
+      } by {
+        if entries.size > 0 {
+          catching_rules_cost_the_same(entries, others.map(rule => rule.prefix), others)
+        }
+      }
     }
 
     return FilterChoice {
@@ -340,6 +373,16 @@ pub fn choose_for<Symbol: Ordered + Key + Copy + Owned>(
   proof best_set_is_nested(tree, 0, false, costs.size - 1)
   rules = rules_of(sorted, placed)
   proof rules_are_right(sorted, placed, filter, rules)
+  prove every budget in 0..limit + 1 {
+    every others: List<Rule<Symbol>> {
+      if is_allowed(entries, filter, budget, others) {
+        score_at(tree.table(), budget) / unit <= cost_under(entries, others)
+      }
+    }
+  } by {
+    no_set_scores_less(entries, sorted, tree, others, budget)
+  }
+
   mistakes = mistakes_under(sorted, placed, rules)
   FilterChoice {
     rules,

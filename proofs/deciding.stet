@@ -55,3 +55,50 @@ internal proof fn matches_nest<Symbol: Ordered + Owned>(a: [Symbol], b: [Symbol]
   require catches(a, key), catches(b, key)
   claim if a.size <= b.size { catches(a, b) } else { catches(b, a) and not (a < b) }
 }
+
+// If the rules with fewer than `length` symbols would decide a key another way, a longer one does.
+internal proof fn change_has_a_rule<Symbol: Equal + Owned>(
+  rules: [Rule<Symbol>],
+  key: [Symbol],
+  length: Int,
+) {
+  require 0 <= length <= key.size + 1
+  require is_caught_under(key, rules) != (length > 0 and is_caught_under(key[..length - 1], rules))
+  require every j in 0..rules.size {
+    every i in 0..j { rules[i].prefix != rules[j].prefix }
+  }
+
+  spec at = decider(rules, key, rules.size)
+  claim at >= 0
+    and rules[at].prefix.size >= length
+    and (rules[at].sort == :catching) == is_caught_under(key, rules)
+
+  if length > 0 {
+    prove every rule in rules {
+      catches(rule.prefix, key[..length - 1])
+        == (catches(rule.prefix, key) and rule.prefix.size < length)
+    }
+  }
+
+  prove at >= 0 and decides(rules[at], key, rules)
+  prove every i in 0..rules.size {
+    if decides(rules[i], key, rules) { i == at }
+  }
+}
+
+// Nothing can reverse a catching rule if there are no exceptions, or an exception that's final.
+internal proof fn rule_has_the_last_word<Symbol: Equal + Owned>(
+  rules: [Rule<Symbol>],
+  filter: Filter,
+  at: Int,
+  key: [Symbol],
+) {
+  require fits(rules, filter), 0 <= at < rules.size, catches(rules[at].prefix, key)
+  require filter.kind == :no_exceptions or (filter.kind == :final and rules[at].sort == :exception)
+  claim is_caught_under(key, rules) == (rules[at].sort == :catching)
+
+  prove decides(rules[decider(rules, key, rules.size)], key, rules)
+  prove every i in 0..rules.size {
+    if decides(rules[i], key, rules) { i == at or lies_inside(rules[i], rules[at]) }
+  }
+}

@@ -116,6 +116,24 @@ proof fn reads_its_table(tree: ScoredTree, at: Int, is_caught: Bool, rules: Int)
     }
 }
 
+proof fn reads_its_halves(tree: ScoredTree, at: Int, is_caught: Bool, rules: Int) {
+  require 0 <= at < tree.branches.size
+
+  spec branch = tree.branches[at]
+  spec share = share_at(tree, at, is_caught, rules)
+  claim is_linked(tree.branches, at, tree.roles.size)
+  claim unruled(tree, at, is_caught, rules)
+    == if branch.is_leaf() {
+      price(tree.roles[branch.start], is_caught)
+    } else {
+      min(
+        best(tree, branch.left, is_caught, rules - share)
+          + best(tree, branch.left + 1, is_caught, share),
+        ruled_out,
+      )
+    }
+}
+
 // The offer that's taken at a branch, if any.
 spec fn taken(tree: ScoredTree, at: Int, is_caught: Bool, rules: Int) -> Offer? {
   require 0 <= at < tree.branches.size
