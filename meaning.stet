@@ -202,3 +202,46 @@ pub spec fn cost_under<Symbol: Equal + Owned>(
 pub spec fn exceptions_in<Symbol: Owned>(rules: [Rule<Symbol>]) -> [Rule<Symbol>] {
   rules.filter(rule => rule.sort == :exception)
 }
+
+// Whether some allowed set has this cost.
+pub spec fn is_attainable_for<Symbol: Equal + Owned>(
+  entries: [Entry<Symbol>],
+  filter: Filter,
+  budget: Int,
+  cost: Int,
+) -> Bool {
+  opaque
+
+  any rules: List<Rule<Symbol>> {
+    is_allowed(entries, filter, budget, rules) and cost_under(entries, rules) == cost
+  }
+}
+
+pub spec fn is_least_cost<Symbol: Equal + Owned>(
+  entries: [Entry<Symbol>],
+  filter: Filter,
+  budget: Int,
+  cost: Int,
+) -> Bool {
+  opaque
+
+  is_attainable_for(entries, filter, budget, cost) and every others: List<Rule<Symbol>> {
+    if is_allowed(entries, filter, budget, others) { cost <= cost_under(entries, others) }
+  }
+}
+
+// Whether no allowed set that's as small and as cheap has fewer exceptions.
+pub spec fn has_fewest_exceptions<Symbol: Equal + Owned>(
+  entries: [Entry<Symbol>],
+  filter: Filter,
+  rules: [Rule<Symbol>],
+) -> Bool {
+  opaque
+
+  every others: List<Rule<Symbol>> {
+    if is_allowed(entries, filter, rules.size, others)
+        and cost_under(entries, others) <= cost_under(entries, rules) {
+      exceptions_in(rules).size <= exceptions_in(others).size
+    }
+  }
+}

@@ -5,6 +5,7 @@ pub module
 
 part proofs/attained
 part proofs/budgets
+part proofs/catching
 part proofs/costs
 part proofs/longest
 part proofs/optimal
@@ -17,16 +18,16 @@ import ./candidates { Candidate, are_candidates, are_in_order, candidates_of, is
 import ./entries { catches, gain_of, in_key_order, is_in_key_order, total_gain }
 import ./filters
 import ./meaning {
-  are_in_match_order, cost_under, exceptions_in, is_allowed, spares_protected_under, decider,
-  first_match_decides, matches_nest, decides, fits, is_caught_under, is_missed_under,
-  is_wrongly_caught_under, lies_inside, are_sorted_and_separate, cost_of, is_attainable, is_caught,
-  is_longest, is_missed, is_needed, is_wrongly_caught, spares_protected, total_wanted,
-  would_lose_a_key,
+  are_in_match_order, has_fewest_exceptions, is_attainable_for, is_least_cost, cost_under,
+  exceptions_in, is_allowed, spares_protected_under, decider, first_match_decides, matches_nest,
+  decides, fits, is_caught_under, is_missed_under, is_wrongly_caught_under, lies_inside,
+  are_sorted_and_separate, cost_of, is_attainable, is_caught, is_longest, is_missed, is_needed,
+  is_wrongly_caught, spares_protected, total_wanted, would_lose_a_key,
 }
 import ./mistakes { catch_the_same, is_covered, mistakes_of, mistakes_under }
 import ./nesting {
-  Placed, ScoredTree, are_nested, are_verdicts, is_tree_of, priced, root_is_a_floor, covers,
-  best_set, best_set_is_nested, verdict,
+  Placed, ScoredTree, are_nested, are_verdicts, fees_of, root_scores, is_tree_of, priced,
+  root_is_a_floor, covers, best_set, best_set_is_nested, verdict,
 }
 import ./scores { Table, ruled_out, score_at, unit }
 import ./tree { Node, catches_just, is_complete, is_deepest, is_exact, nodes_of }
@@ -308,10 +309,11 @@ pub fn choose_for<Symbol: Ordered + Key + Copy + Owned>(
 ) -> FilterChoice<Symbol> fails TooHeavy {
   claim terminates
   claim fails == (total_wanted(entries) > Int.max_value())
-  claim if succeeds { result.limit == limit and result.rules.size <= limit }
   claim if succeeds {
-    fits(result.rules, filter) and are_in_match_order(result.rules)
+    result.limit == limit and is_allowed(entries, filter, limit, result.rules)
   }
+
+  claim if succeeds { result.cost == cost_under(entries, result.rules) }
 
   // The mistakes are in dictionary order, and entries that share a key stay in the caller's.
   spec listed = in_key_order(entries)
@@ -321,17 +323,24 @@ pub fn choose_for<Symbol: Ordered + Key + Copy + Owned>(
         == listed.filter(entry => is_wrongly_caught_under(entry, result.rules))
   }
 
-  // No allowed set is cheaper, at the limit or at any smaller budget.
+  claim if succeeds {
+    result.cost == (result.missed + result.wrongly_caught).sum(entry => entry.weight())
+  }
+
+  // No allowed set is cheaper, at the limit or at any smaller budget, and each cost can be had.
   claim if succeeds { result.cost == result.cost_at(limit) }
   claim if succeeds {
     every budget in 0..limit + 1 {
-      every others: List<Rule<Symbol>> {
-        if is_allowed(entries, filter, budget, others) {
-          result.cost_at(budget) <= cost_under(entries, others)
-        }
-      }
+      is_least_cost(entries, filter, budget, result.cost_at(budget))
     }
   }
+
+  // Every smaller set is worse, and so is any of the same size that has fewer exceptions.
+  claim if succeeds {
+    every budget in 0..result.rules.size { result.cost < result.cost_at(budget) }
+  }
+
+  claim if succeeds { has_fewest_exceptions(entries, filter, result.rules) }
 
   // The filter makes no difference here, and the prefixes have to be those of `choose`, which
   // breaks ties in its own way.
@@ -341,17 +350,12 @@ pub fn choose_for<Symbol: Ordered + Key + Copy + Owned>(
     proof {
       prove if entries.is_empty() { choice.cost_at(0) == 0 and rules.size == 0 }
       prefixes_are_rules(listed, choice.prefixes, rules)
-      separate_prefixes_fit(choice.prefixes, rules, filter)
+      catching_rules_cost_the_same(entries, choice.prefixes, rules)
+      separate_prefixes_fit(entries, choice.prefixes, rules, filter)
       prove every budget in 0..limit + 1 {
-        every others: List<Rule<Symbol>> {
-          if is_allowed(entries, filter, budget, others) {
-            choice.cost_at(budget) <= cost_under(entries, others)
-          }
-        }
+        is_least_cost(entries, filter, budget, choice.cost_at(budget))
       } by {
-        if entries.size > 0 {
-          catching_rules_cost_the_same(entries, others.map(rule => rule.prefix), others)
-        }
+        prefixes_cost_the_least(entries, filter, budget, choice.cost_at(budget))
       }
     }
 
@@ -372,15 +376,15 @@ pub fn choose_for<Symbol: Ordered + Key + Copy + Owned>(
   placed = tree.placed(costs.size - 1)
   proof best_set_is_nested(tree, 0, false, costs.size - 1)
   rules = rules_of(sorted, placed)
-  proof rules_are_right(sorted, placed, filter, rules)
-  prove every budget in 0..limit + 1 {
-    every others: List<Rule<Symbol>> {
-      if is_allowed(entries, filter, budget, others) {
-        score_at(tree.table(), budget) / unit <= cost_under(entries, others)
-      }
+  proof {
+    rules_are_right(sorted, placed, filter, rules)
+    best_set_is_real(entries, sorted, tree, costs.size - 1, rules)
+    mistakes_under_add_up(entries, sorted, rules)
+    prove every budget in 0..limit + 1 {
+      is_least_cost(entries, filter, budget, score_at(tree.table(), budget) / unit)
+    } by {
+      score_has_the_least_cost(entries, sorted, tree, budget)
     }
-  } by {
-    no_set_scores_less(entries, sorted, tree, others, budget)
   }
 
   mistakes = mistakes_under(sorted, placed, rules)
@@ -415,7 +419,7 @@ fn useful_costs(table: Table) -> List<Int> {
     result[min(budget, result.size - 1)] == score_at(table, budget) / unit
   }
 
-  claim result.size == 1 or result[result.size - 1] != result[result.size - 2]
+  claim every at in 0..result.size - 1 { result[result.size - 1] < result[at] }
 
   var costs = List.filled_by(table.most() + 1, rules => Int(table.at(rules) / unit))
   while costs.size > 1 and costs[costs.size - 2] == costs[costs.size - 1] {

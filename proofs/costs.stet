@@ -39,15 +39,86 @@ proof fn no_set_scores_less<Symbol: Equal + Owned>(
   price_is_the_cost(tree, sorted, rules, caught, sorted.size)
 }
 
-// Rules that all catch are no better than their prefixes.
-proof fn catching_rules_cost_the_same<Symbol: Ordered + Owned>(
+proof fn no_rules_miss_all<Symbol: Equal + Owned>(
   entries: [Entry<Symbol>],
-  prefixes: [List<Symbol>],
+  filter: Filter,
   rules: [Rule<Symbol>],
 ) {
-  require are_catching(prefixes, rules)
-  claim cost_under(entries, rules) == cost_of(entries, prefixes)
-  claim spares_protected_under(entries, rules) == spares_protected(entries, prefixes)
+  require rules.size == 0
+  claim is_allowed(entries, filter, 0, rules), cost_under(entries, rules) == total_wanted(entries)
 
-  prefixes_are_rules(entries, prefixes, rules)
+  prove every entry in entries { not is_caught_under(entry.key, rules) }
+}
+
+proof fn best_set_is_real<Symbol: Ordered + Owned>(
+  entries: [Entry<Symbol>],
+  sorted: [Entry<Symbol>],
+  tree: ScoredTree,
+  budget: Int,
+  rules: [Rule<Symbol>],
+) {
+  require is_permutation(sorted, entries), is_in_key_order(sorted), is_tree_of(tree, sorted)
+  require total_wanted(entries) <= Int.max_value(), 0 <= budget <= tree.limit
+  require spell(sorted, best_set(tree, 0, false, budget), rules)
+  claim is_allowed(entries, tree.filter, budget, rules),
+    has_fewest_exceptions(entries, tree.filter, rules)
+  claim score_at(tree.table(), budget) / unit == cost_under(entries, rules)
+
+  // The score is no worse than that of no rules, so it isn't one that's ruled out.
+  no_rules_miss_all(entries, tree.filter, rules[..0])
+  no_set_scores_less(entries, sorted, tree, rules[..0], budget)
+
+  placed = best_set(tree, 0, false, budget)
+  caught = sorted.map(entry => is_caught_under(entry.key, rules))
+  best_set_is_nested(tree, 0, false, budget)
+  rules_are_right(sorted, placed, tree.filter, rules)
+  root_scores(tree, caught, budget)
+  price_is_the_cost(tree, sorted, rules, caught, sorted.size)
+  prove exceptions_in(rules).size == fees_of(placed)
+  prove every others: List<Rule<Symbol>> {
+    if is_allowed(entries, tree.filter, rules.size, others) {
+      score_at(tree.table(), budget)
+        <= unit * cost_under(entries, others) + exceptions_in(others).size
+    }
+  } by {
+    no_set_scores_less(entries, sorted, tree, others, budget)
+  }
+}
+
+proof fn score_has_the_least_cost<Symbol: Ordered + Copy + Owned>(
+  entries: [Entry<Symbol>],
+  sorted: [Entry<Symbol>],
+  tree: ScoredTree,
+  budget: Int,
+) {
+  require is_permutation(sorted, entries), is_in_key_order(sorted), is_tree_of(tree, sorted)
+  require total_wanted(entries) <= Int.max_value(), 0 <= budget <= tree.limit
+  require sorted.size <= Size.max_items()
+  claim is_least_cost(entries, tree.filter, budget, score_at(tree.table(), budget) / unit)
+
+  useful = min(budget, tree.table().most())
+  best_set_is_nested(tree, 0, false, useful)
+  rules = rules_of(sorted, best_set(tree, 0, false, useful))
+  best_set_is_real(entries, sorted, tree, useful, rules)
+  prove is_attainable_for(entries, tree.filter, budget, score_at(tree.table(), budget) / unit)
+  prove every others: List<Rule<Symbol>> {
+    if is_allowed(entries, tree.filter, budget, others) {
+      score_at(tree.table(), budget) / unit <= cost_under(entries, others)
+    }
+  } by {
+    no_set_scores_less(entries, sorted, tree, others, budget)
+  }
+}
+
+proof fn mistakes_under_add_up<Symbol: Equal + Owned>(
+  entries: [Entry<Symbol>],
+  sorted: [Entry<Symbol>],
+  rules: [Rule<Symbol>],
+) {
+  require is_permutation(sorted, entries)
+  claim cost_under(entries, rules)
+    == sorted.filter(entry => is_missed_under(entry, rules)).sum(entry => entry.weight())
+      + sorted.filter(entry => is_wrongly_caught_under(entry, rules)).sum(entry => entry.weight())
+
+  prove cost_under(entries, rules) == cost_under(sorted, rules)
 }

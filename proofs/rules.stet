@@ -121,49 +121,3 @@ proof fn rules_are_right<Symbol: Ordered + Owned>(
     }
   }
 }
-
-// A list of prefixes means the same as the catching rules that have them.
-spec fn are_catching<Symbol: Equal + Owned>(
-  prefixes: [List<Symbol>],
-  rules: [Rule<Symbol>],
-) -> Bool {
-  rules.size == prefixes.size
-    and every at, rule in rules { rule.sort == :catching and rule.prefix == prefixes[at] }
-}
-
-proof fn catching_rules_agree<Symbol: Equal + Owned>(
-  prefixes: [List<Symbol>],
-  rules: [Rule<Symbol>],
-  key: [Symbol],
-) {
-  require are_catching(prefixes, rules)
-  claim is_caught_under(key, rules) == is_caught(key, prefixes)
-
-  at = decider(rules, key, rules.size)
-  prove if at >= 0 {
-    decides(rules[at], key, rules) and catches(prefixes[at], key)
-  }
-}
-
-proof fn prefixes_are_rules<Symbol: Ordered + Owned>(
-  entries: [Entry<Symbol>],
-  prefixes: [List<Symbol>],
-  rules: [Rule<Symbol>],
-) {
-  require are_catching(prefixes, rules)
-  claim every entry in entries {
-    is_caught_under(entry.key, rules) == is_caught(entry.key, prefixes)
-  } by {
-    catching_rules_agree(prefixes, rules, entry.key)
-  }
-}
-
-proof fn separate_prefixes_fit<Symbol: Ordered + Owned>(
-  prefixes: [List<Symbol>],
-  rules: [Rule<Symbol>],
-  filter: Filter,
-) {
-  require are_catching(prefixes, rules), are_sorted_and_separate(prefixes)
-  require filter.least_length == 0 or rules.size == 0
-  claim fits(rules, filter), are_in_match_order(rules)
-}
