@@ -4,7 +4,7 @@
 part proofs/deciding
 
 import ./entries { Entry, catches }
-import ./filters { Filter, Rule }
+import ./filters { Filter, Rule, Sort }
 
 pub spec fn is_caught<Symbol: Exact + Equal>(key: [Symbol], prefixes: [List<Symbol>]) -> Bool {
   any prefix in prefixes { catches(prefix, key) }
@@ -243,5 +243,40 @@ pub spec fn has_fewest_exceptions<Symbol: Equal + Owned>(
         and cost_under(entries, others) <= cost_under(entries, rules) {
       exceptions_in(rules).size <= exceptions_in(others).size
     }
+  }
+}
+
+// Whether the entry is one that a rule of this sort is there for.
+pub spec fn is_served_by<Symbol: Owned>(entry: Entry<Symbol>, sort: Sort) -> Bool {
+  match sort {
+    :catching => is_needed(entry)
+    :exception => entry.role is :protected or (entry.role is :unwanted(weight) and weight > 0)
+  }
+}
+
+// Whether the rule decides such a key, and would let go of it with this symbol added.
+pub spec fn would_let_go<Symbol: Equal + Owned>(
+  entries: [Entry<Symbol>],
+  rules: [Rule<Symbol>],
+  rule: Rule<Symbol>,
+  symbol: Symbol,
+) -> Bool {
+  opaque
+
+  any entry in entries {
+    is_served_by(entry, rule.sort)
+      and decides(rule, entry.key, rules)
+      and not catches(rule.prefix + [symbol], entry.key)
+  }
+}
+
+pub spec fn are_longest<Symbol: Equal + Owned>(
+  entries: [Entry<Symbol>],
+  rules: [Rule<Symbol>],
+) -> Bool {
+  opaque
+
+  every rule in rules {
+    every symbol: Symbol { would_let_go(entries, rules, rule, symbol) }
   }
 }

@@ -5,7 +5,7 @@
 // they wouldn't. A branch either shares its budget between its halves, or spends a rule to reverse
 // the verdict and shares what's left.
 
-part proofs/floor, proofs/scored, proofs/nesting, proofs/nested
+part proofs/floor, proofs/scored, proofs/tight, proofs/nesting, proofs/nested
 
 import ./branches { Branch, are_halves, describes, is_linked, is_tree, stays_inside }
 import ./entries { Entry, Role, catches }

@@ -18,16 +18,18 @@ import ./candidates { Candidate, are_candidates, are_in_order, candidates_of, is
 import ./entries { catches, gain_of, in_key_order, is_in_key_order, total_gain }
 import ./filters
 import ./meaning {
-  are_in_match_order, has_fewest_exceptions, is_attainable_for, is_least_cost, cost_under,
-  exceptions_in, is_allowed, spares_protected_under, decider, first_match_decides, matches_nest,
-  decides, fits, is_caught_under, is_missed_under, is_wrongly_caught_under, lies_inside,
-  are_sorted_and_separate, cost_of, is_attainable, is_caught, is_longest, is_missed, is_needed,
-  is_wrongly_caught, spares_protected, total_wanted, would_lose_a_key,
+  are_in_match_order, are_longest, is_served_by, would_let_go, has_fewest_exceptions,
+  is_attainable_for, is_least_cost, cost_under, exceptions_in, is_allowed, spares_protected_under,
+  decider, first_match_decides, matches_nest, decides, fits, is_caught_under, is_missed_under,
+  is_wrongly_caught_under, lies_inside, are_sorted_and_separate, cost_of, is_attainable, is_caught,
+  is_longest, is_missed, is_needed, is_wrongly_caught, spares_protected, total_wanted,
+  would_lose_a_key,
 }
 import ./mistakes { catch_the_same, is_covered, mistakes_of, mistakes_under }
 import ./nesting {
-  Placed, ScoredTree, are_nested, are_verdicts, fees_of, root_scores, is_tree_of, priced,
-  root_is_a_floor, covers, best_set, best_set_is_nested, verdict,
+  Placed, ScoredTree, are_nested, are_verdicts, best_set_is_tight, is_lost, prefix_is_one_longer,
+  fees_of, root_scores, is_tree_of, priced, root_is_a_floor, covers, best_set, best_set_is_nested,
+  verdict,
 }
 import ./scores { Table, ruled_out, score_at, unit }
 import ./tree { Node, catches_just, is_complete, is_deepest, is_exact, nodes_of }
@@ -342,6 +344,9 @@ pub fn choose_for<Symbol: Ordered + Key + Copy + Owned>(
 
   claim if succeeds { has_fewest_exceptions(entries, filter, result.rules) }
 
+  // No rule could be made longer without letting go of a key that it's there for.
+  claim if succeeds { are_longest(entries, result.rules) }
+
   // The filter makes no difference here, and the prefixes have to be those of `choose`, which
   // breaks ties in its own way.
   if entries.is_empty() or filter == Filter { kind: :no_exceptions } {
@@ -351,6 +356,7 @@ pub fn choose_for<Symbol: Ordered + Key + Copy + Owned>(
       prove if entries.is_empty() { choice.cost_at(0) == 0 and rules.size == 0 }
       prefixes_are_rules(listed, choice.prefixes, rules)
       catching_rules_cost_the_same(entries, choice.prefixes, rules)
+      separate_prefixes_are_longest(entries, choice.prefixes, rules)
       separate_prefixes_fit(entries, choice.prefixes, rules, filter)
       prove every budget in 0..limit + 1 {
         is_least_cost(entries, filter, budget, choice.cost_at(budget))
@@ -379,6 +385,7 @@ pub fn choose_for<Symbol: Ordered + Key + Copy + Owned>(
   proof {
     rules_are_right(sorted, placed, filter, rules)
     best_set_is_real(entries, sorted, tree, costs.size - 1, rules)
+    rules_are_longest(entries, sorted, tree, costs.size - 1, rules)
     mistakes_under_add_up(entries, sorted, rules)
     prove every budget in 0..limit + 1 {
       is_least_cost(entries, filter, budget, score_at(tree.table(), budget) / unit)

@@ -113,3 +113,30 @@ proof fn prefixes_cost_the_least<Symbol: Equal + Owned>(
     }
   }
 }
+
+// No prefix starts with another, so each decides all the keys that it catches.
+proof fn separate_prefixes_are_longest<Symbol: Ordered + Owned>(
+  entries: [Entry<Symbol>],
+  prefixes: [List<Symbol>],
+  rules: [Rule<Symbol>],
+) {
+  require rules.size == prefixes.size,
+    every at, rule in rules { rule.sort == :catching and rule.prefix == prefixes[at] }
+  require are_sorted_and_separate(prefixes),
+    every prefix in prefixes { is_longest(entries, prefix) }
+  claim are_longest(entries, rules)
+
+  prove every at, rule in rules {
+    every symbol: Symbol { would_let_go(entries, rules, rule, symbol) }
+  } by {
+    prove is_longest(entries, prefixes[at])
+    prove would_lose_a_key(entries, prefixes[at], symbol)
+    prove every entry in entries {
+      every i in 0..rules.size {
+        if catches(prefixes[at], entry.key) and catches(prefixes[i], entry.key) { i == at }
+      }
+    } by {
+      matches_nest(prefixes[at], prefixes[i], entry.key)
+    }
+  }
+}

@@ -60,6 +60,30 @@ spec fn used<Symbol: Equal + Owned>(
   rules.count(rule => rule.prefix.size >= length and reaches(sorted, branch, rule.prefix))
 }
 
+proof fn halves_are_apart<Symbol: Equal + Owned>(
+  sorted: [Entry<Symbol>],
+  whole: Branch,
+  left: Branch,
+  right: Branch,
+  prefix: [Symbol],
+) {
+  require are_halves(whole, left, right),
+    describes(sorted, left),
+    whole.end <= sorted.size,
+    prefix.size > whole.depth
+  claim not (reaches(sorted, left, prefix) and reaches(sorted, right, prefix))
+
+  prove every i in left.start..left.end {
+    every j in right.start..right.end {
+      not (catches(prefix, sorted[i].key) and catches(prefix, sorted[j].key))
+    }
+  } by {
+    if catches(prefix, sorted[i].key) and catches(prefix, sorted[j].key) {
+      stays_inside(sorted, left, prefix, i, j)
+    }
+  }
+}
+
 proof fn halves_share_the_rules<Symbol: Equal + Owned>(
   sorted: [Entry<Symbol>],
   whole: Branch,
@@ -76,15 +100,7 @@ proof fn halves_share_the_rules<Symbol: Equal + Owned>(
       not (reaches(sorted, left, rule.prefix) and reaches(sorted, right, rule.prefix))
     }
   } by {
-    prove every i in left.start..left.end {
-      every j in right.start..right.end {
-        not (catches(rule.prefix, sorted[i].key) and catches(rule.prefix, sorted[j].key))
-      }
-    } by {
-      if catches(rule.prefix, sorted[i].key) and catches(rule.prefix, sorted[j].key) {
-        stays_inside(sorted, left, rule.prefix, i, j)
-      }
-    }
+    halves_are_apart(sorted, whole, left, right, rule.prefix)
   }
 
   prove every rule in rules {

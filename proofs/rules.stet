@@ -121,3 +121,56 @@ proof fn rules_are_right<Symbol: Ordered + Owned>(
     }
   }
 }
+
+proof fn longer_rule_lets_go<Symbol: Ordered + Owned>(
+  sorted: [Entry<Symbol>],
+  tree: ScoredTree,
+  budget: Int,
+  rules: [Rule<Symbol>],
+  which: Int,
+  symbol: Symbol,
+) {
+  require is_tree_of(tree, sorted), 0 <= budget <= tree.limit, are_in_match_order(rules)
+  require spell(sorted, best_set(tree, 0, false, budget), rules), 0 <= which < rules.size
+  claim would_let_go(sorted, rules, rules[which], symbol)
+
+  placed = best_set(tree, 0, false, budget)
+  longer = rules[which].prefix + [symbol]
+  kept = sorted.map(entry => catches(longer, entry.key))
+  prefix_is_one_longer(tree, sorted, longer, kept)
+  best_set_is_tight(tree, kept, 0, false, budget, which)
+  best_set_is_nested(tree, 0, false, budget)
+  prove every at, rule in placed {
+    catches_just(sorted, rules[at].prefix, rule.branch.start, rule.branch.end)
+  } by {
+    node_catches_its_keys(sorted, rule.branch, rules[at].prefix)
+  }
+
+  prove every key in placed[which].branch.start..placed[which].branch.end {
+    if is_lost(tree, kept, placed[..which], rules[which].sort == :catching, key) {
+      would_let_go(sorted, rules, rules[which], symbol)
+    }
+  } by {
+    prove every at in 0..which { not covers(placed[..which][at], key) }
+    first_match_decides(rules, sorted[key].key, which)
+    prove is_served_by(sorted[key], rules[which].sort)
+  }
+}
+
+proof fn rules_are_longest<Symbol: Ordered + Owned>(
+  entries: [Entry<Symbol>],
+  sorted: [Entry<Symbol>],
+  tree: ScoredTree,
+  budget: Int,
+  rules: [Rule<Symbol>],
+) {
+  require is_permutation(sorted, entries), is_tree_of(tree, sorted), 0 <= budget <= tree.limit
+  require spell(sorted, best_set(tree, 0, false, budget), rules), are_in_match_order(rules)
+  claim are_longest(entries, rules)
+
+  prove every which, rule in rules {
+    every symbol: Symbol { would_let_go(entries, rules, rule, symbol) }
+  } by {
+    longer_rule_lets_go(sorted, tree, budget, rules, which, symbol)
+  }
+}
