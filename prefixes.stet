@@ -347,6 +347,13 @@ pub fn choose_for<Symbol: Ordered + Key + Copy + Owned>(
   // No rule could be made longer without letting go of a key that it's there for.
   claim if succeeds { are_longest(entries, result.rules) }
 
+  // With no exceptions and no least length, the prefixes and the costs are those of `choose`.
+  claim if succeeds and filter == Filter { kind: :no_exceptions } {
+    plain = choose(entries, limit)
+    result.rules.map(rule => rule.prefix) == plain.prefixes
+      and every budget in 0..limit + 1 { result.cost_at(budget) == plain.cost_at(budget) }
+  }
+
   // The filter makes no difference here, and the prefixes have to be those of `choose`, which
   // breaks ties in its own way.
   if entries.is_empty() or filter == Filter { kind: :no_exceptions } {
@@ -386,7 +393,7 @@ pub fn choose_for<Symbol: Ordered + Key + Copy + Owned>(
     rules_are_right(sorted, placed, filter, rules)
     best_set_is_real(entries, sorted, tree, costs.size - 1, rules)
     rules_are_longest(entries, sorted, tree, costs.size - 1, rules)
-    mistakes_under_add_up(entries, sorted, rules)
+    mistakes_under_add_up(sorted, rules)
     prove every budget in 0..limit + 1 {
       is_least_cost(entries, filter, budget, score_at(tree.table(), budget) / unit)
     } by {

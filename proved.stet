@@ -1,7 +1,8 @@
 // This file is only here for its proofs, and the package's users can't import it.
 //
 // Generic code is proved just for the types that it's called with. So each type of symbol that
-// README.md promises has a function here, which has `choose` and the laws below proved for it.
+// README.md promises has a function here, which has both ways to choose and the laws below
+// proved for it.
 
 // This covers the whole package. It can't go in prefixes.stet, since an importer's release would
 // check it again without the claims that it rests on, and fail.
@@ -12,8 +13,12 @@ part proofs/least, proofs/shuffled
 import ./budget { best_plan }
 import ./candidates { Candidate, are_candidates, are_in_order, candidates_of, is_safe }
 import ./entries { catches, gain_of, in_key_order, is_in_key_order, total_gain }
-import ./meaning { cost_of, is_attainable, spares_protected, total_wanted }
-import ./prefixes { Budget, Entry, choose }
+import ./filters { Rule }
+import ./meaning {
+  cost_of, cost_under, is_allowed, is_attainable, first_match_decides, is_least_cost,
+  spares_protected, total_wanted,
+}
+import ./prefixes { Budget, Entry, Filter, choose, choose_for }
 import ./tree { Node, catches_just, comes_before, is_complete, is_deepest, is_exact, nodes_of }
 
 pub fn with_ints(trial: Trial<Int>) -> Bool { keeps_the_laws(trial) }
@@ -42,6 +47,8 @@ pub data Trial<Symbol: Owned> {
   shuffled: List<Entry<Symbol>>,
   limit: Budget,
   budget: Budget,
+  filter: Filter,
+  key: List<Symbol>,
 }
 
 fn keeps_the_laws<Symbol: Ordered + Key + Copy + Owned>(trial: Trial<Symbol>) -> Bool {
@@ -51,6 +58,10 @@ fn keeps_the_laws<Symbol: Ordered + Key + Copy + Owned>(trial: Trial<Symbol>) ->
     and savings_add_up(trial.entries, trial.limit)
     and order_leaves_the_prefixes(trial.entries, trial.shuffled, trial.limit)
     and order_leaves_the_costs(trial.entries, trial.shuffled, trial.limit, budget)
+    and filter_costs_are_real(trial.entries, trial.shuffled, trial.limit, budget, trial.filter)
+    and (budget == 0 or filter_saving_is_real(trial.entries, trial.limit, budget, trial.filter))
+    and protected_keys_get_through(trial.entries, trial.limit, trial.filter)
+    and first_match_is_the_answer(trial.entries, trial.limit, trial.filter, trial.key)
 }
 
 // The cost that's shown for a smaller budget is what asking with that budget gives.
@@ -167,4 +178,97 @@ fn order_leaves_the_costs<Symbol: Ordered + Key + Copy + Owned>(
   }
 
   first == second
+}
+
+// The cost that's shown for a budget is what asking with that budget and the same filter gives,
+// whatever order the entries are in.
+fn filter_costs_are_real<Symbol: Ordered + Key + Copy + Owned>(
+  entries: [Entry<Symbol>],
+  shuffled: [Entry<Symbol>],
+  limit: Budget,
+  budget: Budget,
+  filter: Filter,
+) -> Bool {
+  require budget <= limit
+  claim if is_permutation(entries, shuffled) and total_wanted(entries) <= Int.max_value() {
+    succeeds and result
+  }
+
+  shown = choose_for(entries, limit, filter).cost_at(budget)
+  asked = choose_for(shuffled, budget, filter)
+  proof if is_permutation(entries, shuffled) {
+    least_costs_agree_for(entries, shuffled, filter, budget, shown, asked.cost_at(budget))
+  }
+
+  shown == asked.cost
+}
+
+fn filter_saving_is_real<Symbol: Ordered + Key + Copy + Owned>(
+  entries: [Entry<Symbol>],
+  limit: Budget,
+  budget: Budget,
+  filter: Filter,
+) -> Bool {
+  require 1 <= budget <= limit
+  claim if total_wanted(entries) <= Int.max_value() { succeeds and result }
+
+  choice = choose_for(entries, limit, filter)
+  without = choose_for(entries, budget - 1, filter)
+  with_it = choose_for(entries, budget, filter)
+  proof {
+    least_costs_agree_for(
+      entries,
+      entries,
+      filter,
+      budget - 1,
+      choice.cost_at(budget - 1),
+      without.cost_at(budget - 1),
+    )
+    least_costs_agree_for(
+      entries,
+      entries,
+      filter,
+      budget,
+      choice.cost_at(budget),
+      with_it.cost_at(budget),
+    )
+  }
+
+  choice.saving_at(budget) == without.cost - with_it.cost
+}
+
+// The harm that must never happen, in a firewall's terms and with none of meaning.stet's: it loads
+// the rules in order, stops at the first match, and blocks a protected key.
+fn protected_keys_get_through<Symbol: Ordered + Key + Copy + Owned>(
+  entries: [Entry<Symbol>],
+  limit: Budget,
+  filter: Filter,
+) -> Bool {
+  claim if succeeds { result }
+
+  choice = choose_for(entries, limit, filter)
+  for entry in entries {
+    first = choice.rules.find_where(rule => entry.key.starts_with(rule.prefix)) else continue
+    proof first_match_decides(choice.rules, entry.key, first)
+    if entry.role is :protected and choice.rules[first].sort == :catching { return false }
+  }
+
+  true
+}
+
+// A filter that stops at the first match treats any key, listed or not, just as the result says.
+fn first_match_is_the_answer<Symbol: Ordered + Key + Copy + Owned>(
+  entries: [Entry<Symbol>],
+  limit: Budget,
+  filter: Filter,
+  key: [Symbol],
+) -> Bool {
+  claim if succeeds { result }
+
+  choice = choose_for(entries, limit, filter)
+  for rule in choice.rules {
+    if key.starts_with(rule.prefix) { return choice.rule_for(key) is some(said) and said == rule }
+  }
+
+  choice.rule_for(key) is none
 }

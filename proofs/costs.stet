@@ -112,13 +112,12 @@ proof fn score_has_the_least_cost<Symbol: Ordered + Copy + Owned>(
 
 proof fn mistakes_under_add_up<Symbol: Equal + Owned>(
   entries: [Entry<Symbol>],
-  sorted: [Entry<Symbol>],
   rules: [Rule<Symbol>],
 ) {
-  require is_permutation(sorted, entries)
   claim cost_under(entries, rules)
-    == sorted.filter(entry => is_missed_under(entry, rules)).sum(entry => entry.weight())
-      + sorted.filter(entry => is_wrongly_caught_under(entry, rules)).sum(entry => entry.weight())
+    == entries.filter(entry => is_missed_under(entry, rules)).sum(entry => entry.weight())
+      + entries.filter(entry => is_wrongly_caught_under(entry, rules)).sum(entry => entry.weight())
+  decreases entries.size
 
-  prove cost_under(entries, rules) == cost_under(sorted, rules)
+  if entries.size > 0 { mistakes_under_add_up(entries[..entries.size - 1], rules) }
 }

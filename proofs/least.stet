@@ -26,3 +26,21 @@ proof fn least_costs_agree<Symbol: Equal + Owned>(
   require is_attainable(b, budget, b_cost), is_a_floor(b, budget, b_cost)
   claim a_cost == b_cost
 }
+
+proof fn least_costs_agree_for<Symbol: Equal + Owned>(
+  a: [Entry<Symbol>],
+  b: [Entry<Symbol>],
+  filter: Filter,
+  budget: Int,
+  a_cost: Int,
+  b_cost: Int,
+) {
+  require is_permutation(a, b)
+  require is_least_cost(a, filter, budget, a_cost), is_least_cost(b, filter, budget, b_cost)
+  claim a_cost == b_cost
+
+  prove every rules: List<Rule<Symbol>> {
+    is_allowed(a, filter, budget, rules) == is_allowed(b, filter, budget, rules)
+      and cost_under(a, rules) == cost_under(b, rules)
+  }
+}
