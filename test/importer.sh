@@ -25,7 +25,7 @@ diff expected.txt printed.txt
 cat > src/main.stet <<'STET'
 must only panic explicitly
 
-import local/prefixes { Budget, Entry }
+import local/prefixes { Budget, Entry, Filter, Sort }
 
 type Symbol = List<Int>
 
@@ -41,7 +41,26 @@ fn rules(entries: [Entry<Symbol>], limit: Budget) -> List<List<Symbol>> {
   prefixes.choose(entries, limit).prefixes
 }
 
-fn main() { Console.print("{rules([Entry { key: [[1, 2]], role: :wanted(1) }], 3)}") }
+// What a filter with the chosen rules does to one of the keys.
+fn sort_for(entries: [Entry<Symbol>], limit: Budget, filter: Filter, at: Size) -> Sort? {
+  require at < entries.size
+  claim never panics
+  claim if succeeds and entries[at].role is :protected { result != :catching }
+
+  choice = prefixes.choose_for(entries, limit, filter)
+  rule = try choice.rule_for(entries[at].key)
+  rule.sort
+}
+
+fn main() {
+  Console.print("{rules([Entry { key: [[1, 2]], role: :wanted(1) }], 3)}")
+  entries: List<Entry<Symbol>> = [
+    Entry { key: [[1]], role: :wanted(1) },
+    Entry { key: [[1], [2]], role: :protected },
+  ]
+
+  if sort_for(entries, 2, Filter { kind: :final }, 1) != :exception { panic("it needs an exception") }
+}
 STET
 stet release
 test "$(out/main)" = "[[[1, 2]]]"

@@ -11,7 +11,7 @@ stet new . tool empty > /dev/null
 stet add "$package" local/prefixes
 
 cat > src/main.stet <<'STET'
-import local/prefixes { Budget, Entry, Weight }
+import local/prefixes { Budget, Entry, Filter, Length, Rule, Weight }
 
 type Digit = Int where 0 <= it <= 9
 type Id = distinct Int
@@ -41,6 +41,23 @@ fn check<Symbol: Ordered + Key + Copy + Owned>(kind: Str, take a: Symbol, take b
     and [0, 1, 2].map(budget => choice.cost_at(budget)) == [14, 7, 3]
     and [1, 2].map(budget => choice.saving_at(budget)) == [7, 4]
   if not is_right { panic("the answer is wrong when a symbol is {kind}") }
+
+  filter = Filter { kind: :nested, least_length: Length.of(1) else panic("1 is a length") }
+  nested = prefixes.choose_for(entries, 5, filter)
+  rules: List<Rule<Symbol>> = [
+    Rule { prefix: [a, a], sort: :catching },
+    Rule { prefix: [a, b, b], sort: :catching },
+    Rule { prefix: [b, a], sort: :exception },
+    Rule { prefix: [b], sort: :catching },
+  ]
+
+  is_nested_right = nested.rules == rules
+    and nested.missed.is_empty() and nested.wrongly_caught.is_empty() and nested.cost == 0
+    and [0, 1, 2, 3, 4].map(budget => nested.cost_at(budget)) == [14, 7, 3, 1, 0]
+    and nested.saving_at(5) == 0
+    and (nested.rule_for([b, a, a]) is some(rule) and rule == rules[2])
+    and nested.rule_for([a]) is none
+  if not is_nested_right { panic("the rules for a filter are wrong when a symbol is {kind}") }
 }
 
 fn main() {
