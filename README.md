@@ -2,7 +2,8 @@
 A Stet package that chooses a limited number of prefix rules to catch the keys you want, and as
 little else as possible. It's for a filter, watch list or subscription that has room for fifty
 prefixes when thousands of keys need covering. It finds the best set exactly, and shows what each
-rule buys.
+rule buys. If your filter has exceptions, or mustn't have wide rules, see
+[Choosing for your filter](#choosing-for-your-filter).
 
 Add it to your program with `stet add PATH/TO/THIS/FOLDER local/prefixes`. Then:
 
@@ -60,8 +61,61 @@ You get fewer prefixes than the limit if more wouldn't help. Savings don't alway
 rule may save nothing, and the third let three narrow rules replace a wide one. So the best set for a
 smaller budget needn't be part of this one, and to get it you call `choose` with that budget.
 
+## Choosing for your filter
+Many filters can block a network but let one address in it through. `choose_for` takes the same
+entries and limit, and a Filter that says what yours can hold.
+
+```stet
+import local/prefixes { Entry, Filter }
+
+fn main() {
+  entries: List<Entry<Char>> = [
+    Entry { key: "cab".char_list(), role: :wanted(5) },
+    Entry { key: "can".char_list(), role: :wanted(4) },
+    Entry { key: "cat".char_list(), role: :wanted(3) },
+    Entry { key: "car".char_list(), role: :protected },
+    Entry { key: "dog".char_list(), role: :wanted(1) },
+  ]
+
+  choice = prefixes.choose_for(entries, 2, Filter { kind: :final, least_length: 2 })
+  for rule in choice.rules {
+    Console.print("{rule.sort.name} {Text.from_chars(rule.prefix)}")  // exception car, catching ca
+  }
+
+  for entry in choice.missed { Console.print(Text.from_chars(entry.key)) }  // dog
+  for budget in 0..=2 { Console.print("{choice.cost_at(budget)}") }  // 13, 8, 1
+  for word in ["cart", "calf", "cow"] {
+    is_caught = choice.rule_for(word.char_list()) is some(rule) and rule.sort == :catching
+    Console.print("{is_caught}")  // false, true, false
+  }
+}
+```
+
+A Rule has a `prefix` and a `sort`, which is `:catching` or `:exception`. Both sorts count one against
+the limit. A key is decided by the longest rule that it starts with, and isn't caught if there is
+none. One rule lies inside another if its prefix is longer and starts with the other's.
+
+| `kind` | Meaning |
+|-|-|
+| `:no_exceptions` | Every rule catches. |
+| `:final` | An exception always wins, so no catching rule lies inside one. |
+| `:nested` | The two sorts may lie inside each other to any depth. |
+
+No catching rule has fewer symbols than `least_length`, so a wanted key that's shorter is missed. It's
+0 if you leave it out. A negative one panics, so test a number from outside with `Length.of(n)`.
+
+You get the cheapest set that fits the limit and the filter, and catches no protected key. If there's
+a tie, it has the fewest rules, and then the fewest exceptions. With `:no_exceptions` and a least
+length of 0, those are the prefixes of `choose`. It fails just when `choose` does.
+
+| Part of a FilterChoice | What it is |
+|-|-|
+| `rules` | The rules, in dictionary order, except that each comes after all those that lie inside it. So a filter that stops at the first match can load them as they are. Each is as long as it can be without letting go of a key that it's there for. |
+| `rule_for(key)` | The rule that decides any key, listed or not, or none. It tries the rules one by one. |
+| `missed`, `wrongly_caught`, `cost`, `cost_at(budget)`, `saving_at(budget)` | As in a Choice, for this same filter. |
+
 ## Speed
-The keys are sorted, and a table over their prefix tree is filled a rule at a time. Time grows with
+In `choose`, the keys are sorted, and a table over their prefix tree is filled a rule at a time. Time grows with
 keys × rules, and the table takes up to about four bits for each key and rule. It stops once no more
 rules could help. That may take as many rules as there are wanted keys, so with a huge limit, twice
 the keys take four times the time and memory. These were measured with the ten-digit keys that
@@ -75,8 +129,20 @@ test/large.stet makes:
 | 50,000 | no limit (17,171 used) | 3 s | 150 MB |
 | 200,000 | no limit (67,619 used) | 60 s | 2.2 GB |
 
+`choose_for` keeps two tables for each branch of the tree, and its time also grows with keys × rules.
+A table takes 16 bytes for each rule that its keys could use, so a huge limit takes much memory if
+the tree is thousands of levels deep. These are for `:nested`:
+
+| Keys | Rules | Time | Memory |
+|-:|-:|-:|-:|
+| 100,000 | 50 | 80 ms | 60 MB |
+| 1,000,000 | 50 | 1.2 s | 510 MB |
+| 10,000 | no limit (2,517 used) | 40 ms | 6 MB |
+| 10,000 that nest 10,000 deep, with 50 million symbols | 50 | 0.2 s | 130 MB |
+| The same | no limit (10,000 used) | 1.4 s | 1.9 GB |
+
 ## What's proved
-These hold for every list of entries and every limit. They're the claims of `choose`, `saving_at` and
+For `choose`, these hold for every list of entries and every limit. They're the claims of `choose`, `saving_at` and
 `in_key_order`, in the terms that meaning.stet defines, and the laws in proved.stet, which compare
 several calls.
 - There are no more prefixes than the limit, and they catch no protected key.
@@ -96,6 +162,26 @@ several calls.
 - `choose` always ends. It fails exactly when the wanted weights don't fit in an Int, and doesn't
   overflow or panic, unless memory runs out.
 
+For `choose_for`, these hold for every list of entries, limit and filter. They're its claims, those
+of FilterChoice and `rule_for`, and more laws in proved.stet.
+- The rules fit the limit, the kind and the least length. No two have the same prefix, and they catch
+  no protected key.
+- `cost` is the mistaken weight of those rules. No other such set costs less, every smaller one costs
+  more, and none that's as cheap and as small has fewer exceptions.
+- `missed` and `wrongly_caught` hold exactly the entries that the rules get wrong, in the same order
+  as for `choose`, and their weights add up to `cost`.
+- `cost_at(budget)` is the least cost that such a set can have within that budget, and is what
+  `choose_for` gives with that budget as its limit, in whatever order the entries come.
+  `saving_at(budget)` is how much less it costs with that limit than with one rule fewer.
+- The rules are in the order given above. For any key, the first rule that matches is the longest
+  that does, and is what `rule_for` returns. That's none just when no rule matches.
+- Adding any symbol to a catching rule would let go of a wanted key with weight that it decides.
+  Adding any to an exception would let go of a protected key, or an unwanted key with weight, that it
+  decides.
+- With `:no_exceptions` and a least length of 0, the prefixes and the costs are those of `choose`.
+- It always ends. It fails exactly when the wanted weights don't fit in an Int, and doesn't overflow
+  or panic, unless memory runs out.
+
 Where the proofs stop:
 - Generic code is proved one type at a time. proved.stet has all of the above checked for symbols of
   Int, u8, Char, Bool, Text, `(Text, Int)`, `List<Int>` and a record of a Text and a u16. Other types
@@ -104,21 +190,23 @@ Where the proofs stop:
 - They say nothing of time or memory, or of which set you get when several are equally good.
 
 ## What's only tested
-- Another program can import the package and be released, with the example above or with any of
+- The order of the entries makes no difference to which rules `choose_for` returns.
+- Another program can import the package and be released, with the examples above or with any of
   twenty types of symbol. A float is refused as a symbol.
-- A million keys with 50 rules, and 50,000 with no limit, finish with answers that are consistent. No
-  test holds them to a time or a size.
+- A million keys with 50 rules, and 50,000 with no limit, finish with answers that are consistent. So
+  do 100,000 and 10,000 for `choose_for`. No test holds them to a time or a size.
 
 The tests also compare whole answers with two models that share no code with the package: a search of
 all sets of prefixes on up to seven entries, and a recursion over the prefix tree on 200 entries and
-50 rules.
+50 rules. `choose_for` has two such models of its own.
 
 ## What's checked at run time
-A negative weight or limit panics, and so does a budget outside the range of `cost_at` or `saving_at`.
+A negative weight, limit or least length panics, and so does a budget outside the range of `cost_at`
+or `saving_at`.
 
 The package's own indexes and sums are guarded too, so `stet add` reports guards that could panic.
 They're proved never to fail for the types in proved.stet. But Stet doesn't use that proof for an
-importer's `must not panic`, so code under that line can't call `choose`. Write
+importer's `must not panic`, so code under that line can't call `choose` or `choose_for`. Write
 `must only panic explicitly` there, and `claim never panics` on your function, as test/importer.sh
 does. A claim that rests on the package has it proved again for your symbols, which may not succeed
 for a type that proved.stet doesn't have.

@@ -1,11 +1,11 @@
 // A phone's block list has room for three prefixes. Each number is weighted by how often it calls.
 
-import prefixes { Entry, Role }
+import prefixes { Entry, Filter, Role }
 
 fn number(digits: Str, role: Role) -> Entry<Char> { Entry { key: digits.char_list(), role } }
 
-fn report(limit: prefixes.Budget) -> List<Text> {
-  numbers = [
+fn numbers() -> List<Entry<Char>> {
+  [
     number("2025550110", :wanted(40)),  // We want to catch the nuisance callers.
     number("2025550117", :wanted(25)),
     number("2025550142", :wanted(10)),
@@ -16,8 +16,10 @@ fn report(limit: prefixes.Budget) -> List<Text> {
     number("4155550177", :wanted(6)),
     number("6465550190", :wanted(9)),
   ]
+}
 
-  choice = prefixes.choose(numbers, limit)
+fn report(limit: prefixes.Budget) -> List<Text> {
+  choice = prefixes.choose(numbers(), limit)
   var lines = choice.prefixes.map(prefix => "block {Text.from_chars(prefix)}*")
   for entry in choice.missed { lines.push("misses {describe(entry)}") }
   for entry in choice.wrongly_caught { lines.push("wrongly blocks {describe(entry)}") }
@@ -28,8 +30,19 @@ fn report(limit: prefixes.Budget) -> List<Text> {
   lines
 }
 
+// Another phone can also allow a prefix, but can't block anything wider than an area code.
+fn report_with_exceptions(limit: prefixes.Budget) -> List<Text> {
+  choice = prefixes.choose_for(numbers(), limit, Filter { kind: :final, least_length: 3 })
+  choice.rules.map(rule => {
+    verb = if rule.sort == :catching { "block" } else { "allow" }
+    "{verb} {Text.from_chars(rule.prefix)}*"
+  })
+}
+
 fn describe(entry: Entry<Char>) -> Text { "{Text.from_chars(entry.key)}, costing {entry.weight()}" }
 
 fn main() {
   for line in report(3) { Console.print(line) }
+  Console.print("\nWith five rules, and exceptions:")
+  for line in report_with_exceptions(5) { Console.print(line) }
 }

@@ -10,3 +10,13 @@ test "the demo blocks three prefixes, and spares the doctor" {
     "rule 3 saves 9, leaving 8",
   ]
 }
+
+test "with exceptions, the demo lets the pizza place through too" {
+  expect report_with_exceptions(5) == [
+    "allow 2025550115*",
+    "block 20255501*",
+    "block 415555013*",
+    "block 4155550177*",
+    "block 6465550190*",
+  ]
+}

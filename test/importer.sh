@@ -9,17 +9,20 @@ cd "$program"
 stet new . tool empty > /dev/null
 stet add "$package" local/prefixes
 
-# README.md's example prints what its comments say.
-awk '/^```$/ { on = 0 } on; /^```stet$/ { on = 1 }' "$package/README.md" > src/main.stet
-sed -n 's|.*Console\.print.*  // ||p' src/main.stet | tr -d ' ' | tr ',' '\n' > expected.txt
-test -s expected.txt
-stet run src/main.stet > printed.txt
-diff expected.txt printed.txt
+for example in 1 2; do
+  # Each of README.md's examples prints what its comments say.
+  awk -v n="$example" '/^```$/ { on = 0 } on; /^```stet$/ { on = ++seen == n }' \
+    "$package/README.md" > src/main.stet
+  sed -n 's|.*Console\.print.*  // ||p' src/main.stet | tr ',' '\n' | sed 's/^ //' > expected.txt
+  test -s expected.txt
+  stet run src/main.stet > printed.txt
+  diff expected.txt printed.txt
 
-# It can be shipped too. Only a release checks what the package asks its importers to prove.
-stet release
-out/main > printed.txt
-diff expected.txt printed.txt
+  # It can be shipped too. Only a release checks what the package asks its importers to prove.
+  stet release
+  out/main > printed.txt
+  diff expected.txt printed.txt
+done
 
 # A claim of the program's own can rest on the package's, which are then proved for its symbols.
 cat > src/main.stet <<'STET'
