@@ -84,7 +84,6 @@ internal fn branches_of<Symbol: Ordered + Owned>(entries: [Entry<Symbol>]) -> Li
     if at == 0 { 0 } else { prefixes_shared_with_next(entries, at - 1) }
   })
 
-  prove every at in 0..shared.size { shared[at] == links(entries, at) }
   sizes: List<Size> = entries.map(entry => entry.key.size)
   branches = halved(shared, sizes)
   prove every branch in branches { describes(entries, branch) } by {

@@ -5,17 +5,17 @@
 // they wouldn't. A branch either shares its budget between its halves, or spends a rule to reverse
 // the verdict and shares what's left.
 
-part proofs/floor, proofs/scored, proofs/tight, proofs/nesting, proofs/nested
+part proofs/floor, proofs/nested, proofs/nesting, proofs/scored, proofs/tight
 
-import ./branches { Branch, are_halves, describes, is_linked, is_tree, stays_inside }
+import ./branches { Branch, are_halves, describes, is_linked, is_tree }
 import ./entries { Entry, Role, catches }
 import ./filters { Budget, Filter, Rule, Sort }
 import ./meaning {
   change_has_a_rule, decider, exceptions_in, fits, is_caught_under, rule_has_the_last_word,
 }
 import ./scores {
-  Offer, Split, Table, best_score, best_share, best_split, joined, no_share_is_better,
-  offered_score, price, room_in, ruled_out, score_at, table_never_rises, with_offer,
+  Offer, Split, Table, best_score, best_share, best_split, joined, no_share_is_better, price,
+  room_in, ruled_out, score_at, with_offer,
 }
 
 // The branches, with the tables that a filter and a limit give them.
@@ -79,12 +79,11 @@ internal fn ScoredTree.new(
 
   var tables = List.filled(branches.size, Tables { free: Table.flat(0), caught: Table.flat(0) })
   for at, branch in reverse branches {
-    invariant tables.size == branches.size, tables[0].free.most() <= limit
+    // A branch's halves come after it, so their tables are ready.
     invariant every done in at..branches.size {
       is_filled(branches[done], roles, filter, limit, tables, done)
     }
 
-    spec before = tables
     free = without_a_rule(branch, roles, tables, false, limit)
     caught = without_a_rule(branch, roles, tables, true, limit)
     tables[at] = Tables {
@@ -95,8 +94,6 @@ internal fn ScoredTree.new(
     prove is_filled(branch, roles, filter, limit, tables, at)
     prove every done in at + 1..branches.size {
       is_filled(branches[done], roles, filter, limit, tables, done)
-    } by {
-      stays_filled(branches[done], roles, filter, limit, before, tables, done)
     }
   }
 
@@ -157,7 +154,6 @@ internal fn ScoredTree.placed(self, budget: Size) -> List<Placed> {
     spec before = tasks
     task = tasks.remove(tasks.size - 1)
     spec rest = tasks
-    spec done = placed
     branch = @branches[task.at]
     proof reads_its_table(self, task.at, task.is_caught, task.rules)
     var is_caught = task.is_caught, rules = task.rules

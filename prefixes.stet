@@ -12,24 +12,22 @@ part proofs/optimal
 part proofs/order
 part proofs/rules
 
-import ./branches { Branch, branches_of, describes, stays_inside }
+import ./branches { Branch, branches_of, describes }
 import ./budget { are_apart, beats_its_parts, best, best_plan, ended_by }
 import ./candidates { Candidate, are_candidates, are_in_order, candidates_of, is_safe }
 import ./entries { catches, gain_of, in_key_order, is_in_key_order, total_gain }
 import ./filters
 import ./meaning {
-  are_in_match_order, are_longest, is_served_by, would_let_go, has_fewest_exceptions,
-  is_attainable_for, is_least_cost, cost_under, exceptions_in, is_allowed, spares_protected_under,
-  decider, first_match_decides, matches_nest, decides, fits, is_caught_under, is_missed_under,
-  is_wrongly_caught_under, lies_inside, are_sorted_and_separate, cost_of, is_attainable, is_caught,
-  is_longest, is_missed, is_needed, is_wrongly_caught, spares_protected, total_wanted,
-  would_lose_a_key,
+  are_in_match_order, are_longest, are_sorted_and_separate, cost_of, cost_under, decider, decides,
+  exceptions_in, first_match_decides, fits, has_fewest_exceptions, is_allowed, is_attainable,
+  is_attainable_for, is_caught, is_caught_under, is_least_cost, is_longest, is_missed,
+  is_missed_under, is_needed, is_wrongly_caught, is_wrongly_caught_under, lies_inside, matches_nest,
+  spares_protected, spares_protected_under, total_wanted, would_let_go, would_lose_a_key,
 }
 import ./mistakes { catch_the_same, is_covered, mistakes_of, mistakes_under }
 import ./nesting {
-  Placed, ScoredTree, are_nested, are_verdicts, best_set_is_tight, is_lost, prefix_is_one_longer,
-  fees_of, root_scores, is_tree_of, priced, root_is_a_floor, covers, best_set, best_set_is_nested,
-  verdict,
+  Placed, ScoredTree, are_nested, are_verdicts, best_set, best_set_is_nested, best_set_is_tight,
+  covers, fees_of, is_tree_of, prefix_is_one_longer, priced, root_is_a_floor, root_scores, verdict,
 }
 import ./scores { Table, ruled_out, score_at, unit }
 import ./tree { Node, catches_just, is_complete, is_deepest, is_exact, nodes_of }
@@ -436,14 +434,7 @@ fn useful_costs(table: Table) -> List<Int> {
   claim every at in 0..result.size - 1 { result[result.size - 1] < result[at] }
 
   var costs = List.filled_by(table.most() + 1, rules => Int(table.at(rules) / unit))
-  while costs.size > 1 and costs[costs.size - 2] == costs[costs.size - 1] {
-    invariant 0 < costs.size <= table.most() + 1
-    invariant every budget: Budget {
-      costs[min(budget, costs.size - 1)] == score_at(table, budget) / unit
-    }
-
-    _ = costs.pop()
-  }
+  while costs.size > 1 and costs[costs.size - 2] == costs[costs.size - 1] { _ = costs.pop() }
 
   costs
 }

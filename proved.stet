@@ -15,7 +15,7 @@ import ./candidates { Candidate, are_candidates, are_in_order, candidates_of, is
 import ./entries { catches, gain_of, in_key_order, is_in_key_order, total_gain }
 import ./filters { Rule }
 import ./meaning {
-  cost_of, cost_under, is_allowed, is_attainable, first_match_decides, is_least_cost,
+  cost_of, cost_under, first_match_decides, is_allowed, is_attainable, is_least_cost,
   spares_protected, total_wanted,
 }
 import ./prefixes { Budget, Entry, Filter, choose, choose_for }

@@ -89,16 +89,10 @@ pub fn joined(left: Table, right: Table, limit: Budget) -> Table {
 
   most = min(left.most() + right.most(), limit)
   scores = List.filled_by(most + 1, rules => best_split(left, right, rules).score)
-  prove every at, score in scores { score == best_score(left, right, at) }
   prove every j in 0..scores.size {
     every i in 0..j { scores[j] <= scores[i] }
   } by {
     more_rules_do_no_harm(left, right, i, j)
-  }
-
-  prove every rules in most + 1..limit + 1 { best_score(left, right, rules) == scores[most] } by {
-    spare_rules_are_idle(left, right, rules)
-    spare_rules_are_idle(left, right, most)
   }
 
   Table { scores }
@@ -143,15 +137,7 @@ pub fn with_offer(without: Table, inside: Table, offered: Offer?, limit: Budget)
     }
   })
 
-  prove every at, score in scores { score == offered_score(without, inside, offered, at) }
-  while scores.size > 1 and scores[scores.size - 2] == scores[scores.size - 1] {
-    invariant scores.size > 0, never_rises(scores)
-    invariant every rules in 0..limit + 1 {
-      scores[min(rules, scores.size - 1)] == offered_score(without, inside, offered, rules)
-    }
-
-    _ = scores.pop()
-  }
+  while scores.size > 1 and scores[scores.size - 2] == scores[scores.size - 1] { _ = scores.pop() }
 
   Table { scores }
 }

@@ -54,11 +54,7 @@ proof fn caught_along<Symbol: Equal + Owned>(
   claim every i in start..end { catches(prefix, entries[i].key) }
   decreases end
 
-  if start + 1 < end {
-    caught_along(entries, prefix, start, end - 1)
-    prove catches(prefix, entries[end - 2].key) and prefix.size < links(entries, end - 1)
-    prove catches(prefix, entries[end - 1].key)
-  }
+  if start + 1 < end { caught_along(entries, prefix, start, end - 1) }
 }
 
 // Two keys share no more than any neighbors between them do.
@@ -84,8 +80,6 @@ proof fn neighbors_tell_all<Symbol: Ordered + Owned>(
   require every at in 0..sizes.size { sizes[at] == entries[at].key.size }
   claim describes(entries, branch)
 
-  prove branch.is_leaf() or branch.depth < links(entries, branch.start + 1)
-
   caught_along(entries, entries[branch.start].key[..branch.depth], branch.start, branch.end)
   prove every i in branch.start..branch.end {
     every j in 0..entries.size {
@@ -96,20 +90,4 @@ proof fn neighbors_tell_all<Symbol: Ordered + Owned>(
     if j < branch.start { cut_limits(entries, j, branch.start, i) }
     if j >= branch.end { cut_limits(entries, i, branch.end, j) }
   }
-}
-
-// A prefix that's long enough for a branch, and catches one of its keys, catches none outside it.
-internal proof fn stays_inside<Symbol: Equal + Owned>(
-  entries: [Entry<Symbol>],
-  branch: Branch,
-  prefix: [Symbol],
-  i: Int,
-  j: Int,
-) {
-  require describes(entries, branch), prefix.size >= branch.shortest
-  require branch.start <= i < branch.end <= entries.size, 0 <= j < entries.size
-  require catches(prefix, entries[i].key), catches(prefix, entries[j].key)
-  claim branch.start <= j < branch.end
-
-  prove entries[i].key.common_prefix(entries[j].key).size >= prefix.size
 }

@@ -69,8 +69,6 @@ proof fn separate_prefixes_fit<Symbol: Ordered + Owned>(
   claim fits(rules, filter),
     are_in_match_order(rules),
     has_fewest_exceptions(entries, filter, rules)
-
-  prove exceptions_in(rules).size == 0
 }
 
 proof fn prefixes_cost_the_least<Symbol: Equal + Owned>(
@@ -98,11 +96,7 @@ proof fn prefixes_cost_the_least<Symbol: Equal + Owned>(
   } by {
     rules = catching_rules(prefixes)
     catching_rules_cost_the_same(entries, prefixes, rules)
-    if entries.size == 0 {
-      no_rules_miss_all(entries, filter, rules[..0])
-    } else {
-      prove is_allowed(entries, filter, budget, rules)
-    }
+    if entries.size == 0 { no_rules_miss_all(entries, filter, rules[..0]) }
   }
 
   prove every others: List<Rule<Symbol>> {
@@ -125,18 +119,4 @@ proof fn separate_prefixes_are_longest<Symbol: Ordered + Owned>(
   require are_sorted_and_separate(prefixes),
     every prefix in prefixes { is_longest(entries, prefix) }
   claim are_longest(entries, rules)
-
-  prove every at, rule in rules {
-    every symbol: Symbol { would_let_go(entries, rules, rule, symbol) }
-  } by {
-    prove is_longest(entries, prefixes[at])
-    prove would_lose_a_key(entries, prefixes[at], symbol)
-    prove every entry in entries {
-      every i in 0..rules.size {
-        if catches(prefixes[at], entry.key) and catches(prefixes[i], entry.key) { i == at }
-      }
-    } by {
-      matches_nest(prefixes[at], prefixes[i], entry.key)
-    }
-  }
 }

@@ -46,8 +46,6 @@ proof fn no_rules_miss_all<Symbol: Equal + Owned>(
 ) {
   require rules.size == 0
   claim is_allowed(entries, filter, 0, rules), cost_under(entries, rules) == total_wanted(entries)
-
-  prove every entry in entries { not is_caught_under(entry.key, rules) }
 }
 
 proof fn best_set_is_real<Symbol: Ordered + Owned>(
@@ -100,7 +98,6 @@ proof fn score_has_the_least_cost<Symbol: Ordered + Copy + Owned>(
   best_set_is_nested(tree, 0, false, useful)
   rules = rules_of(sorted, best_set(tree, 0, false, useful))
   best_set_is_real(entries, sorted, tree, useful, rules)
-  prove is_attainable_for(entries, tree.filter, budget, score_at(tree.table(), budget) / unit)
   prove every others: List<Rule<Symbol>> {
     if is_allowed(entries, tree.filter, budget, others) {
       score_at(tree.table(), budget) / unit <= cost_under(entries, others)

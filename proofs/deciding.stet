@@ -43,12 +43,6 @@ internal proof fn first_match_decides<Symbol: Ordered + Owned>(
   }
 
   claim is_caught_under(key, rules) == (rules[at].sort == :catching)
-
-  prove every j in at + 1..rules.size {
-    if catches(rules[j].prefix, key) { rules[j].prefix.size < rules[at].prefix.size }
-  } by {
-    matches_nest(rules[at].prefix, rules[j].prefix, key)
-  }
 }
 
 internal proof fn matches_nest<Symbol: Ordered + Owned>(a: [Symbol], b: [Symbol], key: [Symbol]) {
@@ -72,18 +66,6 @@ internal proof fn change_has_a_rule<Symbol: Equal + Owned>(
   claim at >= 0
     and rules[at].prefix.size >= length
     and (rules[at].sort == :catching) == is_caught_under(key, rules)
-
-  if length > 0 {
-    prove every rule in rules {
-      catches(rule.prefix, key[..length - 1])
-        == (catches(rule.prefix, key) and rule.prefix.size < length)
-    }
-  }
-
-  prove at >= 0 and decides(rules[at], key, rules)
-  prove every i in 0..rules.size {
-    if decides(rules[i], key, rules) { i == at }
-  }
 }
 
 // Nothing can reverse a catching rule if there are no exceptions, or an exception that's final.
@@ -98,7 +80,4 @@ internal proof fn rule_has_the_last_word<Symbol: Equal + Owned>(
   claim is_caught_under(key, rules) == (rules[at].sort == :catching)
 
   prove decides(rules[decider(rules, key, rules.size)], key, rules)
-  prove every i in 0..rules.size {
-    if decides(rules[i], key, rules) { i == at or lies_inside(rules[i], rules[at]) }
-  }
 }

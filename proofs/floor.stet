@@ -60,30 +60,6 @@ spec fn used<Symbol: Equal + Owned>(
   rules.count(rule => rule.prefix.size >= length and reaches(sorted, branch, rule.prefix))
 }
 
-proof fn halves_are_apart<Symbol: Equal + Owned>(
-  sorted: [Entry<Symbol>],
-  whole: Branch,
-  left: Branch,
-  right: Branch,
-  prefix: [Symbol],
-) {
-  require are_halves(whole, left, right),
-    describes(sorted, left),
-    whole.end <= sorted.size,
-    prefix.size > whole.depth
-  claim not (reaches(sorted, left, prefix) and reaches(sorted, right, prefix))
-
-  prove every i in left.start..left.end {
-    every j in right.start..right.end {
-      not (catches(prefix, sorted[i].key) and catches(prefix, sorted[j].key))
-    }
-  } by {
-    if catches(prefix, sorted[i].key) and catches(prefix, sorted[j].key) {
-      stays_inside(sorted, left, prefix, i, j)
-    }
-  }
-}
-
 proof fn halves_share_the_rules<Symbol: Equal + Owned>(
   sorted: [Entry<Symbol>],
   whole: Branch,
@@ -99,8 +75,6 @@ proof fn halves_share_the_rules<Symbol: Equal + Owned>(
     if rule.prefix.size > whole.depth {
       not (reaches(sorted, left, rule.prefix) and reaches(sorted, right, rule.prefix))
     }
-  } by {
-    halves_are_apart(sorted, whole, left, right, rule.prefix)
   }
 
   prove every rule in rules {
@@ -108,30 +82,6 @@ proof fn halves_share_the_rules<Symbol: Equal + Owned>(
       reaches(sorted, whole, rule.prefix)
     }
   }
-}
-
-proof fn own_rules_count<Symbol: Equal + Owned>(
-  sorted: [Entry<Symbol>],
-  branch: Branch,
-  rules: [Rule<Symbol>],
-) {
-  require branch.shortest <= branch.depth + 1
-
-  spec all = used(sorted, branch, branch.shortest, rules)
-  spec below = used(sorted, branch, branch.depth + 1, rules)
-  claim below <= all
-  claim every rule in rules {
-    if branch.shortest <= rule.prefix.size <= branch.depth
-        and reaches(sorted, branch, rule.prefix) {
-      below < all
-    }
-  }
-
-  prove all
-    == below + rules.count(
-      rule => branch.shortest <= rule.prefix.size <= branch.depth
-        and reaches(sorted, branch, rule.prefix)
-    )
 }
 
 proof fn halves_allow(
@@ -149,7 +99,6 @@ proof fn halves_allow(
   claim unruled(tree, at, is_caught, rules)
     <= best(tree, left, is_caught, first) + best(tree, left + 1, is_caught, second)
 
-  prove is_linked(tree.branches, at, tree.roles.size)
   no_share_is_better(
     tree.tables[left].under(is_caught),
     tree.tables[left + 1].under(is_caught),
@@ -173,8 +122,6 @@ proof fn one_verdict_is_free(tree: ScoredTree, caught: [Bool], at: Int, is_caugh
 
   decreases tree.branches.size - at
 
-  reads_its_table(tree, at, is_caught, 0)
-  reads_its_halves(tree, at, is_caught, 0)
   if not branch.is_leaf() {
     one_verdict_is_free(tree, caught, branch.left, is_caught)
     one_verdict_is_free(tree, caught, branch.left + 1, is_caught)
@@ -215,8 +162,6 @@ proof fn branch_is_a_floor<Symbol: Equal + Owned>(
 
   prove is_linked(tree.branches, at, tree.roles.size)
   reads_its_table(tree, at, is_caught, budget)
-  own_rules_count(sorted, branch, rules)
-  own_rules_count(sorted, branch, exceptions_in(rules))
   if verdict_of_shorter(sorted, branch, branch.depth + 1, rules) == is_caught {
     halves_are_a_floor(tree, sorted, rules, caught, at, budget)
     return
@@ -255,20 +200,10 @@ proof fn reversal_is_offered<Symbol: Equal + Owned>(
     and (offer.nests
       or every i in branch.start..min(branch.end, caught.size) { caught[i] != is_caught })
 
-  prove branch.start < branch.end <= sorted.size and branch.depth <= sorted[branch.start].key.size
   prefix = sorted[branch.start].key[..branch.depth]
   change_has_a_rule(rules, prefix, branch.shortest)
-  prove if branch.shortest > 0 {
-    prefix[..branch.shortest - 1] == sorted[branch.start].key[..branch.shortest - 1]
-  }
 
   at = decider(rules, prefix, rules.size)
-  rule = rules[at]
-  prove every i in branch.start..branch.end { catches(rule.prefix, sorted[i].key) }
-  prove reaches(sorted, branch, rule.prefix)
-  prove if is_caught { exceptions_in(rules).has(rule) }
-  own_rules_count(sorted, branch, rules)
-  own_rules_count(sorted, branch, exceptions_in(rules))
   if filter.kind == :no_exceptions or (filter.kind == :final and is_caught) {
     prove every i in branch.start..branch.end { caught[i] != is_caught } by {
       rule_has_the_last_word(rules, filter, at, sorted[i].key)
@@ -300,20 +235,15 @@ proof fn halves_are_a_floor<Symbol: Equal + Owned>(
 
   decreases (tree.branches.size - at, 0)
 
-  reads_its_halves(tree, at, is_caught, budget)
   prove describes(sorted, branch)
-  if branch.is_leaf() {
-    prove sorted[branch.start].key[..branch.depth] == sorted[branch.start].key
-    return
-  }
+  if branch.is_leaf() { return }
 
   left = tree.branches[branch.left]
   right = tree.branches[branch.left + 1]
-  prove branch.depth <= sorted[branch.start].key.size
-    and catches(sorted[branch.start].key[..branch.depth], sorted[right.start].key)
-  prove verdict_of_shorter(sorted, right, right.shortest, rules) == is_caught
   branch_is_a_floor(tree, sorted, rules, caught, branch.left)
   branch_is_a_floor(tree, sorted, rules, caught, branch.left + 1)
+
+  // No rule is counted in both halves, against the budget or as an exception.
   halves_share_the_rules(sorted, branch, left, right, rules)
   halves_share_the_rules(sorted, branch, left, right, exceptions_in(rules))
   halves_allow(
@@ -339,5 +269,4 @@ internal proof fn root_is_a_floor<Symbol: Equal + Owned>(
     <= priced(tree.roles, caught, sorted.size) + exceptions_in(rules).size
 
   branch_is_a_floor(tree, sorted, rules, caught, 0)
-  table_never_rises(tree.table(), used(sorted, tree.branches[0], 0, rules), budget)
 }

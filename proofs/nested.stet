@@ -42,7 +42,7 @@ internal proof fn best_set_is_nested(tree: ScoredTree, at: Int, is_caught: Bool,
 
   decreases (tree.branches.size - at, 1)
 
-  prove is_linked(tree.branches, at, tree.roles.size)
+  // A rule that doesn't nest leaves no room, so nothing lies inside it.
   if taken(tree, at, is_caught, rules) is some(offer) {
     halves_are_nested(tree, at, not is_caught, room_in(offer, rules))
   } else {

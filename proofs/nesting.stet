@@ -59,21 +59,6 @@ spec fn is_filled(
   }
 }
 
-proof fn stays_filled(
-  branch: Branch,
-  roles: [Role],
-  filter: Filter,
-  limit: Int,
-  before: [Tables],
-  after: [Tables],
-  at: Int,
-) {
-  require is_filled(branch, roles, filter, limit, before, at), branch.is_leaf() or at < branch.left
-  require before.size == after.size,
-    every i in max(at, 0)..before.size { identical(before[i], after[i]) }
-  claim is_filled(branch, roles, filter, limit, after, at)
-}
-
 // The best score for a branch's keys, with at most this many rules among them.
 spec fn best(tree: ScoredTree, at: Int, is_caught: Bool, rules: Int) -> Int {
   opaque

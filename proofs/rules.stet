@@ -31,13 +31,6 @@ proof fn node_catches_its_keys<Symbol: Equal + Owned>(
 ) {
   require is_prefix_at(sorted, branch, prefix), branch.is_node()
   claim catches_just(sorted, prefix, branch.start, branch.end)
-
-  prove prefix == sorted[branch.start].key[..branch.depth]
-  prove every i in 0..sorted.size {
-    if catches(prefix, sorted[i].key) { branch.start <= i < branch.end }
-  } by {
-    stays_inside(sorted, branch, prefix, branch.start, i)
-  }
 }
 
 proof fn pair_is_in_order<Symbol: Ordered + Owned>(
@@ -109,8 +102,6 @@ proof fn rules_are_right<Symbol: Ordered + Owned>(
   rules_fit(sorted, placed, filter, rules)
   prove every at, rule in placed {
     catches_just(sorted, rules[at].prefix, rule.branch.start, rule.branch.end)
-  } by {
-    node_catches_its_keys(sorted, rule.branch, rules[at].prefix)
   }
 
   prove every at, entry in sorted {
@@ -144,16 +135,6 @@ proof fn longer_rule_lets_go<Symbol: Ordered + Owned>(
     catches_just(sorted, rules[at].prefix, rule.branch.start, rule.branch.end)
   } by {
     node_catches_its_keys(sorted, rule.branch, rules[at].prefix)
-  }
-
-  prove every key in placed[which].branch.start..placed[which].branch.end {
-    if is_lost(tree, kept, placed[..which], rules[which].sort == :catching, key) {
-      would_let_go(sorted, rules, rules[which], symbol)
-    }
-  } by {
-    prove every at in 0..which { not covers(placed[..which][at], key) }
-    first_match_decides(rules, sorted[key].key, which)
-    prove is_served_by(sorted[key], rules[which].sort)
   }
 }
 

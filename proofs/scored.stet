@@ -9,11 +9,6 @@ spec fn follows(caught: [Bool], branch: Branch, placed: [Placed], otherwise: Boo
     and every i in branch.start..branch.end { caught[i] == verdict(placed, i, otherwise) }
 }
 
-proof fn earlier_rules_win(earlier: [Placed], later: [Placed], key: Int, otherwise: Bool) {
-  claim verdict(earlier + later, key, otherwise)
-    == verdict(earlier, key, verdict(later, key, otherwise))
-}
-
 proof fn best_set_scores(tree: ScoredTree, caught: [Bool], at: Int, is_caught: Bool, rules: Int) {
   require 0 <= at < tree.branches.size, 0 <= rules <= tree.limit, caught.size == tree.roles.size
 
@@ -28,14 +23,6 @@ proof fn best_set_scores(tree: ScoredTree, caught: [Bool], at: Int, is_caught: B
 
   reads_its_table(tree, at, is_caught, rules)
   if taken(tree, at, is_caught, rules) is some(offer) {
-    inside = best_set_below(tree, at, not is_caught, room_in(offer, rules))
-    own = Placed { branch, sort: if is_caught { :exception } else { :catching } }
-    prove every i in branch.start..branch.end {
-      caught[i] == verdict(inside, i, not is_caught)
-    } by {
-      earlier_rules_win(inside, [own], i, is_caught)
-    }
-
     halves_score(tree, caught, at, not is_caught, room_in(offer, rules))
   } else {
     halves_score(tree, caught, at, is_caught, rules)
@@ -71,8 +58,6 @@ proof fn halves_score(tree: ScoredTree, caught: [Bool], at: Int, is_caught: Bool
       } else {
         verdict(right, i, is_caught)
       }
-  } by {
-    earlier_rules_win(left, right, i, is_caught)
   }
 
   best_set_scores(tree, caught, branch.left, is_caught, rules - share)

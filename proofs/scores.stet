@@ -25,11 +25,6 @@ spec fn best_share_below(left: Table, right: Table, rules: Int, until: Int) -> I
   if is_better { until - 1 } else { so_far }
 }
 
-internal proof fn table_never_rises(table: Table, fewer: Int, more: Int) {
-  require fewer <= more
-  claim score_at(table, more) <= score_at(table, fewer)
-}
-
 internal proof fn no_share_is_better(
   left: Table,
   right: Table,
@@ -43,8 +38,6 @@ internal proof fn no_share_is_better(
   // This share is among those tried, and gives each half all that it can use of its rules.
   share = min(max(second, rules - left.most()), right.most())
   prove best_score(left, right, rules) <= shared_score(left, right, rules, share)
-  table_never_rises(left, min(first, left.most()), rules - share)
-  table_never_rises(right, min(second, right.most()), share)
 }
 
 proof fn more_rules_do_no_harm(left: Table, right: Table, fewer: Int, more: Int) {
@@ -53,12 +46,4 @@ proof fn more_rules_do_no_harm(left: Table, right: Table, fewer: Int, more: Int)
 
   share = best_share(left, right, fewer)
   no_share_is_better(left, right, more, fewer - share, share)
-}
-
-proof fn spare_rules_are_idle(left: Table, right: Table, rules: Int) {
-  require rules >= left.most() + right.most()
-  claim best_score(left, right, rules)
-    == min(score_at(left, left.most()) + score_at(right, right.most()), ruled_out)
-
-  prove best_share(left, right, rules) == right.most()
 }

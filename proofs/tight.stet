@@ -34,7 +34,7 @@ spec fn is_parted(tree: ScoredTree, kept: [Bool], depth: Int, at: Int) -> Bool {
 }
 
 // Whether a key needs this verdict, gets it from outside these rules, and isn't kept.
-internal spec fn is_lost(
+spec fn is_lost(
   tree: ScoredTree,
   kept: [Bool],
   placed: [Placed],
@@ -84,7 +84,6 @@ proof fn halves_lose_none(tree: ScoredTree, kept: [Bool], at: Int, is_caught: Bo
     is_caught,
   )
 
-  prove is_linked(tree.branches, at, tree.roles.size)
   best_set_is_nested(tree, left, is_caught, rules - share)
   best_set_is_nested(tree, left + 1, is_caught, share)
 }
@@ -93,7 +92,6 @@ proof fn unruled_never_rises(tree: ScoredTree, at: Int, is_caught: Bool, fewer: 
   require 0 <= at < tree.branches.size, 0 <= fewer <= more
   claim unruled(tree, at, is_caught, more) <= unruled(tree, at, is_caught, fewer)
 
-  reads_its_halves(tree, at, is_caught, fewer)
   share = share_at(tree, at, is_caught, fewer)
   if not tree.branches[at].is_leaf() {
     halves_allow(tree, at, is_caught, more, fewer - share, share)
@@ -114,18 +112,12 @@ proof fn verdict_is_idle(tree: ScoredTree, kept: [Bool], at: Int, is_caught: Boo
   decreases tree.branches.size - at
 
   reads_its_table(tree, at, is_caught, rules)
-  reads_its_table(tree, at, not is_caught, rules)
   if taken(tree, at, is_caught, rules) is some(offer) {
     unruled_never_rises(tree, at, not is_caught, room_in(offer, rules), rules)
     return
   }
 
-  reads_its_halves(tree, at, is_caught, rules)
-  if branch.is_leaf() {
-    reads_its_halves(tree, at, not is_caught, rules)
-    prove not is_lost(tree, kept, best_set(tree, at, is_caught, rules), is_caught, branch.start)
-    return
-  }
+  if branch.is_leaf() { return }
 
   share = share_at(tree, at, is_caught, rules)
   halves_lose_none(tree, kept, at, is_caught, rules)
@@ -164,19 +156,7 @@ proof fn rule_moves_down(
 
   decreases (tree.branches.size - at, 0)
 
-  prove is_parted(tree, kept, branch.depth, at)
-  reads_its_halves(tree, at, is_caught, rules)
-  if branch.is_leaf() {
-    reads_its_halves(tree, at, not is_caught, rules + 1)
-    prove not is_lost(
-      tree,
-      kept,
-      best_set_below(tree, at, is_caught, rules),
-      is_caught,
-      branch.start,
-    )
-    return
-  }
+  if branch.is_leaf() { return }
 
   share = share_at(tree, at, is_caught, rules)
   halves_lose_none(tree, kept, at, is_caught, rules)
@@ -211,9 +191,6 @@ proof fn rule_moves_into(
 
   decreases (tree.branches.size - at, 1)
 
-  prove is_linked(tree.branches, at, tree.roles.size)
-  reads_its_table(tree, at, is_caught, rules)
-  reads_its_table(tree, at, not is_caught, rules + 1)
   if taken(tree, at, is_caught, rules) is some(offer) {
     unruled_never_rises(tree, at, not is_caught, room_in(offer, rules), rules + 1)
   } else if not branch.is_node() {
@@ -256,11 +233,9 @@ internal proof fn best_set_is_tight(
 
   room = room_in(offer, rules)
   inside = best_set_below(tree, at, not is_caught, room)
-  prove placed[..which] == inside[..which]
   if which < inside.size {
     halves_are_tight(tree, kept, at, not is_caught, room, which)
   } else if loses_none(tree, kept, tree.branches[at], inside, not is_caught) {
-    reads_its_table(tree, at, is_caught, rules)
     rule_moves_down(tree, kept, at, not is_caught, offer.fee, room)
     unruled_never_rises(tree, at, is_caught, room + 1, rules)
   }
@@ -284,19 +259,15 @@ proof fn halves_are_tight(
 
   decreases (tree.branches.size - at, 0)
 
-  prove is_linked(tree.branches, at, tree.roles.size)
   branch = tree.branches[at]
   share = share_at(tree, at, is_caught, rules)
   left = best_set(tree, branch.left, is_caught, rules - share)
-  right = best_set(tree, branch.left + 1, is_caught, share)
   if which < left.size {
     best_set_is_tight(tree, kept, branch.left, is_caught, rules - share, which)
-    prove placed[..which] == left[..which]
   } else {
     best_set_is_tight(tree, kept, branch.left + 1, is_caught, share, which - left.size)
     best_set_is_nested(tree, branch.left, is_caught, rules - share)
     best_set_is_nested(tree, branch.left + 1, is_caught, share)
-    prove placed[..which] == left + right[..which - left.size]
   }
 }
 
@@ -309,21 +280,4 @@ internal proof fn prefix_is_one_longer<Symbol: Equal + Owned>(
   require is_tree_of(tree, sorted), kept.size == sorted.size
   require every at, entry in sorted { kept[at] == catches(prefix, entry.key) }
   claim is_one_longer(tree, kept, prefix.size - 1)
-
-  prove every at in 0..tree.branches.size { is_parted(tree, kept, prefix.size - 1, at) } by {
-    branch = tree.branches[at]
-    prove is_linked(tree.branches, at, tree.roles.size) and describes(sorted, branch)
-    if branch.depth == prefix.size - 1 and not branch.is_leaf() {
-      halves_are_apart(
-        sorted,
-        branch,
-        tree.branches[branch.left],
-        tree.branches[branch.left + 1],
-        prefix,
-      )
-      prove every half in [tree.branches[branch.left], tree.branches[branch.left + 1]] {
-        keeps_any(kept, half) == reaches(sorted, half, prefix)
-      }
-    }
-  }
 }
