@@ -115,11 +115,11 @@ length of 0, those are the prefixes of `choose`. It fails just when `choose` doe
 | `missed`, `wrongly_caught`, `cost`, `cost_at(budget)`, `saving_at(budget)` | As in a Choice, for this same filter. |
 
 ## Speed
-In `choose`, the keys are sorted, and a table over their prefix tree is filled a rule at a time. Time grows with
-keys × rules, and the table takes up to about four bits for each key and rule. It stops once no more
-rules could help. That may take as many rules as there are wanted keys, so with a huge limit, twice
-the keys take four times the time and memory. These were measured with the ten-digit keys that
-test/large.stet makes:
+In `choose`, the keys are sorted, and a table over their prefix tree is filled a rule at a time.
+Time grows with keys × rules, and the table takes up to about four bits for each key and rule. It
+stops once no more rules could help. That may take as many rules as there are wanted keys, so with a
+huge limit, twice the keys take four times the time and memory. These were measured with the
+ten-digit keys that test/large.stet makes:
 
 | Keys | Rules | Time | Memory |
 |-:|-:|-:|-:|
@@ -142,9 +142,9 @@ the tree is thousands of levels deep. These are for `:nested`:
 | The same | no limit (10,000 used) | 1.4 s | 1.9 GB |
 
 ## What's proved
-For `choose`, these hold for every list of entries and every limit. They're the claims of `choose`, `saving_at` and
-`in_key_order`, in the terms that meaning.stet defines, and the laws in proved.stet, which compare
-several calls.
+For `choose`, these hold for every list of entries and every limit. They're the claims of `choose`,
+`saving_at` and `in_key_order`, in the terms that meaning.stet defines, and the laws in proved.stet,
+which compare several calls.
 - There are no more prefixes than the limit, and they catch no protected key.
 - `cost` is the mistaken weight of those prefixes. No set that fits the limit and spares the protected
   keys costs less, and every smaller one costs more.
