@@ -1,33 +1,40 @@
 # Notes
 
 ## Open questions about the spec
-None.
+- What should happen if a prefix that I keep catches a protected key? The ticket doesn't say, and no
+  result could obey both rule 2 and rule 14. For now `choose_keeping` fails, and names the prefix and
+  the key, so that I can give up one or the other.
 
 ## Rules that must always hold
-These hold for both ways to choose. `choose` is for a filter with no exceptions and no least
-length, whose rules are its prefixes.
-1. I never get more rules than my limit, and an exception counts as one.
-2. A protected key is never caught.
+These hold for all three ways to choose. `choose` and `choose_keeping` are for a filter with no
+exceptions and no least length, whose rules are its prefixes. If I keep prefixes, the sets that are
+compared below are those that have them all, and budgets start at the number kept.
+1. I never get more rules than my limit, and an exception or a kept prefix counts as one.
+2. A protected key is never caught, even by a prefix that I ask to keep.
 3. No other set of rules that fits my limit and my filter, and spares the protected keys, has a lower
    cost.
 4. The keys reported as missed or wrongly caught are exactly those that the rules miss or wrongly
    catch, and their weights add up to the reported cost.
-5. The cost shown for a smaller budget is what I'd get by asking with that budget and the same filter.
+5. The cost shown for a smaller budget is what I'd get by asking with that budget, and the same
+   filter or kept prefixes.
 6. I'm never given a rule that I could do without: no smaller set is as good. Nor is one of the same
    size with fewer exceptions.
 7. What a rule is said to save is what I'd save by raising my limit by that rule.
 8. No catching rule is shorter than it has to be to keep the wanted keys with weight that it decides.
    No exception is shorter than it has to be to keep the protected keys, and the unwanted keys with
-   weight, that it decides.
-9. The order of my entries makes no difference to the rules or the costs.
+   weight, that it decides. A kept prefix is exempt, and one that's added to those is there only for
+   the keys that no kept prefix catches.
+9. The order of my entries makes no difference to the rules or the costs. Nor does the order of the
+   prefixes that I keep, or listing one twice.
 10. A program that imports the package can be released, whichever allowed type its symbols have.
 11. The rules fit my filter. No two have the same prefix, and no catching rule is shorter than the
     least length. There are no exceptions if it has none, and no catching rule lies inside an
     exception if its exceptions are final.
 12. If I load the rules in the order given, a filter that stops at the first match treats every key,
     listed or not, just as the result says.
-13. For a filter with no exceptions and a least length of 0, both ways give the same prefixes and
-    costs.
+13. For a filter with no exceptions and a least length of 0, `choose_for` gives the prefixes and
+    costs of `choose`. So does `choose_keeping`, with nothing to keep.
+14. Any result that I get has every prefix that I asked to keep, just as I wrote it.
 
 ## Other rules
 - A key of weight 0 is reported like any other if it's missed or wrongly caught, but no rule is spent
@@ -37,3 +44,7 @@ length, whose rules are its prefixes.
 - The empty prefix may be a rule, and counts as one. A least length of 1 rules it out, and so does
   protecting the empty key.
 - A key that's both wanted and protected is reported as missed.
+- If `choose_keeping` has several reasons to fail, it gives the first of these: too many prefixes are
+  kept, the weights are too heavy, a kept prefix catches a protected key.
+- If kept prefixes catch several protected keys, it names the first in dictionary order, and the
+  shortest kept prefix that catches it.
