@@ -4,6 +4,9 @@
 - What should happen if a prefix that I keep catches a protected key? The ticket doesn't say, and no
   result could obey both rule 2 and rule 14. For now `choose_keeping` fails, and names the prefix and
   the key, so that I can give up one or the other.
+- May the message of `TooHeavy` be reworded? It speaks only of the wanted weights, but the same
+  failure is now given when the cost with just the kept prefixes doesn't fit. For now it stays, since
+  `choose` and `choose_for` have to keep their answers, and a new field would break their callers.
 
 ## Rules that must always hold
 These hold for all three ways to choose. `choose` and `choose_keeping` are for a filter with no

@@ -71,7 +71,7 @@ internal fn mistakes_under<Symbol: Equal + Copy + Owned>(
   sifted(entries, caught)
 }
 
-inline fn sifted<Symbol: Copy + Owned>(
+internal inline fn sifted<Symbol: Copy + Owned>(
   entries: [Entry<Symbol>],
   caught: [Bool],
 ) -> Mistakes<Symbol> {

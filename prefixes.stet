@@ -17,6 +17,7 @@ import ./budget { are_apart, beats_its_parts, best, best_plan, ended_by }
 import ./candidates { Candidate, are_candidates, are_in_order, candidates_of, is_safe }
 import ./entries { catches, gain_of, in_key_order, is_in_key_order, total_gain }
 import ./filters
+import ./keeping { caught_by, split, without_repeats }
 import ./meaning {
   are_in_match_order, are_longest, are_sorted_and_separate, cost_of, cost_under, decider, decides,
   exceptions_in, first_match_decides, fits, has_fewest_exceptions, is_allowed, is_attainable,
@@ -24,7 +25,7 @@ import ./meaning {
   is_missed_under, is_needed, is_wrongly_caught, is_wrongly_caught_under, lies_inside, matches_nest,
   spares_protected, spares_protected_under, total_wanted, would_let_go, would_lose_a_key,
 }
-import ./mistakes { catch_the_same, is_covered, mistakes_of, mistakes_under }
+import ./mistakes { catch_the_same, is_covered, mistakes_of, mistakes_under, sifted }
 import ./nesting {
   Placed, ScoredTree, are_nested, are_verdicts, best_set, best_set_is_nested, best_set_is_tight,
   covers, fees_of, is_tree_of, prefix_is_one_longer, priced, root_is_a_floor, root_scores, verdict,
@@ -59,7 +60,8 @@ pub type Rule<Symbol: Owned> = filters.Rule<Symbol>
 // `:catching` or `:exception`.
 pub type Sort = filters.Sort
 
-// With no rules, the cost is the total wanted weight, so that total has to fit in an Int.
+// With no rules, the cost is the total wanted weight, so that total has to fit in an Int. So
+// does the cost with just the kept prefixes.
 pub data TooHeavy {}
 
 TooHeavy is Shown {
@@ -244,6 +246,92 @@ fn costs_of(gains: [Int], wanted: Int) -> List<Int> {
   claim result.size == gains.size and every at, cost in result { cost == wanted - gains[at] }
 
   gains.map(gain => wanted - gain)
+}
+
+// More prefixes are kept than the limit has room for. One that's listed twice counts once.
+pub data TooManyKept { kept_count: Size, limit: Budget }
+
+TooManyKept is Shown {
+  fn text(self) -> Text {
+    "more prefixes are kept ({@kept_count}) than the limit allows ({@limit})"
+  }
+}
+
+// A prefix can't be kept, since it catches a protected key.
+pub data CatchesProtected<Symbol: Owned> { prefix: List<Symbol>, key: List<Symbol> }
+
+CatchesProtected<Symbol: Owned> is Shown {
+  fn text(self) -> Text { "a kept prefix catches a protected key" }
+}
+
+pub type KeptChoice<Symbol: Owned> {
+  // The kept prefixes and the added ones together, in dictionary order.
+  pub readonly prefixes: List<List<Symbol>>,
+  // The wanted keys that no prefix catches, in dictionary order.
+  pub readonly missed: List<Entry<Symbol>>,
+  // The unwanted keys that some prefix catches, in dictionary order.
+  pub readonly wrongly_caught: List<Entry<Symbol>>,
+  // The total weight of those two lists.
+  pub readonly cost: Int,
+  // How many different prefixes are kept, which is the least budget.
+  pub readonly kept_count: Size,
+  pub readonly limit: Budget,
+  // As in a Choice, with 0, 1, 2 … prefixes added.
+  costs: List<Int>,
+}
+  claim @costs.size > 0 and every cost in @costs { cost >= 0 }
+  claim every at in 1..@costs.size { @costs[at] <= @costs[at - 1] }
+
+// Returns the least cost that any set of at most `budget` prefixes has, if it has the kept ones.
+pub fn KeptChoice.cost_at(self, budget: Budget) -> Int {
+  require @kept_count <= budget <= @limit
+
+  @costs[min(budget - @kept_count, @costs.size - 1)]
+}
+
+// Returns how much less `budget` prefixes cost than one prefix fewer.
+pub fn KeptChoice.saving_at(self, budget: Budget) -> Int {
+  require @kept_count < budget <= @limit
+  claim result >= 0
+
+  @cost_at(budget - 1) - @cost_at(budget)
+}
+
+// Returns the cheapest set of at most `limit` prefixes that has all those in `keep` and catches no
+// protected key, and the smallest such set if there's a tie.
+pub fn choose_keeping<Symbol: Ordered + Key + Copy + Owned>(
+  entries: [Entry<Symbol>],
+  limit: Budget,
+  keep: [List<Symbol>],
+) -> KeptChoice<Symbol> fails TooManyKept | TooHeavy | CatchesProtected<Symbol> {
+  kept = without_repeats(keep)
+  if kept.size > limit { fail TooManyKept { kept_count: kept.size, limit } }
+  _ = wanted_weight(entries)
+  sorted = in_key_order(entries)
+
+  // An added prefix makes no difference to a key that a kept one catches. So it's chosen for the
+  // other keys alone, and the kept ones' mistakes are part of the cost at every budget.
+  parts = split(sorted, kept)
+  fixed_cost = unwanted_weight(parts.caught)
+  if wanted_weight(parts.others) > Int.max_value() - fixed_cost { fail TooHeavy {} }
+  if parts.caught.first_where(entry => entry.role is :protected) is some(entry) {
+    prefix = kept.first_where(prefix => entry.key.starts_with(prefix))
+      else panic("some kept prefix caught it")
+    fail CatchesProtected { prefix, key: entry.key }
+  }
+
+  added = choose(parts.others, limit - kept.size)
+  prefixes = (kept + added.prefixes).sorted()
+  mistakes = sifted(sorted, caught_by(sorted, prefixes))
+  KeptChoice {
+    prefixes,
+    missed: mistakes.missed,
+    wrongly_caught: mistakes.wrongly_caught,
+    cost: fixed_cost + added.cost,
+    kept_count: kept.size,
+    limit,
+    costs: added.costs.map(cost => fixed_cost + cost),
+  }
 }
 
 pub type FilterChoice<Symbol: Ordered + Owned> {
@@ -449,6 +537,15 @@ fn wanted_weight<Symbol: Owned>(entries: [Entry<Symbol>]) -> Int {
   var total = 0
   for entry in entries {
     if entry.role is :wanted(weight) { total = total.checked_add(weight) else fail TooHeavy {} }
+  }
+
+  total
+}
+
+fn unwanted_weight<Symbol: Owned>(entries: [Entry<Symbol>]) -> Int {
+  var total = 0
+  for entry in entries {
+    if entry.role is :unwanted(weight) { total = total.checked_add(weight) else fail TooHeavy {} }
   }
 
   total
