@@ -123,6 +123,48 @@ fn run_for<Symbol: Ordered + Key + Copy + Owned>(
   )
 }
 
+// Prefixes of the first entries' keys, with at least four symbols, that catch no protected key.
+fn safe_prefixes(entries: [Entry<u8>], count: Size) -> List<List<u8>> {
+  var unsafe = Set<List<u8>>(), safe = Set<List<u8>>()
+  for entry in entries {
+    if entry.role is not :protected { continue }
+    for size in 0..=entry.key.size { unsafe.add(copy entry.key[..size]) }
+  }
+
+  for at, entry in entries {
+    if safe.size == count { break }
+    prefix = entry.key.first_items(4 + at % 7)
+    if not unsafe.has(prefix) { safe.add(copy prefix) }
+  }
+
+  safe.keys()
+}
+
+fn run_keeping(name: Str, entries: [Entry<u8>], keep: [List<u8>], more: Size) {
+  start = Clock.monotonic()
+  choice = prefixes.choose_keeping(entries, keep.size + more, keep)
+  time = Clock.monotonic() - start
+
+  chosen = Set.of(choice.prefixes)
+  if not keep.all(prefix => chosen.has(prefix)) { panic("a kept prefix is gone") }
+  if choice.prefixes.size > keep.size + more { panic("there are too many prefixes") }
+  if not choice.prefixes.is_sorted() { panic("the prefixes are out of order") }
+
+  sizes = Set.of(choice.prefixes.map(prefix => prefix.size)).keys().sorted()
+  var cost = 0
+  for entry in entries {
+    is_caught = sizes.any(size => chosen.has(entry.key.first_items(size)))
+    if is_caught and entry.role is :protected { panic("a protected key was caught") }
+    if is_caught != (entry.role is :wanted(_)) { cost += entry.weight() }
+  }
+
+  reported = (choice.missed + choice.wrongly_caught).sum(entry => Int(entry.weight()))
+  if cost != choice.cost or cost != reported { panic("the costs disagree") }
+
+  added = choice.prefixes.size - keep.size
+  Console.print("{name}: {entries.size} keys, {keep.size} kept and {added} added in {time}")
+}
+
 fn main() {
   run("phone numbers", phone_numbers(10_000), 50)
   run("phone numbers", phone_numbers(1_000_000), 50)
@@ -141,4 +183,11 @@ fn main() {
   run_for("comb", comb(10_000), Int.max_value(), nested)
   run_for("chain", chain(10_000), Int.max_value(), nested)
   run_for("long key", [Entry { key: List.filled(5_000_000, u8(7)), role: :wanted(1) }], 1, nested)
+
+  million = phone_numbers(1_000_000)
+  run_keeping("phone numbers", million, safe_prefixes(million, 1000), 50)
+  run_keeping("many kept", million, safe_prefixes(million, 100_000), 50)
+
+  // Each of these starts with the one before it, so most keys are caught a thousand times.
+  run_keeping("comb", comb(10_000), List.filled_by(1000, at => List.filled(100 + at, u8(0))), 50)
 }
