@@ -1,6 +1,7 @@
 // Works out what the prefixes that a caller keeps already catch.
 
-import ./entries { Entry }
+import ./entries { Entry, catches, is_in_key_order }
+import ./meaning { are_sorted_and_different, has_all, is_caught }
 
 // The entries that some prefixes catch, and all the others. Both are in dictionary order.
 pub data Split<Symbol: Owned> { caught: List<Entry<Symbol>>, others: List<Entry<Symbol>> }
@@ -9,8 +10,20 @@ pub data Split<Symbol: Owned> { caught: List<Entry<Symbol>>, others: List<Entry<
 pub fn without_repeats<Symbol: Ordered + Copy + Owned>(
   prefixes: [List<Symbol>],
 ) -> List<List<Symbol>> {
+  claim are_sorted_and_different(result), has_all(result, prefixes), has_all(prefixes, result)
+
+  prove is_strict_weak_order(prefixes, (a, b) => a < b)
   var distinct = prefixes.sorted()
+  prove every j in 0..distinct.size {
+    every i in 0..j { not (distinct[j] < distinct[i]) }
+  }
+
   distinct.dedup()
+  prove every j in 0..distinct.size {
+    every i in 0..j { not (distinct[j] < distinct[i]) }
+  }
+
+  prove every j in 1..distinct.size { distinct[j - 1] < distinct[j] }
   distinct
 }
 
@@ -18,10 +31,14 @@ internal fn split<Symbol: Ordered + Copy + Owned>(
   sorted: [Entry<Symbol>],
   prefixes: [List<Symbol>],
 ) -> Split<Symbol> {
-  is_caught = caught_by(sorted, prefixes)
+  proved require is_in_key_order(sorted)
+  claim result.caught == sorted.filter(entry => is_caught(entry.key, prefixes))
+  claim result.others == sorted.filter(entry => not is_caught(entry.key, prefixes))
+
+  caught = caught_by(sorted, prefixes)
   var parts = Split<Symbol> { caught: [], others: [] }
   for at, entry in sorted {
-    if is_caught[at] { parts.caught.push(entry) } else { parts.others.push(entry) }
+    if caught[at] { parts.caught.push(entry) } else { parts.others.push(entry) }
   }
 
   parts
@@ -33,12 +50,41 @@ internal fn caught_by<Symbol: Ordered + Owned>(
   sorted: [Entry<Symbol>],
   prefixes: [List<Symbol>],
 ) -> List<Bool> {
+  proved require is_in_key_order(sorted)
+  claim result.size == sorted.size
+  claim every at, entry in sorted { result[at] == is_caught(entry.key, prefixes) }
+
   var caught = List.filled(sorted.size, false)
-  for prefix in prefixes {
+  for done, prefix in prefixes {
+    invariant every at, entry in sorted { caught[at] == is_caught(entry.key, prefixes[..done]) }
+
     start = sorted.partition_point(entry => entry.key < prefix)
+    prove every at, entry in sorted { (entry.key < prefix) == (at < start) }
     size = sorted[start..].partition_point(entry => entry.key.starts_with(prefix))
+    prove every at, entry in sorted {
+      catches(prefix, entry.key) == (start <= at < start + size)
+    } by {
+      if at < start {
+        run_begins_at_the_prefix(prefix, entry.key, entry.key)
+      } else if at < start + size {
+        run_begins_at_the_prefix(prefix, entry.key, sorted[start + size - 1].key)
+      } else {
+        run_begins_at_the_prefix(prefix, sorted[start + size].key, entry.key)
+      }
+    }
+
     caught[start..start + size].fill(true)
   }
 
   caught
+}
+
+// If a prefix catches a key, it doesn't come after that key, and it catches all those in between.
+proof fn run_begins_at_the_prefix<Symbol: Ordered + Owned>(
+  prefix: [Symbol],
+  earlier: [Symbol],
+  later: [Symbol],
+) {
+  require not (later < earlier)
+  claim if catches(prefix, later) { catches(prefix, earlier) == not (earlier < prefix) }
 }

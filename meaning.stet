@@ -1,5 +1,5 @@
 // What a set of prefixes or rules does to a list of entries, in the spec's words. The claims of
-// `choose` and `choose_for` are stated in these terms, and no code uses them.
+// the three ways to choose are stated in these terms, and no code uses them.
 
 part proofs/deciding
 
@@ -99,6 +99,19 @@ pub spec fn is_longest<Symbol: Equal + Owned>(entries: [Entry<Symbol>], prefix: 
   opaque
 
   every symbol: Symbol { would_lose_a_key(entries, prefix, symbol) }
+}
+
+// These are for a set that has to keep some prefixes.
+
+pub spec fn has_all<Symbol: Equal + Owned>(prefixes: [List<Symbol>], keep: [List<Symbol>]) -> Bool {
+  every prefix in keep { prefixes.has(prefix) }
+}
+
+// Whether the prefixes are in dictionary order, with no repeats.
+pub spec fn are_sorted_and_different<Symbol: Ordered + Owned>(prefixes: [List<Symbol>]) -> Bool {
+  every j in 0..prefixes.size {
+    every i in 0..j { prefixes[i] < prefixes[j] }
+  }
 }
 
 // The rest is for rules that may be exceptions.
