@@ -49,6 +49,10 @@ pub spec fn total_wanted<Symbol: Owned>(entries: [Entry<Symbol>]) -> Int {
   entries.sum(entry => if entry.role is :wanted(weight) { weight } else { 0 })
 }
 
+pub spec fn total_unwanted<Symbol: Owned>(entries: [Entry<Symbol>]) -> Int {
+  entries.sum(entry => if entry.role is :unwanted(weight) { weight } else { 0 })
+}
+
 // Whether some set of at most `budget` prefixes spares the protected keys, and has this cost.
 pub spec fn is_attainable<Symbol: Equal + Owned>(
   entries: [Entry<Symbol>],

@@ -1,8 +1,9 @@
 // Lists the keys that a choice of rules gets wrong.
 
 import ./candidates { Candidate }
-import ./entries { Entry }
+import ./entries { Entry, is_in_key_order }
 import ./filters { Rule }
+import ./keeping { caught_by }
 import ./meaning {
   is_caught, is_caught_under, is_missed, is_missed_under, is_wrongly_caught,
   is_wrongly_caught_under,
@@ -47,6 +48,18 @@ internal fn mistakes_of<Symbol: Equal + Copy + Owned>(
   sifted(entries, caught)
 }
 
+// The same, for any prefixes, which needn't be nodes of the tree.
+internal fn mistakes_by_search<Symbol: Ordered + Copy + Owned>(
+  sorted: [Entry<Symbol>],
+  prefixes: [List<Symbol>],
+) -> Mistakes<Symbol> {
+  proved require is_in_key_order(sorted)
+  claim result.missed == sorted.filter(entry => is_missed(entry, prefixes))
+  claim result.wrongly_caught == sorted.filter(entry => is_wrongly_caught(entry, prefixes))
+
+  sifted(sorted, caught_by(sorted, prefixes))
+}
+
 // The same, for rules that may lie inside each other. Each comes after those inside it.
 internal fn mistakes_under<Symbol: Equal + Copy + Owned>(
   entries: [Entry<Symbol>],
@@ -71,7 +84,7 @@ internal fn mistakes_under<Symbol: Equal + Copy + Owned>(
   sifted(entries, caught)
 }
 
-internal inline fn sifted<Symbol: Copy + Owned>(
+inline fn sifted<Symbol: Copy + Owned>(
   entries: [Entry<Symbol>],
   caught: [Bool],
 ) -> Mistakes<Symbol> {

@@ -7,6 +7,7 @@ part proofs/attained
 part proofs/budgets
 part proofs/catching
 part proofs/costs
+part proofs/kept
 part proofs/longest
 part proofs/optimal
 part proofs/order
@@ -17,15 +18,16 @@ import ./budget { are_apart, beats_its_parts, best, best_plan, ended_by }
 import ./candidates { Candidate, are_candidates, are_in_order, candidates_of, is_safe }
 import ./entries { catches, gain_of, in_key_order, is_in_key_order, total_gain }
 import ./filters
-import ./keeping { caught_by, split, without_repeats }
+import ./keeping { Split, split, without_repeats }
 import ./meaning {
-  are_in_match_order, are_longest, are_sorted_and_separate, cost_of, cost_under, decider, decides,
-  exceptions_in, first_match_decides, fits, has_fewest_exceptions, is_allowed, is_attainable,
-  is_attainable_for, is_caught, is_caught_under, is_least_cost, is_longest, is_missed,
-  is_missed_under, is_needed, is_wrongly_caught, is_wrongly_caught_under, lies_inside, matches_nest,
-  spares_protected, spares_protected_under, total_wanted, would_let_go, would_lose_a_key,
+  are_sorted_and_different, has_all, total_unwanted, are_in_match_order, are_longest,
+  are_sorted_and_separate, cost_of, cost_under, decider, decides, exceptions_in,
+  first_match_decides, fits, has_fewest_exceptions, is_allowed, is_attainable, is_attainable_for,
+  is_caught, is_caught_under, is_least_cost, is_longest, is_missed, is_missed_under, is_needed,
+  is_wrongly_caught, is_wrongly_caught_under, lies_inside, matches_nest, spares_protected,
+  spares_protected_under, total_wanted, would_let_go, would_lose_a_key,
 }
-import ./mistakes { catch_the_same, is_covered, mistakes_of, mistakes_under, sifted }
+import ./mistakes { catch_the_same, is_covered, mistakes_by_search, mistakes_of, mistakes_under }
 import ./nesting {
   Placed, ScoredTree, are_nested, are_verdicts, best_set, best_set_is_nested, best_set_is_tight,
   covers, fees_of, is_tree_of, prefix_is_one_longer, priced, root_is_a_floor, root_scores, verdict,
@@ -304,6 +306,41 @@ pub fn choose_keeping<Symbol: Ordered + Key + Copy + Owned>(
   limit: Budget,
   keep: [List<Symbol>],
 ) -> KeptChoice<Symbol> fails TooManyKept | TooHeavy | CatchesProtected<Symbol> {
+  claim terminates
+
+  spec count = without_repeats(keep).size
+  claim if count > limit {
+    fails TooManyKept { kept_count: said, limit: allowed } and said == count and allowed == limit
+  } else if total_wanted(entries) > Int.max_value() or cost_of(entries, keep) > Int.max_value() {
+    fails TooHeavy {}
+  } else if not spares_protected(entries, keep) {
+    fails CatchesProtected { prefix, key }
+      and keep.has(prefix)
+      and catches(prefix, key)
+      and any entry in entries { entry.key == key and entry.role is :protected }
+  } else {
+    succeeds
+  }
+
+  claim if succeeds { result.kept_count == count and result.limit == limit }
+  claim if succeeds {
+    has_all(result.prefixes, keep) and result.prefixes.size <= limit
+  }
+
+  claim if succeeds { spares_protected(entries, result.prefixes) }
+  claim if succeeds { result.cost == cost_of(entries, result.prefixes) }
+
+  // The mistakes are in dictionary order, and entries that share a key stay in the caller's.
+  spec listed = in_key_order(entries)
+  claim if succeeds {
+    result.missed == listed.filter(entry => is_missed(entry, result.prefixes))
+      and result.wrongly_caught == listed.filter(entry => is_wrongly_caught(entry, result.prefixes))
+  }
+
+  claim if succeeds {
+    result.cost == (result.missed + result.wrongly_caught).sum(entry => entry.weight())
+  }
+
   kept = without_repeats(keep)
   if kept.size > limit { fail TooManyKept { kept_count: kept.size, limit } }
   _ = wanted_weight(entries)
@@ -312,17 +349,27 @@ pub fn choose_keeping<Symbol: Ordered + Key + Copy + Owned>(
   // An added prefix makes no difference to a key that a kept one catches. So it's chosen for the
   // other keys alone, and the kept ones' mistakes are part of the cost at every budget.
   parts = split(sorted, kept)
+  proof split_is_exact(entries, sorted, keep, kept, parts)
+  proof kept_alone(entries, keep, parts)
   fixed_cost = unwanted_weight(parts.caught)
   if wanted_weight(parts.others) > Int.max_value() - fixed_cost { fail TooHeavy {} }
   if parts.caught.first_where(entry => entry.role is :protected) is some(entry) {
+    prove (parts.caught + parts.others).has(entry)
+    prove entries.has(entry)
     prefix = kept.first_where(prefix => entry.key.starts_with(prefix))
       else panic("some kept prefix caught it")
     fail CatchesProtected { prefix, key: entry.key }
   }
 
   added = choose(parts.others, limit - kept.size)
+  spec more = added.prefixes
   prefixes = (kept + added.prefixes).sorted()
-  mistakes = sifted(sorted, caught_by(sorted, prefixes))
+  proof {
+    costs_add_up(entries, keep, parts, more, prefixes)
+    mistakes_add_up(sorted, prefixes)
+  }
+
+  mistakes = mistakes_by_search(sorted, prefixes)
   KeptChoice {
     prefixes,
     missed: mistakes.missed,
@@ -543,6 +590,12 @@ fn wanted_weight<Symbol: Owned>(entries: [Entry<Symbol>]) -> Int {
 }
 
 fn unwanted_weight<Symbol: Owned>(entries: [Entry<Symbol>]) -> Int {
+  claim if succeeds {
+    result == total_unwanted(entries)
+  } else {
+    total_unwanted(entries) > Int.max_value()
+  }
+
   var total = 0
   for entry in entries {
     if entry.role is :unwanted(weight) { total = total.checked_add(weight) else fail TooHeavy {} }
