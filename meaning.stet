@@ -118,6 +118,56 @@ pub spec fn are_sorted_and_different<Symbol: Ordered + Owned>(prefixes: [List<Sy
   }
 }
 
+pub spec fn is_allowed_keeping<Symbol: Equal + Owned>(
+  entries: [Entry<Symbol>],
+  keep: [List<Symbol>],
+  budget: Int,
+  prefixes: [List<Symbol>],
+) -> Bool {
+  prefixes.size <= budget and has_all(prefixes, keep) and spares_protected(entries, prefixes)
+}
+
+// Whether some allowed set has this cost.
+pub spec fn is_attainable_keeping<Symbol: Equal + Owned>(
+  entries: [Entry<Symbol>],
+  keep: [List<Symbol>],
+  budget: Int,
+  cost: Int,
+) -> Bool {
+  opaque
+
+  any prefixes: List<List<Symbol>> {
+    is_allowed_keeping(entries, keep, budget, prefixes) and cost_of(entries, prefixes) == cost
+  }
+}
+
+pub spec fn is_least_cost_keeping<Symbol: Equal + Owned>(
+  entries: [Entry<Symbol>],
+  keep: [List<Symbol>],
+  budget: Int,
+  cost: Int,
+) -> Bool {
+  opaque
+
+  is_attainable_keeping(entries, keep, budget, cost) and every others: List<List<Symbol>> {
+    if is_allowed_keeping(entries, keep, budget, others) { cost <= cost_of(entries, others) }
+  }
+}
+
+// Whether each prefix that isn't kept is as long as it can be, for the keys that no kept one
+// catches.
+pub spec fn are_added_longest<Symbol: Equal + Owned>(
+  entries: [Entry<Symbol>],
+  keep: [List<Symbol>],
+  prefixes: [List<Symbol>],
+) -> Bool {
+  opaque
+
+  every prefix in prefixes {
+    keep.has(prefix) or is_longest(entries.filter(entry => not is_caught(entry.key, keep)), prefix)
+  }
+}
+
 // The rest is for rules that may be exceptions.
 
 pub spec fn lies_inside<Symbol: Equal + Owned>(inner: Rule<Symbol>, outer: Rule<Symbol>) -> Bool {

@@ -20,12 +20,13 @@ import ./entries { catches, gain_of, in_key_order, is_in_key_order, total_gain }
 import ./filters
 import ./keeping { Split, split, without_repeats }
 import ./meaning {
-  are_sorted_and_different, has_all, total_unwanted, are_in_match_order, are_longest,
+  are_added_longest, are_in_match_order, are_longest, are_sorted_and_different,
   are_sorted_and_separate, cost_of, cost_under, decider, decides, exceptions_in,
-  first_match_decides, fits, has_fewest_exceptions, is_allowed, is_attainable, is_attainable_for,
-  is_caught, is_caught_under, is_least_cost, is_longest, is_missed, is_missed_under, is_needed,
+  first_match_decides, fits, has_all, has_fewest_exceptions, is_allowed, is_allowed_keeping,
+  is_attainable, is_attainable_for, is_attainable_keeping, is_caught, is_caught_under,
+  is_least_cost, is_least_cost_keeping, is_longest, is_missed, is_missed_under, is_needed,
   is_wrongly_caught, is_wrongly_caught_under, lies_inside, matches_nest, spares_protected,
-  spares_protected_under, total_wanted, would_let_go, would_lose_a_key,
+  spares_protected_under, total_unwanted, total_wanted, would_let_go, would_lose_a_key,
 }
 import ./mistakes { catch_the_same, is_covered, mistakes_by_search, mistakes_of, mistakes_under }
 import ./nesting {
@@ -164,6 +165,12 @@ pub fn choose<Symbol: Ordered + Key + Copy + Owned>(
   // No prefix could be made longer, to catch fewer unlisted keys, without losing a needed one.
   claim if succeeds {
     every prefix in result.prefixes { is_longest(entries, prefix) }
+  }
+
+  claim if succeeds {
+    every prefix in result.prefixes {
+      any entry in entries { catches(prefix, entry.key) }
+    }
   }
 
   // Each list is in dictionary order, and no prefix starts with another.
@@ -341,6 +348,23 @@ pub fn choose_keeping<Symbol: Ordered + Key + Copy + Owned>(
     result.cost == (result.missed + result.wrongly_caught).sum(entry => entry.weight())
   }
 
+  // No set that has the kept prefixes is cheaper, at any budget, and each cost can be had.
+  claim if succeeds { result.cost == result.cost_at(limit) }
+  claim if succeeds {
+    every budget in count..limit + 1 {
+      is_least_cost_keeping(entries, keep, budget, result.cost_at(budget))
+    }
+  }
+
+  // Every smaller set is worse.
+  claim if succeeds {
+    every budget in count..result.prefixes.size { result.cost < result.cost_at(budget) }
+  }
+
+  // No added prefix could be made longer without losing a needed key that no kept one catches.
+  claim if succeeds { are_added_longest(entries, keep, result.prefixes) }
+  claim if succeeds { are_sorted_and_different(result.prefixes) }
+
   kept = without_repeats(keep)
   if kept.size > limit { fail TooManyKept { kept_count: kept.size, limit } }
   _ = wanted_weight(entries)
@@ -362,11 +386,22 @@ pub fn choose_keeping<Symbol: Ordered + Key + Copy + Owned>(
   }
 
   added = choose(parts.others, limit - kept.size)
+  spec plain = added
   spec more = added.prefixes
+  prove is_strict_weak_order(kept + more, (a, b) => a < b)
   prefixes = (kept + added.prefixes).sorted()
   proof {
     costs_add_up(entries, keep, parts, more, prefixes)
     mistakes_add_up(sorted, prefixes)
+    added_are_longest(entries, keep, parts, more, prefixes)
+    added_are_new(entries, keep, kept, parts, more, prefixes)
+    prove every budget in kept.size..limit + 1 {
+      is_least_cost_keeping(entries, keep, budget, fixed_cost + plain.cost_at(budget - kept.size))
+    } by {
+      room = budget - kept.size
+      prove plain.cost_at(room) == plain.cost_at(min(room, more.size))
+      best_to_add(entries, keep, kept, parts, room, min(room, more.size), plain.cost_at(room))
+    }
   }
 
   mistakes = mistakes_by_search(sorted, prefixes)

@@ -60,3 +60,104 @@ proof fn kept_alone<Symbol: Equal + Owned>(
 
   costs_add_up(entries, keep, parts, keep[..0], keep)
 }
+
+// The kept prefixes take up their places in any set that has them, whatever else it holds.
+proof fn kept_take_up_room<Symbol: Ordered + Owned>(kept: [List<Symbol>], whole: [List<Symbol>]) {
+  require are_sorted_and_different(kept), has_all(whole, kept)
+  claim whole.filter(prefix => not kept.has(prefix)).size <= whole.size - kept.size
+
+  pigeonhole(kept, prefix => prefix, whole.filter(prefix => kept.has(prefix)))
+}
+
+proof fn best_to_add<Symbol: Ordered + Owned>(
+  entries: [Entry<Symbol>],
+  keep: [List<Symbol>],
+  kept: [List<Symbol>],
+  parts: Split<Symbol>,
+  room: Int,
+  used: Int,  // This is small enough for a list that code can hold, and `room` needn't be.
+  cost: Int,
+) {
+  require is_split(entries, keep, parts), spares_protected(entries, keep)
+  require are_sorted_and_different(kept), has_all(kept, keep), has_all(keep, kept)
+  require is_attainable(parts.others, used, cost),
+    used <= room,
+    kept.size + used <= Size.max_items()
+  require every added: List<List<Symbol>> {
+    if added.size <= room and spares_protected(parts.others, added) {
+      cost <= cost_of(parts.others, added)
+    }
+  }
+
+  spec total = total_unwanted(parts.caught) + cost
+  claim is_least_cost_keeping(entries, keep, kept.size + room, total)
+
+  prove every added: List<List<Symbol>> {
+    if added.size <= used
+        and spares_protected(parts.others, added)
+        and cost_of(parts.others, added) == cost {
+      is_attainable_keeping(entries, keep, kept.size + room, total)
+    }
+  } by {
+    costs_add_up(entries, keep, parts, added, kept + added)
+    prove is_allowed_keeping(entries, keep, kept.size + room, kept + added)
+  }
+
+  prove every whole: List<List<Symbol>> {
+    if is_allowed_keeping(entries, keep, kept.size + room, whole) {
+      total <= cost_of(entries, whole)
+    }
+  } by {
+    kept_take_up_room(kept, whole)
+    costs_add_up(entries, keep, parts, whole.filter(prefix => not kept.has(prefix)), whole)
+  }
+}
+
+proof fn added_are_longest<Symbol: Equal + Owned>(
+  entries: [Entry<Symbol>],
+  keep: [List<Symbol>],
+  parts: Split<Symbol>,
+  added: [List<Symbol>],
+  whole: [List<Symbol>],
+) {
+  require is_split(entries, keep, parts), every prefix in added { is_longest(parts.others, prefix) }
+  require every prefix in whole { keep.has(prefix) or added.has(prefix) }
+  claim are_added_longest(entries, keep, whole)
+
+  open = entries.filter(entry => not is_caught(entry.key, keep))
+  prove every entry in parts.others { (parts.caught + parts.others).has(entry) }
+  prove every entry in parts.others { open.has(entry) }
+  prove every prefix in added { is_longest(open, prefix) } by {
+    prove every symbol: Symbol { would_lose_a_key(open, prefix, symbol) } by {
+      prove would_lose_a_key(parts.others, prefix, symbol)
+    }
+  }
+}
+
+// An added prefix catches a key that no kept one does, so it isn't one of them.
+proof fn added_are_new<Symbol: Ordered + Owned>(
+  entries: [Entry<Symbol>],
+  keep: [List<Symbol>],
+  kept: [List<Symbol>],
+  parts: Split<Symbol>,
+  added: [List<Symbol>],
+  whole: [List<Symbol>],
+) {
+  require is_split(entries, keep, parts), has_all(keep, kept)
+  require are_sorted_and_different(kept), are_sorted_and_separate(added)
+  require every prefix in added {
+    any entry in parts.others { catches(prefix, entry.key) }
+  }
+
+  require is_permutation(whole, kept + added)
+  require every j in 0..whole.size {
+    every i in 0..j { not (whole[j] < whole[i]) }
+  }
+
+  claim are_sorted_and_different(whole)
+
+  prove every prefix in added { not kept.has(prefix) }
+  prove (kept + added).all_distinct(prefix => prefix)
+
+  permutation_distinct(whole, kept + added, prefix => prefix)
+}
