@@ -6,18 +6,23 @@ import ./meaning { are_sorted_and_different, has_all, is_caught }
 // The entries that some prefixes catch, and all the others. Both are in dictionary order.
 pub data Split<Symbol: Owned> { caught: List<Entry<Symbol>>, others: List<Entry<Symbol>> }
 
+pub fn in_order<Symbol: Ordered + Copy + Owned>(prefixes: [List<Symbol>]) -> List<List<Symbol>> {
+  claim is_permutation(result, prefixes)
+  claim every j in 0..result.size {
+    every i in 0..j { not (result[j] < result[i]) }
+  }
+
+  prove is_strict_weak_order(prefixes, (a, b) => a < b)
+  prefixes.sorted()
+}
+
 // Returns each prefix once, in dictionary order.
 pub fn without_repeats<Symbol: Ordered + Copy + Owned>(
   prefixes: [List<Symbol>],
 ) -> List<List<Symbol>> {
   claim are_sorted_and_different(result), has_all(result, prefixes), has_all(prefixes, result)
 
-  prove is_strict_weak_order(prefixes, (a, b) => a < b)
-  var distinct = prefixes.sorted()
-  prove every j in 0..distinct.size {
-    every i in 0..j { not (distinct[j] < distinct[i]) }
-  }
-
+  var distinct = in_order(prefixes)
   distinct.dedup()
   prove every j in 0..distinct.size {
     every i in 0..j { not (distinct[j] < distinct[i]) }

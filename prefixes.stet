@@ -18,7 +18,7 @@ import ./budget { are_apart, beats_its_parts, best, best_plan, ended_by }
 import ./candidates { Candidate, are_candidates, are_in_order, candidates_of, is_safe }
 import ./entries { catches, gain_of, in_key_order, is_in_key_order, total_gain }
 import ./filters
-import ./keeping { Split, split, without_repeats }
+import ./keeping { Split, in_order, split, without_repeats }
 import ./meaning {
   are_added_longest, are_in_match_order, are_longest, are_sorted_and_different,
   are_sorted_and_separate, cost_of, cost_under, decider, decides, exceptions_in,
@@ -365,6 +365,12 @@ pub fn choose_keeping<Symbol: Ordered + Key + Copy + Owned>(
   claim if succeeds { are_added_longest(entries, keep, result.prefixes) }
   claim if succeeds { are_sorted_and_different(result.prefixes) }
 
+  // Even in a tie, the added prefixes are those that `choose` gives for the other entries.
+  claim if succeeds {
+    others = split(listed, without_repeats(keep)).others
+    is_permutation(result.prefixes, without_repeats(keep) + choose(others, limit - count).prefixes)
+  }
+
   kept = without_repeats(keep)
   if kept.size > limit { fail TooManyKept { kept_count: kept.size, limit } }
   _ = wanted_weight(entries)
@@ -373,34 +379,35 @@ pub fn choose_keeping<Symbol: Ordered + Key + Copy + Owned>(
   // An added prefix makes no difference to a key that a kept one catches. So it's chosen for the
   // other keys alone, and the kept ones' mistakes are part of the cost at every budget.
   parts = split(sorted, kept)
-  proof split_is_exact(entries, sorted, keep, kept, parts)
-  proof kept_alone(entries, keep, parts)
+  proof {
+    split_is_exact(entries, sorted, keep, kept, parts)
+    kept_alone(entries, keep, parts)
+    protected_keys_show(entries, keep, parts)
+  }
+
   fixed_cost = unwanted_weight(parts.caught)
   if wanted_weight(parts.others) > Int.max_value() - fixed_cost { fail TooHeavy {} }
   if parts.caught.first_where(entry => entry.role is :protected) is some(entry) {
-    prove (parts.caught + parts.others).has(entry)
-    prove entries.has(entry)
     prefix = kept.first_where(prefix => entry.key.starts_with(prefix))
       else panic("some kept prefix caught it")
     fail CatchesProtected { prefix, key: entry.key }
   }
 
   added = choose(parts.others, limit - kept.size)
-  spec plain = added
-  spec more = added.prefixes
-  prove is_strict_weak_order(kept + more, (a, b) => a < b)
-  prefixes = (kept + added.prefixes).sorted()
+  spec plain = added  // The next line moves its prefixes, which the proof still needs.
+  prefixes = in_order(kept + added.prefixes)
   proof {
-    costs_add_up(entries, keep, parts, more, prefixes)
+    costs_add_up(entries, keep, parts, plain.prefixes, prefixes)
     mistakes_add_up(sorted, prefixes)
-    added_are_longest(entries, keep, parts, more, prefixes)
-    added_are_new(entries, keep, kept, parts, more, prefixes)
+    added_are_longest(entries, keep, parts, plain.prefixes, prefixes)
+    added_are_new(entries, keep, kept, parts, plain.prefixes, prefixes)
     prove every budget in kept.size..limit + 1 {
       is_least_cost_keeping(entries, keep, budget, fixed_cost + plain.cost_at(budget - kept.size))
     } by {
       room = budget - kept.size
-      prove plain.cost_at(room) == plain.cost_at(min(room, more.size))
-      best_to_add(entries, keep, kept, parts, room, min(room, more.size), plain.cost_at(room))
+      used = min(room, plain.prefixes.size)
+      prove plain.cost_at(room) == plain.cost_at(used)
+      best_to_add(entries, keep, kept, parts, room, used, plain.cost_at(room))
     }
   }
 

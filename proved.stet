@@ -1,8 +1,8 @@
 // This file is only here for its proofs, and the package's users can't import it.
 //
 // Generic code is proved just for the types that it's called with. So each type of symbol that
-// README.md promises has a function here, which has both ways to choose and the laws below
-// proved for it.
+// README.md promises has a function here, which has the three ways to choose and the laws
+// below proved for it.
 
 // This covers the whole package. It can't go in prefixes.stet, since an importer's release would
 // check it again without the claims that it rests on, and fail.
@@ -14,11 +14,13 @@ import ./budget { best_plan }
 import ./candidates { Candidate, are_candidates, are_in_order, candidates_of, is_safe }
 import ./entries { catches, gain_of, in_key_order, is_in_key_order, total_gain }
 import ./filters { Rule }
+import ./keeping { split, without_repeats }
 import ./meaning {
-  cost_of, cost_under, first_match_decides, is_allowed, is_attainable, is_least_cost,
-  spares_protected, total_wanted,
+  are_sorted_and_different, are_sorted_and_separate, cost_of, cost_under, first_match_decides,
+  has_all, is_allowed, is_allowed_keeping, is_attainable, is_caught, is_least_cost,
+  is_least_cost_keeping, spares_protected, total_wanted,
 }
-import ./prefixes { Budget, Entry, Filter, choose, choose_for }
+import ./prefixes { Budget, Entry, Filter, choose, choose_for, choose_keeping }
 import ./tree { Node, catches_just, comes_before, is_complete, is_deepest, is_exact, nodes_of }
 
 pub fn with_ints(trial: Trial<Int>) -> Bool { keeps_the_laws(trial) }
@@ -49,6 +51,8 @@ pub data Trial<Symbol: Owned> {
   budget: Budget,
   filter: Filter,
   key: List<Symbol>,
+  keep: List<List<Symbol>>,
+  relisted: List<List<Symbol>>,
 }
 
 fn keeps_the_laws<Symbol: Ordered + Key + Copy + Owned>(trial: Trial<Symbol>) -> Bool {
@@ -62,6 +66,12 @@ fn keeps_the_laws<Symbol: Ordered + Key + Copy + Owned>(trial: Trial<Symbol>) ->
     and (budget == 0 or filter_saving_is_real(trial.entries, trial.limit, budget, trial.filter))
     and protected_keys_get_through(trial.entries, trial.limit, trial.filter)
     and first_match_is_the_answer(trial.entries, trial.limit, trial.filter, trial.key)
+    and kept_costs_are_real(trial.entries, trial.shuffled, trial.limit, budget, trial.keep)
+    and kept_saving_is_real(trial.entries, trial.limit, budget, trial.keep)
+    and keeping_nothing_is_choosing(trial.entries, trial.limit, budget)
+    and listing_leaves_the_result(trial.entries, trial.limit, budget, trial.keep, trial.relisted)
+    and order_leaves_the_added(trial.entries, trial.shuffled, trial.limit, trial.keep)
+    and installing_does_no_harm(trial.entries, trial.limit, trial.keep)
 }
 
 // The cost that's shown for a smaller budget is what asking with that budget gives.
@@ -124,6 +134,11 @@ fn order_leaves_the_prefixes<Symbol: Ordered + Key + Copy + Owned>(
 ) -> Bool {
   claim if is_permutation(entries, shuffled) and total_wanted(entries) <= Int.max_value() {
     succeeds and result
+  }
+
+  // This lets other laws rest on this one.
+  claim if succeeds and result {
+    choose(entries, limit).prefixes == choose(shuffled, limit).prefixes
   }
 
   first = choose(entries, limit)
@@ -271,4 +286,182 @@ fn first_match_is_the_answer<Symbol: Ordered + Key + Copy + Owned>(
   }
 
   choice.rule_for(key) is none
+}
+
+// The cost that's shown for a budget is what asking with that budget and the same kept prefixes
+// gives, whatever order the entries are in.
+fn kept_costs_are_real<Symbol: Ordered + Key + Copy + Owned>(
+  entries: [Entry<Symbol>],
+  shuffled: [Entry<Symbol>],
+  limit: Budget,
+  budget: Budget,
+  keep: [List<Symbol>],
+) -> Bool {
+  require budget <= limit
+  claim if succeeds and is_permutation(entries, shuffled) { result }
+
+  choice = choose_keeping(entries, limit, keep)
+  if budget < choice.kept_count { return true }
+  asked = choose_keeping(shuffled, budget, keep) catch _ { return false }
+  proof if is_permutation(entries, shuffled) {
+    least_costs_agree_keeping(
+      entries,
+      shuffled,
+      keep,
+      keep,
+      budget,
+      choice.cost_at(budget),
+      asked.cost,
+    )
+  }
+
+  choice.cost_at(budget) == asked.cost
+}
+
+fn kept_saving_is_real<Symbol: Ordered + Key + Copy + Owned>(
+  entries: [Entry<Symbol>],
+  limit: Budget,
+  budget: Budget,
+  keep: [List<Symbol>],
+) -> Bool {
+  require budget <= limit
+  claim if succeeds { result }
+
+  choice = choose_keeping(entries, limit, keep)
+  if budget <= choice.kept_count { return true }
+  without = choose_keeping(entries, budget - 1, keep).cost
+  with_it = choose_keeping(entries, budget, keep).cost
+  proof {
+    least_costs_agree_keeping(
+      entries,
+      entries,
+      keep,
+      keep,
+      budget - 1,
+      choice.cost_at(budget - 1),
+      without,
+    )
+    least_costs_agree_keeping(entries, entries, keep, keep, budget, choice.cost_at(budget), with_it)
+  }
+
+  choice.saving_at(budget) == without - with_it
+}
+
+// With nothing to keep, the prefixes and the costs are those of `choose`.
+fn keeping_nothing_is_choosing<Symbol: Ordered + Key + Copy + Owned>(
+  entries: [Entry<Symbol>],
+  limit: Budget,
+  budget: Budget,
+) -> Bool {
+  require budget <= limit
+  claim if total_wanted(entries) <= Int.max_value() { succeeds and result }
+
+  nothing = List<List<Symbol>>()
+  plain = choose(entries, limit)
+  choice = choose_keeping(entries, limit, nothing)
+
+  // `choose_keeping` hands `choose` the same entries in another order.
+  others = split(in_key_order(entries), without_repeats(nothing)).others
+  prove without_repeats(nothing).size == 0
+  prove others == in_key_order(entries)
+  prove is_permutation(entries, others)
+  added = choose(others, limit).prefixes
+  prove is_permutation(choice.prefixes, added)
+  proof one_order(choice.prefixes, added)
+  proof keeping_nothing_costs_the_least(
+    entries,
+    nothing,
+    budget,
+    choice.cost_at(budget),
+    plain.cost_at(budget),
+  )
+  are_same = order_leaves_the_prefixes(entries, others, limit)
+  prove are_same
+  prove plain.prefixes == added
+  prove choice.prefixes == plain.prefixes
+  prove choice.cost_at(budget) == plain.cost_at(budget)
+  are_same and choice.prefixes == plain.prefixes and choice.cost_at(budget) == plain.cost_at(budget)
+}
+
+// Neither the order of the kept prefixes nor a repeat among them makes any difference.
+fn listing_leaves_the_result<Symbol: Ordered + Key + Copy + Owned>(
+  entries: [Entry<Symbol>],
+  limit: Budget,
+  budget: Budget,
+  keep: [List<Symbol>],
+  relisted: [List<Symbol>],
+) -> Bool {
+  require budget <= limit
+  claim if succeeds and has_all(keep, relisted) and has_all(relisted, keep) { result }
+
+  proof if has_all(keep, relisted) and has_all(relisted, keep) {
+    same_members_sorted(without_repeats(keep), without_repeats(relisted), (a, b) => a < b)
+  }
+
+  first = choose_keeping(entries, limit, keep)
+  second = choose_keeping(entries, limit, relisted) catch _ { return false }
+  proof if has_all(keep, relisted) and has_all(relisted, keep) {
+    prove is_permutation(first.prefixes, second.prefixes)
+    one_order(first.prefixes, second.prefixes)
+    if budget >= first.kept_count {
+      least_costs_agree_keeping(
+        entries,
+        entries,
+        keep,
+        relisted,
+        budget,
+        first.cost_at(budget),
+        second.cost_at(budget),
+      )
+    }
+  }
+
+  first.prefixes == second.prefixes
+    and first.kept_count == second.kept_count
+    and (budget < first.kept_count or first.cost_at(budget) == second.cost_at(budget))
+}
+
+// Nor does the order of the entries make any to the prefixes.
+fn order_leaves_the_added<Symbol: Ordered + Key + Copy + Owned>(
+  entries: [Entry<Symbol>],
+  shuffled: [Entry<Symbol>],
+  limit: Budget,
+  keep: [List<Symbol>],
+) -> Bool {
+  claim if succeeds and is_permutation(entries, shuffled) { result }
+
+  first = choose_keeping(entries, limit, keep)
+  second = choose_keeping(shuffled, limit, keep)
+
+  // Each call hands `choose` the same entries, in its own order.
+  kept = without_repeats(keep)
+  a = split(in_key_order(entries), kept).others
+  b = split(in_key_order(shuffled), kept).others
+  prove if is_permutation(entries, shuffled) { is_permutation(a, b) }
+  are_same = order_leaves_the_prefixes(a, b, limit - kept.size)
+  proof if is_permutation(entries, shuffled) {
+    prove are_same
+    prove choose(a, limit - kept.size).prefixes == choose(b, limit - kept.size).prefixes
+    prove is_permutation(first.prefixes, second.prefixes)
+    one_order(first.prefixes, second.prefixes)
+  }
+
+  are_same and first.prefixes == second.prefixes
+}
+
+// The harms that must never happen, with none of meaning.stet's terms: installing the result takes
+// away a prefix that was approved, overfills the filter, or blocks a protected key.
+fn installing_does_no_harm<Symbol: Ordered + Key + Copy + Owned>(
+  entries: [Entry<Symbol>],
+  limit: Budget,
+  keep: [List<Symbol>],
+) -> Bool {
+  claim if succeeds { result }
+
+  installed = choose_keeping(entries, limit, keep).prefixes
+  keep.all(prefix => installed.has(prefix))
+    and installed.size <= limit
+    and not entries.any(entry => {
+      entry.role is :protected and installed.any(prefix => entry.key.starts_with(prefix))
+    })
 }

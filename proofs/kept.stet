@@ -55,10 +55,26 @@ proof fn kept_alone<Symbol: Equal + Owned>(
   require is_split(entries, keep, parts)
   claim cost_of(entries, keep) == total_unwanted(parts.caught) + total_wanted(parts.others)
   claim total_unwanted(parts.caught) >= 0, 0 <= total_wanted(parts.others) <= total_wanted(entries)
+
+  costs_add_up(entries, keep, parts, keep[..0], keep)
+  prove cost_of(parts.others, keep[..0]) == total_wanted(parts.others)
+  prove total_wanted(entries) == total_wanted(parts.caught + parts.others)
+  prove total_wanted(entries) == total_wanted(parts.caught) + total_wanted(parts.others)
+}
+
+proof fn protected_keys_show<Symbol: Equal + Owned>(
+  entries: [Entry<Symbol>],
+  keep: [List<Symbol>],
+  parts: Split<Symbol>,
+) {
+  require is_split(entries, keep, parts)
+  claim every entry in parts.caught { entries.has(entry) }
   claim spares_protected(entries, keep)
     == every entry in parts.caught { entry.role is not :protected }
 
-  costs_add_up(entries, keep, parts, keep[..0], keep)
+  prove every entry in parts.caught { (parts.caught + parts.others).has(entry) }
+  prove every entry in entries { (parts.caught + parts.others).has(entry) }
+  prove every entry in entries { parts.caught.has(entry) or parts.others.has(entry) }
 }
 
 // The kept prefixes take up their places in any set that has them, whatever else it holds.

@@ -44,3 +44,36 @@ proof fn least_costs_agree_for<Symbol: Equal + Owned>(
       and cost_under(a, rules) == cost_under(b, rules)
   }
 }
+
+proof fn least_costs_agree_keeping<Symbol: Equal + Owned>(
+  a: [Entry<Symbol>],
+  b: [Entry<Symbol>],
+  a_keep: [List<Symbol>],
+  b_keep: [List<Symbol>],
+  budget: Int,
+  a_cost: Int,
+  b_cost: Int,
+) {
+  require is_permutation(a, b), has_all(a_keep, b_keep), has_all(b_keep, a_keep)
+  require is_least_cost_keeping(a, a_keep, budget, a_cost)
+  require is_least_cost_keeping(b, b_keep, budget, b_cost)
+  claim a_cost == b_cost
+
+  prove every prefixes: List<List<Symbol>> {
+    is_allowed_keeping(a, a_keep, budget, prefixes)
+        == is_allowed_keeping(b, b_keep, budget, prefixes)
+      and cost_of(a, prefixes) == cost_of(b, prefixes)
+  }
+}
+
+proof fn keeping_nothing_costs_the_least<Symbol: Equal + Owned>(
+  entries: [Entry<Symbol>],
+  keep: [List<Symbol>],
+  budget: Int,
+  kept_cost: Int,
+  cost: Int,
+) {
+  require keep.size == 0, is_least_cost_keeping(entries, keep, budget, kept_cost)
+  require is_attainable(entries, budget, cost), is_a_floor(entries, budget, cost)
+  claim kept_cost == cost
+}

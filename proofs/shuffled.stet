@@ -101,3 +101,14 @@ proof fn candidates_agree<Symbol: Equal + Owned>(
   candidates_are_in_both(b, a, b_nodes, a_nodes, b_candidates, a_candidates)
   same_members_sorted(a_candidates, b_candidates, (x, y) => comes_before(x.node, y.node))
 }
+
+// Some prefixes have just one dictionary order.
+proof fn one_order<Symbol: Ordered + Owned>(a: [List<Symbol>], b: [List<Symbol>]) {
+  require is_permutation(a, b), are_sorted_and_different(a)
+  require are_sorted_and_different(b) or are_sorted_and_separate(b)
+  claim a == b
+
+  prove are_sorted_and_different(b)
+
+  permutation_sorted(a, b, (x, y) => x < y)
+}
