@@ -2,8 +2,8 @@
 
 ## Open questions about the spec
 - What should happen if a prefix that I keep catches a protected key? The ticket doesn't say, and no
-  result could obey both rule 2 and rule 14. For now `choose_keeping` fails, and names the prefix and
-  the key, so that I can give up one or the other.
+  result could obey both rule 2 and rule 14. For now `choose_keeping` fails, and points to the prefix
+  and the key, so that I can give up one or the other.
 - May the message of `TooHeavy` be reworded? It speaks only of the wanted weights, but the same
   failure is now given when the cost with just the kept prefixes doesn't fit. For now it stays, since
   `choose` and `choose_for` have to keep their answers, and a new field would break their callers.
@@ -49,5 +49,5 @@ compared below are those that have them all, and budgets start at the number kep
 - A key that's both wanted and protected is reported as missed.
 - If `choose_keeping` has several reasons to fail, it gives the first of these: too many prefixes are
   kept, the weights are too heavy, a kept prefix catches a protected key.
-- If kept prefixes catch several protected keys, it names the first in dictionary order, and the
-  shortest kept prefix that catches it.
+- If kept prefixes catch several protected keys, it points to the first in dictionary order, and to
+  the first prefix in my list that catches it.

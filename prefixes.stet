@@ -266,11 +266,14 @@ TooManyKept is Shown {
   }
 }
 
-// A prefix can't be kept, since it catches a protected key.
-pub data CatchesProtected<Symbol: Owned> { prefix: List<Symbol>, key: List<Symbol> }
+// `keep[prefix_at]` can't be kept, since it catches the protected `entries[entry_at]`. These are
+// positions, since a function can't pass on a generic failure for two types of symbol.
+pub data CatchesProtected { prefix_at: Size, entry_at: Size }
 
-CatchesProtected<Symbol: Owned> is Shown {
-  fn text(self) -> Text { "a kept prefix catches a protected key" }
+CatchesProtected is Shown {
+  fn text(self) -> Text {
+    "the kept prefix at index {@prefix_at} catches the protected entry at index {@entry_at}"
+  }
 }
 
 pub type KeptChoice<Symbol: Owned> {
@@ -312,7 +315,7 @@ pub fn choose_keeping<Symbol: Ordered + Key + Copy + Owned>(
   entries: [Entry<Symbol>],
   limit: Budget,
   keep: [List<Symbol>],
-) -> KeptChoice<Symbol> fails TooManyKept | TooHeavy | CatchesProtected<Symbol> {
+) -> KeptChoice<Symbol> fails TooManyKept | TooHeavy | CatchesProtected {
   claim terminates
 
   spec count = without_repeats(keep).size
@@ -321,10 +324,11 @@ pub fn choose_keeping<Symbol: Ordered + Key + Copy + Owned>(
   } else if total_wanted(entries) > Int.max_value() or cost_of(entries, keep) > Int.max_value() {
     fails TooHeavy {}
   } else if not spares_protected(entries, keep) {
-    fails CatchesProtected { prefix, key }
-      and keep.has(prefix)
-      and catches(prefix, key)
-      and any entry in entries { entry.key == key and entry.role is :protected }
+    fails CatchesProtected { prefix_at, entry_at }
+      and prefix_at < keep.size
+      and entry_at < entries.size
+      and entries[entry_at].role is :protected
+      and catches(keep[prefix_at], entries[entry_at].key)
   } else {
     succeeds
   }
@@ -388,9 +392,11 @@ pub fn choose_keeping<Symbol: Ordered + Key + Copy + Owned>(
   fixed_cost = unwanted_weight(parts.caught)
   if wanted_weight(parts.others) > Int.max_value() - fixed_cost { fail TooHeavy {} }
   if parts.caught.first_where(entry => entry.role is :protected) is some(entry) {
-    prefix = kept.first_where(prefix => entry.key.starts_with(prefix))
-      else panic("some kept prefix caught it")
-    fail CatchesProtected { prefix, key: entry.key }
+    fail CatchesProtected {
+      prefix_at: keep.find_where(prefix => entry.key.starts_with(prefix))
+        else panic("it was caught"),
+      entry_at: entries.find(entry) else panic("it's one of the entries"),
+    }
   }
 
   added = choose(parts.others, limit - kept.size)

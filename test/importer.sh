@@ -55,6 +55,13 @@ fn sort_for(entries: [Entry<Symbol>], limit: Budget, filter: Filter, at: Size) -
   rule.sort
 }
 
+fn renewed(entries: [Entry<Symbol>], limit: Budget, installed: [List<Symbol>]) -> List<List<Symbol>> {
+  claim never panics
+  claim if succeeds { result.size <= limit and every rule in installed { result.has(rule) } }
+
+  prefixes.choose_keeping(entries, limit, installed).prefixes
+}
+
 fn main() {
   Console.print("{rules([Entry { key: [[1, 2]], role: :wanted(1) }], 3)}")
   entries: List<Entry<Symbol>> = [
@@ -63,6 +70,7 @@ fn main() {
   ]
 
   if sort_for(entries, 2, Filter { kind: :final }, 1) != :exception { panic("it needs an exception") }
+  if renewed(entries, 2, [[[3]]]) != [[[3]]] { panic("it has to keep the installed prefix") }
 }
 STET
 stet release

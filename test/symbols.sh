@@ -11,7 +11,7 @@ stet new . tool empty > /dev/null
 stet add "$package" local/prefixes
 
 cat > src/main.stet <<'STET'
-import local/prefixes { Budget, Entry, Filter, Length, Rule, Weight }
+import local/prefixes { Budget, CatchesProtected, Entry, Filter, Length, Rule, Weight }
 
 type Digit = Int where 0 <= it <= 9
 type Id = distinct Int
@@ -58,6 +58,19 @@ fn check<Symbol: Ordered + Key + Copy + Owned>(kind: Str, take a: Symbol, take b
     and (nested.rule_for([b, a, a]) is some(rule) and rule == rules[2])
     and nested.rule_for([a]) is none
   if not is_nested_right { panic("the rules for a filter are wrong when a symbol is {kind}") }
+
+  kept = prefixes.choose_keeping(entries, 3, [[b, b], [a, b, a], [b, b]])
+  is_kept_right = kept.prefixes == [[a], [a, b, a], [b, b]]
+    and kept.missed == [entries[2]]
+    and kept.wrongly_caught == [entries[4]]
+    and kept.kept_count == 2 and kept.cost == 3 and kept.cost_at(2) == 11 and kept.saving_at(3) == 8
+  if not is_kept_right { panic("keeping prefixes goes wrong when a symbol is {kind}") }
+
+  _ = prefixes.choose_keeping(entries, 1, [[b]]) catch CatchesProtected { prefix_at, entry_at } {
+    if prefix_at == 0 and entry_at == 1 { return }
+  }
+
+  panic("a protected key isn't reported when a symbol is {kind}")
 }
 
 fn main() {

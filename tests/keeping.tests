@@ -107,11 +107,11 @@ test "wanted weights that are too heavy for choose are too heavy even if they're
 test "a prefix that catches a protected key can't be kept" {
   words = animals() + [("dove", :protected), ("doe", :protected)]
   expect chosen(words, 4, ["dov", "doe", "do", "c"]) fails CatchesProtected {
-    prefix: ['d', 'o'],
-    key: ['d', 'o', 'e'],
+    prefix_at: 1,
+    entry_at: 6,
   }
 
-  expect chosen([("", :protected)], 1, [""]) fails CatchesProtected { prefix: [], key: [] }
+  expect chosen([("", :protected)], 1, [""]) fails CatchesProtected { prefix_at: 0, entry_at: 0 }
 }
 
 test "a kept prefix may start with a protected key, which the added ones spare" {
@@ -138,5 +138,5 @@ test "a huge limit has a cost for every budget" {
 expect "{TooManyKept { kept_count: 3, limit: 2 }}"
   == "more prefixes are kept (3) than the limit allows (2)"
 
-expect "{CatchesProtected<Int> { prefix: [1], key: [1, 2] }}"
-  == "a kept prefix catches a protected key"
+expect "{CatchesProtected { prefix_at: 1, entry_at: 6 }}"
+  == "the kept prefix at index 1 catches the protected entry at index 6"
