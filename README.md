@@ -3,7 +3,8 @@ A Stet package that chooses a limited number of prefix rules to catch the keys y
 little else as possible. It's for a filter, watch list or subscription that has room for fifty
 prefixes when thousands of keys need covering. It finds the best set exactly, and shows what each
 rule buys. If your filter has exceptions, or mustn't have wide rules, see
-[Choosing for your filter](#choosing-for-your-filter).
+[Choosing for your filter](#choosing-for-your-filter). If some prefixes are installed already, see
+[Keeping the prefixes that you have](#keeping-the-prefixes-that-you-have).
 
 Add it to your program with `stet add PATH/TO/THIS/FOLDER local/prefixes`. Then:
 
@@ -114,6 +115,50 @@ length of 0, those are the prefixes of `choose`. It fails just when `choose` doe
 | `rule_for(key)` | The rule that decides any key, listed or not, or none. It tries the rules one by one. |
 | `missed`, `wrongly_caught`, `cost`, `cost_at(budget)`, `saving_at(budget)` | As in a Choice, for this same filter. |
 
+## Keeping the prefixes that you have
+Choosing again on new traffic may replace many prefixes. `choose_keeping` takes the same entries and
+limit as `choose`, and a list of prefixes to keep.
+
+```stet
+import local/prefixes { Entry }
+
+fn main() {
+  entries: List<Entry<Char>> = [
+    Entry { key: "cat".char_list(), role: :wanted(5) },
+    Entry { key: "cub".char_list(), role: :wanted(3) },
+    Entry { key: "dog".char_list(), role: :wanted(4) },
+    Entry { key: "cow".char_list(), role: :unwanted(1) },
+    Entry { key: "elk".char_list(), role: :unwanted(9) },
+  ]
+
+  choice = prefixes.choose_keeping(entries, 3, ["do".char_list()])
+  for prefix in choice.prefixes { Console.print(Text.from_chars(prefix)) }  // cat, cub, do
+  for budget in choice.kept_count..=3 { Console.print("{choice.cost_at(budget)}") }  // 8, 1, 0
+  for budget in 2..=3 { Console.print("{choice.saving_at(budget)}") }  // 7, 1
+}
+```
+
+A kept prefix counts one against the limit. It stays just as you wrote it, even if it catches nothing,
+costs more than it saves, or starts with another prefix. One that's listed twice counts once, and
+their order makes no difference. The rest of the limit goes on added prefixes, which give the whole
+set the lowest cost, and are the fewest that do. With nothing to keep, you get what `choose` gives.
+
+| Part of a KeptChoice | What it is |
+|-|-|
+| `prefixes` | The kept and the added prefixes together, in dictionary order. Each added one is as long as it can be without letting go of a wanted key with weight that no kept prefix catches. |
+| `missed`, `wrongly_caught`, `cost` | As in a Choice, for the whole set. |
+| `kept_count` | How many different prefixes you kept. |
+| `cost_at(budget)` | The least cost with at most that many prefixes in all, for a budget from `kept_count` to `limit`. |
+| `saving_at(budget)` | How much less that is than with one prefix fewer, for a budget from `kept_count + 1` to `limit`. |
+
+It fails with the first of these that applies.
+
+| Failure | When |
+|-|-|
+| `TooManyKept { kept_count, limit }` | You keep more prefixes than the limit. |
+| `TooHeavy` | The wanted weights, or the cost with just the kept prefixes, don't fit in an Int. Its message only mentions the first. |
+| `CatchesProtected { prefix_at, entry_at }` | A kept prefix catches a protected key, so you have to give up one or the other. Those are their indexes in your two lists. |
+
 ## Speed
 In `choose`, the keys are sorted, and a table over their prefix tree is filled a rule at a time.
 Time grows with keys × rules, and the table takes up to about four bits for each key and rule. It
@@ -140,6 +185,10 @@ the tree is thousands of levels deep. These are for `:nested`:
 | 10,000 | no limit (2,517 used) | 40 ms | 6 MB |
 | 10,000 that nest 10,000 deep, with 50 million symbols | 50 | 0.2 s | 130 MB |
 | The same | no limit (10,000 used) | 1.4 s | 1.9 GB |
+
+`choose_keeping` finds what the kept prefixes catch by binary search, and calls `choose` on the other
+keys with the rest of the limit. A million keys with 1,000 kept prefixes and 50 more take about as
+long as 50 do in `choose`, and 310 MB. Keeping 100,000 is hardly slower.
 
 ## What's proved
 For `choose`, these hold for every list of entries and every limit. They're the claims of `choose`,
@@ -182,6 +231,25 @@ of FilterChoice and `rule_for`, and more laws in proved.stet.
 - It always ends. It fails exactly when the wanted weights don't fit in an Int, and doesn't overflow
   or panic, unless memory runs out.
 
+For `choose_keeping`, these hold for every list of entries, limit and list to keep. They're its
+claims, and the last six laws in proved.stet.
+- Any result has every prefix that you asked to keep, fits the limit, and catches no protected key.
+  Its prefixes are in dictionary order, with no repeats.
+- `cost` is the mistaken weight of the whole set. No other such set costs less, and every smaller one
+  costs more.
+- `missed` and `wrongly_caught` hold exactly the entries that the whole set gets wrong, in the same
+  order as for `choose`, and their weights add up to `cost`.
+- `cost_at(budget)` is the least cost that such a set can have within that budget, and is what
+  `choose_keeping` gives with that budget as its limit. `saving_at(budget)` is how much less it costs
+  with that limit than with one prefix fewer.
+- Adding any symbol to an added prefix would let go of a wanted key with weight that no kept prefix
+  catches.
+- The order of the entries makes no difference to the prefixes or the costs. Nor does the order of
+  the kept prefixes, or a repeat among them.
+- With nothing to keep, the prefixes and the costs are those of `choose`.
+- It always ends. It fails exactly as its table of failures says, and doesn't overflow or panic,
+  unless memory runs out.
+
 Where the proofs stop:
 - Generic code is proved one type at a time. proved.stet has all of the above checked for symbols of
   Int, u8, Char, Bool, Text, `(Text, Int)`, `List<Int>` and a record of a Text and a u16. Other types
@@ -194,11 +262,13 @@ Where the proofs stop:
 - Another program can import the package and be released, with the examples above or with any of
   twenty types of symbol. A float is refused as a symbol.
 - A million keys with 50 rules, and 50,000 with no limit, finish with answers that are consistent. So
-  do 100,000 and 10,000 for `choose_for`. No test holds them to a time or a size.
+  do 100,000 and 10,000 for `choose_for`, and a million with 1,000 or 100,000 prefixes kept. No test
+  holds them to a time or a size.
+- Which clash `CatchesProtected` points to, if there are several.
 
 The tests also compare whole answers with two models that share no code with the package: a search of
 all sets of prefixes on up to seven entries, and a recursion over the prefix tree on 200 entries and
-50 rules. `choose_for` has two such models of its own.
+50 rules. They check `choose_keeping` too, and `choose_for` has two such models of its own.
 
 ## What's checked at run time
 A negative weight, limit or least length panics, and so does a budget outside the range of `cost_at`
@@ -206,7 +276,7 @@ or `saving_at`.
 
 The package's own indexes and sums are guarded too, so `stet add` reports guards that could panic.
 They're proved never to fail for the types in proved.stet. But Stet doesn't use that proof for an
-importer's `must not panic`, so code under that line can't call `choose` or `choose_for`. Write
+importer's `must not panic`, so code under that line can't call any of the three. Write
 `must only panic explicitly` there, and `claim never panics` on your function, as test/importer.sh
 does. A claim that rests on the package has it proved again for your symbols, which may not succeed
 for a type that proved.stet doesn't have.

@@ -39,10 +39,22 @@ fn report_with_exceptions(limit: prefixes.Budget) -> List<Text> {
   })
 }
 
+// Two prefixes were approved last week, and have to stay.
+fn report_keeping(limit: prefixes.Budget) -> List<Text> {
+  approved = ["646".char_list(), "900".char_list()]
+  choice = prefixes.choose_keeping(numbers(), limit, approved)
+  choice.prefixes.map(prefix => {
+    verb = if approved.has(prefix) { "keep" } else { "add" }
+    "{verb} {Text.from_chars(prefix)}*"
+  })
+}
+
 fn describe(entry: Entry<Char>) -> Text { "{Text.from_chars(entry.key)}, costing {entry.weight()}" }
 
 fn main() {
   for line in report(3) { Console.print(line) }
   Console.print("\nWith five rules, and exceptions:")
   for line in report_with_exceptions(5) { Console.print(line) }
+  Console.print("\nWith four rules, two of them already approved:")
+  for line in report_keeping(4) { Console.print(line) }
 }

@@ -20,3 +20,7 @@ test "with exceptions, the demo lets the pizza place through too" {
     "block 6465550190*",
   ]
 }
+
+test "the demo keeps the approved prefixes, even the one that no caller has" {
+  expect report_keeping(4) == ["add 20255501*", "add 415555013*", "keep 646*", "keep 900*"]
+}

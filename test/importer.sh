@@ -9,7 +9,7 @@ cd "$program"
 stet new . tool empty > /dev/null
 stet add "$package" local/prefixes
 
-for example in 1 2; do
+for example in 1 2 3; do
   # Each of README.md's examples prints what its comments say.
   awk -v n="$example" '/^```$/ { on = 0 } on; /^```stet$/ { on = ++seen == n }' \
     "$package/README.md" > src/main.stet
