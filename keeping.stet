@@ -1,11 +1,12 @@
 // Works out what the prefixes that a caller keeps already catch.
 
-import ./entries { Entry, catches, is_in_key_order }
+import ./entries { Entry, is_in_key_order }
 import ./meaning { are_sorted_and_different, has_all, is_caught }
 
 // The entries that some prefixes catch, and all the others. Both are in dictionary order.
 pub data Split<Symbol: Owned> { caught: List<Entry<Symbol>>, others: List<Entry<Symbol>> }
 
+// Returns the prefixes in dictionary order.
 pub fn in_order<Symbol: Ordered + Copy + Owned>(prefixes: [List<Symbol>]) -> List<List<Symbol>> {
   claim is_permutation(result, prefixes)
   claim every j in 0..result.size {
@@ -64,32 +65,9 @@ internal fn caught_by<Symbol: Ordered + Owned>(
     invariant every at, entry in sorted { caught[at] == is_caught(entry.key, prefixes[..done]) }
 
     start = sorted.partition_point(entry => entry.key < prefix)
-    prove every at, entry in sorted { (entry.key < prefix) == (at < start) }
     size = sorted[start..].partition_point(entry => entry.key.starts_with(prefix))
-    prove every at, entry in sorted {
-      catches(prefix, entry.key) == (start <= at < start + size)
-    } by {
-      if at < start {
-        run_begins_at_the_prefix(prefix, entry.key, entry.key)
-      } else if at < start + size {
-        run_begins_at_the_prefix(prefix, entry.key, sorted[start + size - 1].key)
-      } else {
-        run_begins_at_the_prefix(prefix, sorted[start + size].key, entry.key)
-      }
-    }
-
     caught[start..start + size].fill(true)
   }
 
   caught
-}
-
-// If a prefix catches a key, it doesn't come after that key, and it catches all those in between.
-proof fn run_begins_at_the_prefix<Symbol: Ordered + Owned>(
-  prefix: [Symbol],
-  earlier: [Symbol],
-  later: [Symbol],
-) {
-  require not (later < earlier)
-  claim if catches(prefix, later) { catches(prefix, earlier) == not (earlier < prefix) }
 }

@@ -400,20 +400,16 @@ fn listing_leaves_the_result<Symbol: Ordered + Key + Copy + Owned>(
 
   first = choose_keeping(entries, limit, keep)
   second = choose_keeping(entries, limit, relisted) catch _ { return false }
-  proof if has_all(keep, relisted) and has_all(relisted, keep) {
-    prove is_permutation(first.prefixes, second.prefixes)
-    one_order(first.prefixes, second.prefixes)
-    if budget >= first.kept_count {
-      least_costs_agree_keeping(
-        entries,
-        entries,
-        keep,
-        relisted,
-        budget,
-        first.cost_at(budget),
-        second.cost_at(budget),
-      )
-    }
+  proof if has_all(keep, relisted) and has_all(relisted, keep) and budget >= first.kept_count {
+    least_costs_agree_keeping(
+      entries,
+      entries,
+      keep,
+      relisted,
+      budget,
+      first.cost_at(budget),
+      second.cost_at(budget),
+    )
   }
 
   first.prefixes == second.prefixes
@@ -439,12 +435,7 @@ fn order_leaves_the_added<Symbol: Ordered + Key + Copy + Owned>(
   b = split(in_key_order(shuffled), kept).others
   prove if is_permutation(entries, shuffled) { is_permutation(a, b) }
   are_same = order_leaves_the_prefixes(a, b, limit - kept.size)
-  proof if is_permutation(entries, shuffled) {
-    prove are_same
-    prove choose(a, limit - kept.size).prefixes == choose(b, limit - kept.size).prefixes
-    prove is_permutation(first.prefixes, second.prefixes)
-    one_order(first.prefixes, second.prefixes)
-  }
+  proof if is_permutation(entries, shuffled) { one_order(first.prefixes, second.prefixes) }
 
   are_same and first.prefixes == second.prefixes
 }

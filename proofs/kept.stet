@@ -43,8 +43,6 @@ proof fn costs_add_up<Symbol: Equal + Owned>(
   prove every entry in parts.caught { is_caught(entry.key, whole) }
   prove every entry in parts.others { is_caught(entry.key, whole) == is_caught(entry.key, added) }
   prove cost_of(parts.caught, whole) == total_unwanted(parts.caught)
-  prove cost_of(parts.others, whole) == cost_of(parts.others, added)
-  prove cost_of(entries, whole) == cost_of(parts.caught + parts.others, whole)
 }
 
 proof fn kept_alone<Symbol: Equal + Owned>(
@@ -57,9 +55,7 @@ proof fn kept_alone<Symbol: Equal + Owned>(
   claim total_unwanted(parts.caught) >= 0, 0 <= total_wanted(parts.others) <= total_wanted(entries)
 
   costs_add_up(entries, keep, parts, keep[..0], keep)
-  prove cost_of(parts.others, keep[..0]) == total_wanted(parts.others)
   prove total_wanted(entries) == total_wanted(parts.caught + parts.others)
-  prove total_wanted(entries) == total_wanted(parts.caught) + total_wanted(parts.others)
 }
 
 proof fn protected_keys_show<Symbol: Equal + Owned>(
@@ -71,10 +67,6 @@ proof fn protected_keys_show<Symbol: Equal + Owned>(
   claim every entry in parts.caught { entries.has(entry) }
   claim spares_protected(entries, keep)
     == every entry in parts.caught { entry.role is not :protected }
-
-  prove every entry in parts.caught { (parts.caught + parts.others).has(entry) }
-  prove every entry in entries { (parts.caught + parts.others).has(entry) }
-  prove every entry in entries { parts.caught.has(entry) or parts.others.has(entry) }
 }
 
 // The kept prefixes take up their places in any set that has them, whatever else it holds.
@@ -116,7 +108,6 @@ proof fn best_to_add<Symbol: Ordered + Owned>(
     }
   } by {
     costs_add_up(entries, keep, parts, added, kept + added)
-    prove is_allowed_keeping(entries, keep, kept.size + room, kept + added)
   }
 
   prove every whole: List<List<Symbol>> {
@@ -141,12 +132,9 @@ proof fn added_are_longest<Symbol: Equal + Owned>(
   claim are_added_longest(entries, keep, whole)
 
   open = entries.filter(entry => not is_caught(entry.key, keep))
-  prove every entry in parts.others { (parts.caught + parts.others).has(entry) }
   prove every entry in parts.others { open.has(entry) }
   prove every prefix in added { is_longest(open, prefix) } by {
-    prove every symbol: Symbol { would_lose_a_key(open, prefix, symbol) } by {
-      prove would_lose_a_key(parts.others, prefix, symbol)
-    }
+    prove every symbol: Symbol { would_lose_a_key(open, prefix, symbol) }
   }
 }
 
@@ -171,9 +159,4 @@ proof fn added_are_new<Symbol: Ordered + Owned>(
   }
 
   claim are_sorted_and_different(whole)
-
-  prove every prefix in added { not kept.has(prefix) }
-  prove (kept + added).all_distinct(prefix => prefix)
-
-  permutation_distinct(whole, kept + added, prefix => prefix)
 }

@@ -108,7 +108,5 @@ proof fn one_order<Symbol: Ordered + Owned>(a: [List<Symbol>], b: [List<Symbol>]
   require are_sorted_and_different(b) or are_sorted_and_separate(b)
   claim a == b
 
-  prove are_sorted_and_different(b)
-
   permutation_sorted(a, b, (x, y) => x < y)
 }
