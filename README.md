@@ -191,79 +191,64 @@ keys with the rest of the limit. A million keys with 1,000 kept prefixes and 50 
 long as 50 do in `choose`, and 310 MB. Keeping 100,000 is hardly slower.
 
 ## What's proved
-For `choose`, these hold for every list of entries and every limit. They're the claims of `choose`,
-`saving_at` and `in_key_order`, in the terms that meaning.stet defines, and the laws in proved.stet,
-which compare several calls.
-- There are no more prefixes than the limit, and they catch no protected key.
-- `cost` is the mistaken weight of those prefixes. No set that fits the limit and spares the protected
-  keys costs less, and every smaller one costs more.
-- `missed` and `wrongly_caught` hold exactly the entries that the prefixes get wrong, and their
-  weights add up to `cost`.
-- `cost_at(budget)` is the least cost that such a set can have within that budget, and is what
-  `choose` gives with that budget as its limit.
-- `saving_at(budget)` is how much less `choose` costs with that limit than with one rule fewer. It's
-  never negative, and it's 0 for each rule that was left unused. The savings add up to the total
-  wanted weight less `cost`.
-- Adding any symbol to a prefix would let go of a wanted key that weighs more than 0.
-- The three lists are in dictionary order, and no prefix starts with another. Entries that share a
-  key are reported in the order that you gave them.
-- The order of the entries makes no difference to the prefixes, or to the cost at any budget.
-- `choose` always ends. It fails exactly when the wanted weights don't fit in an Int, and doesn't
-  overflow or panic, unless memory runs out.
+All of this is proved for any entries, limit, filter and prefixes to keep, with eight types of symbol:
+Int, u8, Char, Bool, Text, `(Text, Int)`, `List<Int>` and one sample record. Other types, such as u32
+or a record of your own, run the same code but aren't proved here.
 
-For `choose_for`, these hold for every list of entries, limit and filter. They're its claims, those
-of FilterChoice and `rule_for`, and more laws in proved.stet.
-- The rules fit the limit, the kind and the least length. No two have the same prefix, and they catch
-  no protected key.
-- `cost` is the mistaken weight of those rules. No other such set costs less, every smaller one costs
-  more, and none that's as cheap and as small has fewer exceptions.
-- `missed` and `wrongly_caught` hold exactly the entries that the rules get wrong, in the same order
-  as for `choose`, and their weights add up to `cost`.
-- `cost_at(budget)` is the least cost that such a set can have within that budget, and is what
-  `choose_for` gives with that budget as its limit, in whatever order the entries come.
-  `saving_at(budget)` is how much less it costs with that limit than with one rule fewer.
-- The rules are in the order given above. For any key, the first rule that matches is the longest
-  that does, and is what `rule_for` returns. That's none just when no rule matches.
-- Adding any symbol to a catching rule would let go of a wanted key with weight that it decides.
-  Adding any to an exception would let go of a protected key, or an unwanted key with weight, that it
-  decides.
-- With `:no_exceptions` and a least length of 0, the prefixes and the costs are those of `choose`.
-- It always ends. It fails exactly when the wanted weights don't fit in an Int, and doesn't overflow
-  or panic, unless memory runs out.
+A set of rules is *allowed* if it fits your limit and catches no protected key. For `choose_for`, it
+also has to fit your filter, and no two rules may have the same prefix. For `choose_keeping`, it also
+has to have every prefix that you asked to keep.
 
-For `choose_keeping`, these hold for every list of entries, limit and list to keep. They're its
-claims, and the last six laws in proved.stet.
-- Any result has every prefix that you asked to keep, fits the limit, and catches no protected key.
-  Its prefixes are in dictionary order, with no repeats.
-- `cost` is the mistaken weight of the whole set. No other such set costs less, and every smaller one
-  costs more.
-- `missed` and `wrongly_caught` hold exactly the entries that the whole set gets wrong, in the same
-  order as for `choose`, and their weights add up to `cost`.
-- `cost_at(budget)` is the least cost that such a set can have within that budget, and is what
-  `choose_keeping` gives with that budget as its limit. `saving_at(budget)` is how much less it costs
-  with that limit than with one prefix fewer.
-- Adding any symbol to an added prefix would let go of a wanted key with weight that no kept prefix
-  catches.
-- The order of the entries makes no difference to the prefixes or the costs. Nor does the order of
-  the kept prefixes, or a repeat among them.
-- With nothing to keep, the prefixes and the costs are those of `choose`.
-- It always ends. It fails exactly as its table of failures says, and doesn't overflow or panic,
-  unless memory runs out.
+For all three ways to choose:
+- The set that you get is allowed.
+- `cost` is the weight of the entries that it gets wrong. No allowed set costs less, and every one
+  with fewer rules costs more.
+- `missed` and `wrongly_caught` hold exactly those entries, and their weights add up to `cost`. Both
+  are in dictionary order, and entries that share a key stay in the order that you gave them.
+- `cost_at(budget)` is the least cost of an allowed set with at most that many rules. It's the cost
+  that you'd get with that budget as your limit.
+- `saving_at(budget)` is how much less you'd pay with that limit than with one rule fewer. It's never
+  negative.
+- The order of your entries makes no difference to the cost at any budget.
+- The call always ends, and fails in exactly the cases described above. It doesn't overflow or panic,
+  unless memory runs out or you give it a negative number.
 
-Where the proofs stop:
-- Generic code is proved one type at a time. proved.stet has all of the above checked for symbols of
-  Int, u8, Char, Bool, Text, `(Text, Int)`, `List<Int>` and a record of a Text and a u16. Other types
-  run the same code, but aren't proved here.
-- They assume the claims of Stet's own std and bitset.
-- They say nothing of time or memory, or of which set you get when several are equally good.
+For `choose`:
+- The prefixes are in dictionary order, and none starts with another.
+- No prefix could be longer: adding any symbol would let go of a wanted key that weighs more than 0.
+- The order of your entries makes no difference to the prefixes.
+- The savings add up to the total wanted weight less `cost`, and a rule that's left unused saves 0.
+
+For `choose_for`:
+- No allowed set with the same cost and number of rules has fewer exceptions.
+- The rules are in dictionary order, except that each comes after those that lie inside it. So for any
+  key, listed or not, the first rule that matches is the longest that does. `rule_for` returns that
+  rule, or none if no rule matches.
+- No rule could be longer: adding any symbol would let go of a key that it decides and is there for.
+  A catching rule is there for wanted keys that weigh more than 0. An exception is there for protected
+  keys, and unwanted keys that weigh more than 0.
+- With `:no_exceptions` and a least length of 0, you get the prefixes and costs of `choose`.
+
+For `choose_keeping`:
+- The prefixes are in dictionary order, with no repeats.
+- No added prefix could be longer: adding any symbol would let go of a wanted key that weighs more
+  than 0 and that no kept prefix catches.
+- The order of your entries makes no difference to the prefixes.
+- Reordering or repeating the prefixes that you keep changes neither the prefixes nor the costs.
+- With nothing to keep, you get the prefixes and costs of `choose`.
+
+The proofs say nothing of time or memory, or of which set you get when several are equally good. They
+assume the claims of Stet's own std and bitset. To read the exact statements, see the claims in
+prefixes.stet and proved.stet, whose terms meaning.stet defines.
 
 ## What's only tested
 - The order of the entries makes no difference to which rules `choose_for` returns.
 - Another program can import the package and be released, with the examples above or with any of
   twenty types of symbol. A float is refused as a symbol.
-- A million keys with 50 rules, and 50,000 with no limit, finish with answers that are consistent. So
-  do 100,000 and 10,000 for `choose_for`, and a million with 1,000 or 100,000 prefixes kept. No test
-  holds them to a time or a size.
+- Large inputs finish, with a cost that matches the rules. No test limits their time or memory.
+  `choose` is run on a million keys with 50 rules, and on 50,000 with no limit. `choose_for` is run on
+  100,000 with 50 rules, and on 10,000 with no limit. `choose_keeping` is run on a million, with 1,000
+  and with 100,000 prefixes kept.
 - Which clash `CatchesProtected` points to, if there are several.
 
 The tests also compare whole answers with two models that share no code with the package: a search of
