@@ -37,3 +37,57 @@ README.md names each of these gaps, and the first two are also the open question
    and the largest limit, 100,000 of them took 9 s, 200,000 took 36 s and 400,000 took 155 s, where
    `choose` took 19 ms. It isn't counted as a bug, since the ticket for `choose_for` allows a huge
    limit on hundreds of thousands of keys to be slow.
+
+## 2027-01-09, at 541c5a9, a second look
+**One minor bug was found. It blocks a release, and no answer was wrong.**
+
+### Bug: a library that passes on `TooManyKept` can't be released for Python, Rust or Go
+**Input.** Run `stet new ex package empty`, add this package to it as local/prefixes, and put this in
+ex.stet. The `fails` line is what `stet check` asks an export for, and the check then passes.
+
+```stet
+import local/prefixes
+
+export fn renew(keep: [List<u8>]) -> List<List<u8>>
+    fails prefixes.TooManyKept | prefixes.TooHeavy | prefixes.CatchesProtected {
+  prefixes.choose_keeping<u8>([], 50, keep).prefixes
+}
+```
+
+Then run `stet release ex.stet --lib python -o dist`, or the same with `rust` or `go`.
+
+**The right answer** is a release. Rule 10 of NOTES.md says that a program that imports the package
+can be released, and this one only names its public failures. The same file is released for `js`,
+`wasm` and `c`, and exports that pass on just `TooHeavy` or `CatchesProtected` are released for Python,
+Rust and Go too.
+
+**What happened.** The release fails with "not-exportable: `renew` can't be exported to Python. Its
+failure, in `TooManyKept.limit`, has Budget, which isn't pub, or is in a private module." An export
+with a parameter of type `prefixes.Budget`, `prefixes.Role` or `prefixes.Filter` is refused in the
+same way. A caller can get around it by catching the failure, and failing with a type of its own.
+
+### What was tried
+The first review covered small cases and native tools, so this one took larger cases and other kinds
+of importer. None of the callers is committed.
+- 3,000 random cases went through all three ways, built as JavaScript and as Wasm. They had up to 250
+  entries and 70 rules to choose, keys of up to 20 symbols, many ties, and weights near 2^53 and near
+  the largest Int. The cost at every budget, and the numbers of rules and exceptions, agreed with a
+  new recursion in Python. Shuffling the entries and the kept prefixes never changed the rules.
+- A web page and a server that call all three ways were released, and the server gave the same answer
+  to 24 requests, four at a time. A tool read entries, a limit and a filter from JSON, where a
+  negative weight, limit or least length was refused.
+- `()`, an empty record, the empty Text and the empty list work as symbols. A record with a float or
+  with its own `equals`, which could spoil the sort, is refused. The largest Int works as a weight, a
+  limit, a budget and a least length.
+- With 50 rules to choose, a million keys took at most 3.6 s in each of seven shapes: sorted,
+  reversed, rising and then falling, all empty, all the same, nested 128 deep, and sharing their first
+  500 symbols. The last took 3.2 GB in `choose_keeping`, for 524 MB of keys. With 2,000 rules, a
+  million random keys took at most 5.3 s.
+
+### For the owner to decide
+The first review's three points are still open, and there's one more.
+- **Built as JavaScript, a million keys take more than a few seconds.** With 50 rules to choose,
+  `choose` took 12 s, `choose_keeping` 15 s and `choose_for` 24 s, including making the keys. As Wasm
+  they took under 2 s. It isn't counted as a bug, since Stet says that its JavaScript is slower at
+  heavy work. But README.md doesn't say that its times are for native builds, and a web page's author
+  may rely on them.
