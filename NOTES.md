@@ -29,7 +29,9 @@ compared below are those that have them all, and budgets start at the number kep
    the keys that no kept prefix catches.
 9. The order of my entries makes no difference to the rules or the costs. Nor does the order of the
    prefixes that I keep, or listing one twice.
-10. A program that imports the package can be released, whichever allowed type its symbols have.
+10. A program that imports the package can be released, whichever allowed type its symbols have. So
+    can a library, for Python, Rust, Go, C, JavaScript and Wasm, when its exports name the package's
+    failures, or a Weight, Role, Budget, Length, Kind, Filter or Sort.
 11. The rules fit my filter. No two have the same prefix, and no catching rule is shorter than the
     least length. There are no exceptions if it has none, and no catching rule lies inside an
     exception if its exceptions are final.

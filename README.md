@@ -159,6 +159,25 @@ It fails with the first of these that applies.
 | `TooHeavy` | The wanted weights, or the cost with just the kept prefixes, don't fit in an Int. Its message only mentions the first. |
 | `CatchesProtected { prefix_at, entry_at }` | A kept prefix catches a protected key, so you have to give up one or the other. Those are their indexes in your two lists. |
 
+## In a library for other languages
+Your own library can be released for Python, Rust, Go, C, JavaScript and Wasm. Its exports may pass on
+the three failures, and take or return a Weight, Role, Budget, Length, Kind, Filter or Sort.
+
+An export can't be generic, so give entries and rules one type of symbol, as in `Entry<u8>`. A whole
+Choice, FilterChoice or KeptChoice is refused, since only this package may change one. Copy the parts
+that you need into a `pub data` record of your own.
+
+```stet
+import local/prefixes { Budget, Entry, Filter, Rule, TooHeavy }
+
+pub data Plan { rules: List<Rule<u8>>, missed: List<Entry<u8>>, cost: Int }
+
+export fn plan(entries: [Entry<u8>], limit: Budget, filter: Filter) -> Plan fails TooHeavy {
+  choice = prefixes.choose_for(entries, limit, filter)
+  Plan { rules: choice.rules, missed: choice.missed, cost: choice.cost }
+}
+```
+
 ## Speed
 In `choose`, the keys are sorted, and a table over their prefix tree is filled a rule at a time.
 Time grows with keys × rules, and the table takes up to about four bits for each key and rule. It
@@ -245,6 +264,8 @@ prefixes.stet and proved.stet, whose terms meaning.stet defines.
 - The order of the entries makes no difference to which rules `choose_for` returns.
 - Another program can import the package and be released, with the examples above or with any of
   twenty types of symbol. A float is refused as a symbol.
+- A library can be released for those six languages with the example above, or with exports that name
+  each of the package's failures and the seven types.
 - Large inputs finish, with a cost that matches the rules. No test limits their time or memory.
   `choose` is run on a million keys with 50 rules, and on 50,000 with no limit. `choose_for` is run on
   100,000 with 50 rules, and on 10,000 with no limit. `choose_keeping` is run on a million, with 1,000

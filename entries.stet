@@ -1,5 +1,8 @@
 // The keys that a caller gives, and what the caller wants for each.
 
+// As in filters.stet, this is for the types. The helpers are `internal`.
+pub module
+
 // What it costs to get a key wrong.
 pub type Weight = Int where it >= 0
 
@@ -18,12 +21,12 @@ pub fn Entry.weight(self) -> Weight {
 }
 
 // Whether a prefix catches a key. It does if they're equal, too.
-pub spec fn catches<Symbol: Exact + Equal>(prefix: [Symbol], key: [Symbol]) -> Bool {
+internal spec fn catches<Symbol: Exact + Equal>(prefix: [Symbol], key: [Symbol]) -> Bool {
   prefix.size <= key.size and key[..prefix.size] == prefix
 }
 
 // What catching a key takes off the cost.
-pub spec fn gain_of<Symbol: Owned>(entry: Entry<Symbol>) -> Int {
+internal spec fn gain_of<Symbol: Owned>(entry: Entry<Symbol>) -> Int {
   match entry.role {
     :wanted(weight) => weight
     :unwanted(weight) => -weight
@@ -31,11 +34,11 @@ pub spec fn gain_of<Symbol: Owned>(entry: Entry<Symbol>) -> Int {
   }
 }
 
-pub spec fn total_gain<Symbol: Owned>(entries: [Entry<Symbol>]) -> Int {
+internal spec fn total_gain<Symbol: Owned>(entries: [Entry<Symbol>]) -> Int {
   entries.sum(entry => gain_of(entry))
 }
 
-pub spec fn is_in_key_order<Symbol: Ordered + Owned>(entries: [Entry<Symbol>]) -> Bool {
+internal spec fn is_in_key_order<Symbol: Ordered + Owned>(entries: [Entry<Symbol>]) -> Bool {
   every j in 0..entries.size {
     every i in 0..j { not (entries[j].key < entries[i].key) }
   }
@@ -43,7 +46,7 @@ pub spec fn is_in_key_order<Symbol: Ordered + Owned>(entries: [Entry<Symbol>]) -
 
 // Returns the entries in dictionary order, in which the keys that share a prefix are neighbors.
 // Entries with the same key stay in the order that they came.
-pub fn in_key_order<Symbol: Ordered + Copy + Owned>(
+internal fn in_key_order<Symbol: Ordered + Copy + Owned>(
   entries: [Entry<Symbol>],
 ) -> List<Entry<Symbol>> {
   claim is_in_key_order(result), is_permutation(result, entries)

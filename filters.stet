@@ -1,5 +1,9 @@
 // What a filter can hold, and the rules that go in it.
 
+// Callers use the aliases in prefixes.stet. But their own exports to Python, Rust or Go can only
+// name a type that's declared in a pub module.
+pub module
+
 // `:final` is for a filter in which an exception always wins, so that no catching rule may lie
 // inside one. In a `:nested` one, the two sorts may lie inside each other to any depth.
 pub type Kind = no_exceptions | final | nested

@@ -52,8 +52,13 @@ else:
     raise AssertionError("two prefixes were kept with a limit of 1")
 PYTHON
 
-# So can one that names any other type that the package has, now or later, unless it's generic. A
-# type that's shown is taken to be a failure too.
+# README.md's fourth example shows what to do about entries, rules and results.
+awk '/^```$/ { on = 0 } on; /^```stet$/ { on = ++seen == 4 }' "$package/README.md" > rules.stet
+grep -q '^export fn' rules.stet
+release_for_all
+
+# An export can name any type that the package has, now or later, unless it's generic. A type that's
+# shown is taken to be a failure too.
 stet doc "$package/prefixes.stet" > doc.txt
 {
   echo "import local/prefixes"
