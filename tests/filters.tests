@@ -170,6 +170,16 @@ test "a huge limit has a cost for every budget" {
   expect choice.cost_at(Int.max_value()) == 0 and choice.saving_at(Int.max_value()) == 0
 }
 
+test "a huge limit finds a thousand rules that beat one, though no fewer do" {
+  wanted = List.filled_by(1000, at => Entry<Int> { key: [7, at], role: :wanted(5) })
+  entries = wanted + [Entry { key: [7, -1], role: :unwanted(1) }]
+  choice = choose_for(entries, Int.max_value(), Filter { kind: :no_exceptions, least_length: 1 })
+  expect choice.rules == wanted.map(entry => Rule { prefix: entry.key, sort: :catching })
+  expect choice.cost_at(0) == 5000
+  for budget in 1..1000 { expect choice.cost_at(budget) == 1 }
+  for budget in [1000, 1001, Int.max_value()] { expect choice.cost_at(budget) == 0 }
+}
+
 test "a negative limit or least length panics" {
   sim.allow_panics(1)
   (limit, least_length) = each((-1, 0), (1, -1))
