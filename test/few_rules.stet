@@ -1,6 +1,7 @@
 // An answer of a few rules has to come quickly from 400,000 keys, however large the limit is.
 
 import prefixes { Budget, Entry, Filter, FilterChoice, Kind, Role, Rule }
+import random
 import tasks
 
 const largest = Int.max_value()
@@ -67,4 +68,62 @@ fn check_folders() {
   }
 }
 
-fn main() { check_folders() }
+// Shares 400,000 wanted keys among a few folders, in subfolders that have `group` keys each.
+fn drawn_folders(edit rng: random.Rng, folders: Size, group: Size) -> List<Entry<Int>> {
+  heaviest = if rng.chance(0.5) { 1 } else { 1000 }
+  List.filled_by(400_000, at => {
+    place = at / folders
+    entry([at % folders, place / group, place % group], :wanted(4 + rng.below(heaviest)))
+  })
+}
+
+// Whatever the limit, these keys need at most 50 rules. So it has to do just as well as 50 does.
+fn check_drawn(seed: Int, filter: Filter, has_plateau: Bool) {
+  var rng = random.new(seed)
+  folders = 1 + rng.below(6)
+  group = 1 + rng.below(3)
+  var entries = drawn_folders(edit rng, folders, group), limit = largest
+  if has_plateau {
+    // To spare a folder's own key, most of its subfolders would need a rule, and the limit is less.
+    subfolders = 400_000 / folders / group
+    for at in 0..folders {
+      entries.push(entry([at], :unwanted(1 + rng.below(subfolders))))
+    }
+
+    limit = subfolders / 4 + rng.below(subfolders / 4)
+  } else {
+    for at in 0..rng.below(40) {
+      // Without exceptions, a key inside a folder would take thousands of rules to spare.
+      inside = rng.below(if filter.kind == :no_exceptions { 1 } else { 2 }) == 1
+      key: List<Int> = if inside { [at % folders, rng.below(1000), -1] } else { [-1 - at] }
+      entries.push(entry(key, if rng.chance(0.5) { :protected } else { :unwanted(rng.below(9)) }))
+    }
+
+    if rng.chance(0.5) { limit = 20_000 + rng.below(400_000) }
+  }
+
+  choice = quickly("seed {seed}", entries, limit, filter)
+  fifty = prefixes.choose_for(entries, 50, filter)
+  if rank(choice) != rank(fifty) { panic("the answer isn't as good as with a limit of 50") }
+  for budget in 0..=50 {
+    if choice.cost_at(budget) != fifty.cost_at(budget) { panic("a cost depends on the limit") }
+  }
+}
+
+fn rank(choice: FilterChoice<Int>) -> (Int, Int, Int) {
+  (choice.cost, choice.rules.size, choice.rules.count(rule => rule.sort == :exception))
+}
+
+fn main() {
+  var seed = 0
+  for kind in Kind.all {
+    for least_length in [0, 1, 4] {
+      for has_plateau in [true, false] {
+        seed += 1
+        check_drawn(seed, Filter { kind, least_length }, has_plateau)
+      }
+    }
+  }
+
+  check_folders()
+}
