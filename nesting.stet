@@ -4,6 +4,10 @@
 // tables: one for when its keys would be caught without any rules of their own, and one for when
 // they wouldn't. A branch either shares its budget between its halves, or spends a rule to reverse
 // the verdict and shares what's left.
+//
+// Sharing every budget between two long tables is slow, and is wasted if a few rules turn out to be
+// enough. So at first it's only done for small budgets, and the other scores are estimates that are
+// never too high. If even those promise no lower cost, the small budgets have the answer.
 
 part proofs/floor, proofs/nested, proofs/nesting, proofs/scored, proofs/tight
 
@@ -14,8 +18,8 @@ import ./meaning {
   change_has_a_rule, decider, exceptions_in, fits, is_caught_under, rule_has_the_last_word,
 }
 import ./scores {
-  Offer, Split, Table, best_score, best_share, best_split, joined, no_share_is_better, price,
-  room_in, ruled_out, score_at, with_offer,
+  Offer, Split, Table, best_score, best_share, best_split, estimated, is_estimate, joined,
+  no_share_is_better, price, room_in, ruled_out, score_at, with_offer,
 }
 
 // The branches, with the tables that a filter and a limit give them.
@@ -25,11 +29,15 @@ pub type ScoredTree {
   pub readonly roles: List<Role>,
   pub readonly filter: Filter,
   pub readonly limit: Budget,
+  // The scores for more rules than this may be too low.
+  pub readonly exact: Budget,
   tables: List<Tables>,
 }
   claim is_tree(@branches, @roles.size), @tables.size == @branches.size
-  claim @tables[0].free.most() <= @limit
-  claim every at, branch in @branches { is_filled(branch, @roles, @filter, @limit, @tables, at) }
+  claim @tables[0].free.most() <= @limit, @exact <= @limit
+  claim every at, branch in @branches {
+    is_filled(branch, @roles, @filter, @limit, @exact, @tables, at)
+  }
 
 data Tables { free: Table, caught: Table }
 
@@ -67,6 +75,7 @@ fn offer_at(branch: Branch, filter: Filter, is_caught: Bool) -> Offer? {
   }
 }
 
+// Returns a tree whose scores are exact for a few dozen rules at least, if the limit has as many.
 internal fn ScoredTree.new(
   take branches: List<Branch>,
   take roles: List<Role>,
@@ -78,44 +87,85 @@ internal fn ScoredTree.new(
   claim result.filter == filter, result.limit == limit
 
   var tables = List.filled(branches.size, Tables { free: Table.flat(0), caught: Table.flat(0) })
+  exact = fill(edit tables, branches, roles, filter, limit, 64)
+  ScoredTree { branches, roles, filter, limit, exact, tables }
+}
+
+// Fills the tables again, so that they're exact for at least this many rules.
+pub fn ScoredTree.refine(edit self, rules: Budget) {
+  claim @branches == old @branches, @roles == old @roles
+  claim @filter == old @filter, @limit == old @limit, @exact >= min(rules, @limit)
+
+  @exact = fill(edit @tables, @branches, @roles, @filter, @limit, rules)
+}
+
+// Fills the tables, and returns how many rules they're exact for.
+fn fill(
+  edit tables: [Tables],
+  branches: [Branch],
+  roles: [Role],
+  filter: Filter,
+  limit: Budget,
+  least_exact: Budget,
+) -> Budget {
+  proved require is_tree(branches, roles.size), tables.size == branches.size
+  claim min(least_exact, limit) <= result <= limit, tables[0].free.most() <= limit
+  claim every at, branch in branches { is_filled(branch, roles, filter, limit, result, tables, at) }
+
+  // Near the limit, estimates would save too little to risk filling the tables twice.
+  effort: Budget = if limit / 16 <= least_exact { limit } else { least_exact }
+  var exact: Budget = limit
   for at, branch in reverse branches {
     // A branch's halves come after it, so their tables are ready.
+    invariant effort <= exact <= limit
     invariant every done in at..branches.size {
-      is_filled(branches[done], roles, filter, limit, tables, done)
+      is_filled(branches[done], roles, filter, limit, exact, tables, done)
     }
 
-    free = without_a_rule(branch, roles, tables, false, limit)
-    caught = without_a_rule(branch, roles, tables, true, limit)
+    free = without_a_rule(branch, roles, tables, false, limit, effort, edit exact)
+    caught = without_a_rule(branch, roles, tables, true, limit, effort, edit exact)
     tables[at] = Tables {
       free: with_offer(free, caught, offer_at(branch, filter, false), limit),
       caught: with_offer(caught, free, offer_at(branch, filter, true), limit),
     }
 
-    prove is_filled(branch, roles, filter, limit, tables, at)
+    prove is_filled(branch, roles, filter, limit, exact, tables, at)
     prove every done in at + 1..branches.size {
-      is_filled(branches[done], roles, filter, limit, tables, done)
+      is_filled(branches[done], roles, filter, limit, exact, tables, done)
     }
   }
 
-  ScoredTree { branches, roles, filter, limit, tables }
+  exact
 }
 
-// Returns a branch's table for when it has no rule of its own.
+// Returns a branch's table for when it has no rule of its own. If both of its halves can use more
+// than `effort` rules, the table is only exact for that many, and `exact` is lowered to say so.
 fn without_a_rule(
   branch: Branch,
   roles: [Role],
   tables: [Tables],
   is_caught: Bool,
   limit: Budget,
+  effort: Budget,
+  edit exact: Budget,
 ) -> Table {
   proved require branch.start < roles.size, branch.is_leaf() or branch.left + 1 < tables.size
-  claim result.most() <= limit
+  proved require effort <= exact
+  claim result.most() <= limit, effort <= exact <= old exact
   claim every rules in 0..limit + 1 {
-    score_at(result, rules) == unruled_score(branch, roles, tables, is_caught, rules)
+    is_estimate(
+      score_at(result, rules),
+      unruled_score(branch, roles, tables, is_caught, rules),
+      rules <= exact,
+    )
   }
 
   if branch.is_leaf() { return Table.flat(price(roles[branch.start], is_caught)) }
-  joined(tables[branch.left].under(is_caught), tables[branch.left + 1].under(is_caught), limit)
+  left = tables[branch.left].under(is_caught)
+  right = tables[branch.left + 1].under(is_caught)
+  if min(left.most(), right.most()) <= effort { return joined(left, right, limit) }
+  exact = effort
+  estimated(left, right, limit, effort)
 }
 
 // Returns one budget of that table, and how it's shared.
@@ -142,12 +192,12 @@ pub fn ScoredTree.table(self) -> read Table { @tables[0].free }
 // Follows the tables down from the root, and returns the rules that make its score at a budget.
 // They go from left to right, but each comes after those inside it.
 internal fn ScoredTree.placed(self, budget: Size) -> List<Placed> {
-  proved require budget <= @limit
+  proved require budget <= @exact
   claim result == best_set(self, 0, false, budget)
 
   var placed = List<Placed>(), tasks: List<Task> = [Task { at: 0, is_caught: false, rules: budget }]
   while tasks.size > 0 {
-    invariant every task in tasks { task.at < @branches.size and task.rules <= @limit }
+    invariant every task in tasks { task.at < @branches.size and task.rules <= @exact }
     invariant best_sets_for(self, tasks) + placed.reversed() == best_set(self, 0, false, budget)
     decreases tasks.sum(task => work_in(self, task))
 

@@ -565,7 +565,7 @@ pub fn choose_for<Symbol: Ordered + Key + Copy + Owned>(
 
   _ = wanted_weight(entries)
   sorted = in_key_order(entries)
-  tree = ScoredTree(branches_of(sorted), sorted.map(entry => entry.role), filter, limit)
+  tree = settled(ScoredTree(branches_of(sorted), sorted.map(entry => entry.role), filter, limit))
   costs = useful_costs(tree.table())
   placed = tree.placed(costs.size - 1)
   proof best_set_is_nested(tree, 0, false, costs.size - 1)
@@ -603,6 +603,24 @@ fn rules_of<Symbol: Equal + Copy + Owned>(
   placed.map(rule => {
     Rule { prefix: copy sorted[rule.branch.start].key[..rule.branch.depth], sort: rule.sort }
   })
+}
+
+// Refines a tree until it's exact for all the rules that its estimates say are useful.
+fn settled(take tree: ScoredTree) -> ScoredTree {
+  claim result.branches == (old tree).branches, result.roles == (old tree).roles
+  claim result.filter == (old tree).filter, result.limit == (old tree).limit, is_settled(result)
+
+  loop {
+    invariant tree.branches == (old tree).branches, tree.roles == (old tree).roles
+    invariant tree.filter == (old tree).filter, tree.limit == (old tree).limit
+    decreases tree.limit - tree.exact
+
+    useful = useful_costs(tree.table()).size - 1
+    if useful <= tree.exact { return tree }
+
+    // More may be needed, and with this much to spare, the last pass takes most of the time.
+    tree.refine(4 * useful)
+  }
 }
 
 // Returns the cost at each budget, up to the first that has the least. A larger budget may have a

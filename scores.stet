@@ -1,6 +1,6 @@
 // Scores, which rank sets of rules, and tables of the best score at each budget.
 
-part proofs/scores
+part proofs/estimates, proofs/scores
 
 import ./entries { Role }
 import ./filters { Budget }
@@ -96,6 +96,59 @@ pub fn joined(left: Table, right: Table, limit: Budget) -> Table {
   }
 
   Table { scores }
+}
+
+// The same as `joined` for up to `exact` rules, and never a higher score for more. That takes
+// about as long as a sort, where joining two long tables takes the product of their sizes.
+pub fn estimated(left: Table, right: Table, limit: Budget, exact: Budget) -> Table {
+  claim result.most() <= limit
+  claim every rules in 0..limit + 1 {
+    is_estimate(score_at(result, rules), best_score(left, right, rules), rules <= exact)
+  }
+
+  hopes = hoped_for(left, right)
+  scores = List.filled_by(min(hopes.most(), limit) + 1, rules => {
+    if rules <= exact { best_split(left, right, rules).score } else { hopes.at(rules) }
+  })
+
+  prove every j in 0..scores.size {
+    every i in 0..j { scores[j] <= scores[i] }
+  } by {
+    more_rules_do_no_harm(left, right, i, j)
+  }
+
+  Table { scores }
+}
+
+pub spec fn is_estimate(estimate: Int, score: Int, is_exact: Bool) -> Bool {
+  if is_exact { estimate == score } else { estimate <= score }
+}
+
+// Returns the scores that two halves would have if each saving could be had without those before
+// it, so that the largest came first. They're the real scores if neither half's savings ever grow,
+// and the last one always is.
+fn hoped_for(left: Table, right: Table) -> Table {
+  claim result.most() == left.most() + right.most()
+  claim every rules: Budget { score_at(result, rules) <= best_score(left, right, rules) }
+
+  savings = largest_first(left.savings() + right.savings())
+  var score = left.at(0) + right.at(0), scores: List<Score> = [min(score, ruled_out)]
+  for saving in savings {
+    score -= saving
+    scores.push(min(score, ruled_out))
+  }
+
+  Table { scores }
+}
+
+// Returns what each rule takes off the score.
+fn Table.savings(self) -> List<Score> {
+  List.filled_by(@most(), rules => @scores[rules] - @scores[rules + 1])
+}
+
+fn largest_first(take savings: List<Score>) -> List<Score> {
+  savings.sort_with((a, b) => a > b)
+  savings
 }
 
 // A rule that could go at a branch. It adds its fee to the score, and may have others inside it.

@@ -22,3 +22,20 @@ test "an offer is taken at the budgets where it's better" {
   expect with_offer(without, inside, Offer { fee: 1, nests: true }, 1).scores == [20, 12]
   expect with_offer(without, inside, Offer { fee: 1, nests: false }, 9).scores == [20, 12, 9, 8]
 }
+
+test "an estimate takes the largest savings first, once it's past its exact part" {
+  (steady, late) = (table_of([9, 6, 4]), table_of([8, 8, 0]))
+  expect estimated(steady, late, 9, 0).scores == [17, 9, 6, 4, 4]
+  expect estimated(steady, late, 9, 2).scores == [17, 14, 9, 4, 4]
+  expect estimated(steady, late, 1, 0).scores == [17, 9]
+}
+
+test "an estimate is exact if no rule saves more than the one before it" {
+  (a, b) = (table_of([20, 12, 9, 8]), table_of([13, 7, 3, 2]))
+  expect estimated(a, b, 9, 0) == joined(a, b, 9)
+}
+
+test "an estimate of scores that are ruled out still ends with the real one" {
+  table = table_of([ruled_out, ruled_out, 5])
+  expect estimated(table, table, 9, 0).scores == [ruled_out, ruled_out, 10, 10, 10]
+}

@@ -56,7 +56,7 @@ proof fn best_set_is_real<Symbol: Ordered + Owned>(
   rules: [Rule<Symbol>],
 ) {
   require is_permutation(sorted, entries), is_in_key_order(sorted), is_tree_of(tree, sorted)
-  require total_wanted(entries) <= Int.max_value(), 0 <= budget <= tree.limit
+  require total_wanted(entries) <= Int.max_value(), 0 <= budget <= tree.exact
   require spell(sorted, best_set(tree, 0, false, budget), rules)
   claim is_allowed(entries, tree.filter, budget, rules),
     has_fewest_exceptions(entries, tree.filter, rules)
@@ -83,6 +83,11 @@ proof fn best_set_is_real<Symbol: Ordered + Owned>(
   }
 }
 
+// Whether the estimates promise no lower cost than the exact scores have.
+spec fn is_settled(tree: ScoredTree) -> Bool {
+  score_at(tree.table(), tree.exact) / unit == score_at(tree.table(), tree.limit) / unit
+}
+
 proof fn score_has_the_least_cost<Symbol: Ordered + Copy + Owned>(
   entries: [Entry<Symbol>],
   sorted: [Entry<Symbol>],
@@ -91,10 +96,10 @@ proof fn score_has_the_least_cost<Symbol: Ordered + Copy + Owned>(
 ) {
   require is_permutation(sorted, entries), is_in_key_order(sorted), is_tree_of(tree, sorted)
   require total_wanted(entries) <= Int.max_value(), 0 <= budget <= tree.limit
-  require sorted.size <= Size.max_items()
+  require sorted.size <= Size.max_items(), is_settled(tree)
   claim is_least_cost(entries, tree.filter, budget, score_at(tree.table(), budget) / unit)
 
-  useful = min(budget, tree.table().most())
+  useful = min(budget, min(tree.exact, tree.table().most()))
   best_set_is_nested(tree, 0, false, useful)
   rules = rules_of(sorted, best_set(tree, 0, false, useful))
   best_set_is_real(entries, sorted, tree, useful, rules)

@@ -47,15 +47,17 @@ spec fn is_filled(
   roles: [Role],
   filter: Filter,
   limit: Int,
+  exact: Int,
   tables: [Tables],
   at: Int,
 ) -> Bool {
   opaque
 
   0 <= at < tables.size and every rules in 0..limit + 1 {
-    score_at(tables[at].free, rules) == wanted_score(branch, roles, filter, tables, false, rules)
-      and score_at(tables[at].caught, rules)
-        == wanted_score(branch, roles, filter, tables, true, rules)
+    free = wanted_score(branch, roles, filter, tables, false, rules)
+    caught = wanted_score(branch, roles, filter, tables, true, rules)
+    is_estimate(score_at(tables[at].free, rules), free, rules <= exact)
+      and is_estimate(score_at(tables[at].caught, rules), caught, rules <= exact)
   }
 }
 
@@ -93,12 +95,14 @@ proof fn reads_its_table(tree: ScoredTree, at: Int, is_caught: Bool, rules: Int)
   require 0 <= at < tree.branches.size, 0 <= rules <= tree.limit
 
   spec without = unruled(tree, at, is_caught, rules)
-  claim best(tree, at, is_caught, rules)
-    == if offer_at(tree.branches[at], tree.filter, is_caught) is some(offer) and rules > 0 {
-      min(without, offer.fee + unruled(tree, at, not is_caught, room_in(offer, rules)))
-    } else {
-      without
-    }
+  spec wanted = if offer_at(tree.branches[at], tree.filter, is_caught) is some(offer)
+      and rules > 0 {
+    min(without, offer.fee + unruled(tree, at, not is_caught, room_in(offer, rules)))
+  } else {
+    without
+  }
+
+  claim is_estimate(best(tree, at, is_caught, rules), wanted, rules <= tree.exact)
 }
 
 proof fn reads_its_halves(tree: ScoredTree, at: Int, is_caught: Bool, rules: Int) {

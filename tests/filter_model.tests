@@ -298,3 +298,17 @@ test "unwanted weights that add up to far more than an Int agree with the recurs
 
   expect_ranks(entries, Filter { kind }, recursive_ranks(entries, 8, Filter { kind }))
 }
+
+// With a huge limit, these have tables so long that they're estimated first, and then refined.
+test "a limit beyond the number of keys changes nothing" (
+  seed: Int,
+  kind: Kind,
+  least_length: SmallLength,
+) {
+  entries = random_entries(seed, 800, 10, 9)
+  filter = Filter { kind, least_length }
+  enough = choose_for(entries, entries.size, filter)
+  choice = choose_for(entries, Int.max_value(), filter)
+  expect rank_of(entries, choice.rules) == rank_of(entries, enough.rules)
+  for budget in 0..=entries.size { expect choice.cost_at(budget) == enough.cost_at(budget) }
+}
