@@ -72,8 +72,13 @@ pub spec fn is_best_plan(candidates: [Candidate], limit: Int, plan: Plan) -> Boo
     and plan.chosen.sum(rule => rule.gain) == plan.gains[useful]
 }
 
-internal fn best_plan(candidates: [Candidate], limit: Int) -> Plan {
+// Filling this many rows takes longer than asking for a lower ceiling does.
+const patience = 1000
+
+// `most_gain` gives a gain that no plan within the limit can beat. It's slow, and seldom called.
+internal fn best_plan(candidates: [Candidate], limit: Int, most_gain: pure fn() -> Int) -> Plan {
   proved require are_in_order(candidates), limit >= 0
+  proved require best(candidates, limit, candidates.size) <= most_gain()
   proved require best(candidates, candidates.size, candidates.size) <= Int.max_value()
   claim is_best_plan(candidates, limit, result)
 
@@ -85,12 +90,13 @@ internal fn best_plan(candidates: [Candidate], limit: Int) -> Plan {
 
   // Reaching this ends the search, however large the limit is. A rule that gains nothing doesn't,
   // since it may take several narrow rules together to beat one wide one.
-  ceiling = unlimited_gain(steps)
+  var ceiling = unlimited_gain(steps)
 
   var row = List.filled(steps.size + 1, 0), previous = List.filled(steps.size + 1, 0)
   var gains: List<Int> = [0], taken = List<BitSet>(), useful: Size = 0
   while taken.size < limit and row[steps.size] < ceiling {
     invariant useful <= taken.size <= limit and gains.size == taken.size + 1
+    invariant every rules in 0..limit + 1 { cell(steps, rules, steps.size) <= ceiling }
 
     // The row is always the table's, for as many rules as have been tried.
     invariant is_row(steps, taken.size, row), previous.size == row.size
@@ -104,6 +110,12 @@ internal fn best_plan(candidates: [Candidate], limit: Int) -> Plan {
     taken.push(fill_row(steps, previous, edit row, proof_only(taken.size + 1)))
     gains.push(row[steps.size])
     if row[steps.size] > gains[useful] { useful = taken.size }
+
+    // The ceiling may take more rules than the limit has, and then only a lower one ends the
+    // search.
+    if taken.size == useful + patience and limit < steps.size {
+      ceiling = min(ceiling, most_gain())
+    }
   }
 
   prove every rules in 0..limit + 1 {

@@ -9,25 +9,29 @@ fn plateau() -> List<Candidate> {
   [span(0, 1, 4), span(2, 3, 4), span(3, 4, 4), span(0, 4, 10)]
 }
 
-expect best_plan([], 5) == Plan { gains: [0], chosen: [] }
-expect best_plan(plateau(), 0) == Plan { gains: [0], chosen: [] }
+fn planned(candidates: [Candidate], limit: Int) -> Plan {
+  best_plan(candidates, limit, () => Int.max_value())
+}
+
+expect planned([], 5) == Plan { gains: [0], chosen: [] }
+expect planned(plateau(), 0) == Plan { gains: [0], chosen: [] }
 
 test "a rule that adds nothing isn't spent" {
-  expect best_plan(plateau(), 2) == Plan { gains: [0, 10], chosen: [span(0, 4, 10)] }
+  expect planned(plateau(), 2) == Plan { gains: [0, 10], chosen: [span(0, 4, 10)] }
 }
 
 test "the search goes on past a rule that adds nothing" {
-  expect best_plan(plateau(), each(3, 4, Int.max_value()))
+  expect planned(plateau(), each(3, 4, Int.max_value()))
     == Plan { gains: [0, 10, 10, 12], chosen: [span(0, 1, 4), span(2, 3, 4), span(3, 4, 4)] }
 }
 
 test "a node that only ties with its child isn't taken" {
-  expect best_plan([span(0, 1, 4), span(0, 2, 4)], 1).chosen == [span(0, 1, 4)]
+  expect planned([span(0, 1, 4), span(0, 2, 4)], 1).chosen == [span(0, 1, 4)]
 }
 
 test "the best are found among more candidates than a word has bits" {
   candidates = List.filled_by(200, at => span(at, at + 1, 1 + at * 7 % 200))
-  best = best_plan(candidates, 3)
+  best = planned(candidates, 3)
   expect best.gains == [0, 200, 399, 597]
   expect best.chosen == candidates.filter(candidate => candidate.gain >= 198)
 }

@@ -191,7 +191,7 @@ pub fn choose<Symbol: Ordered + Key + Copy + Owned>(
   nodes = nodes_of(sorted)
   candidates = candidates_of(sorted, nodes)
   proof gain_is_bounded(sorted, nodes, candidates, candidates.size)
-  plan = best_plan(candidates, limit)
+  plan = best_plan(candidates, limit, () => wanted - cost_floor(entries, limit))
   prefixes = prefixes_of(sorted, plan.chosen)
   proof {
     prefixes_make_the_gain(sorted, plan.chosen, prefixes)
@@ -229,6 +229,15 @@ pub fn choose<Symbol: Ordered + Key + Copy + Owned>(
     limit,
     costs,
   }
+}
+
+// Returns a cost that no set of at most `limit` prefixes can beat.
+fn cost_floor<Symbol: Ordered + Copy + Owned>(entries: [Entry<Symbol>], limit: Budget) -> Int {
+  if entries.is_empty() { return 0 }
+  sorted = in_key_order(entries)
+  filter = Filter { kind: :no_exceptions }
+  tree = ScoredTree(branches_of(sorted), sorted.map(entry => entry.role), filter, limit)
+  Int(tree.table().at(tree.table().most()) / unit)
 }
 
 fn prefixes_of<Symbol: Equal + Copy + Owned>(

@@ -63,6 +63,14 @@ test "a huge limit has a cost for every budget" {
   expect choice.cost_at(Int.max_value()) == 0 and choice.saving_at(Int.max_value()) == 0
 }
 
+test "the search outlasts a thousand rules that save nothing, if the limit has room for more" {
+  wanted = List.filled_by(1500, at => Entry<Int> { key: [7, at], role: :wanted(5) })
+  entries = wanted + [Entry { key: [7], role: :unwanted(6) }]
+  expect choose(entries, 1498).prefixes == [[7]]
+  expect choose(entries, 1499).cost == 5
+  expect choose(entries, Int.max_value()).cost == 0
+}
+
 test "a symbol can be a whole word" {
   entries: List<Entry<Text>> = [
     Entry { key: ["api", "users", "new"], role: :wanted(1) },

@@ -152,17 +152,17 @@ fn order_leaves_the_prefixes<Symbol: Ordered + Key + Copy + Owned>(
     candidates_agree(a, b, nodes_of(a), nodes_of(b), a_candidates, b_candidates)
 
     // The same candidates make the same plan.
-    prove first.prefixes.size == best_plan(a_candidates, limit).chosen.size
-    prove second.prefixes.size == best_plan(b_candidates, limit).chosen.size
+    prove first.prefixes.size == best_plan(a_candidates, limit, () => Int.max_value()).chosen.size
+    prove second.prefixes.size == best_plan(b_candidates, limit, () => Int.max_value()).chosen.size
     prove first.prefixes.size == second.prefixes.size
 
     // Each prefix is cut from a sorted key,
-    prove every at, rule in best_plan(a_candidates, limit).chosen {
+    prove every at, rule in best_plan(a_candidates, limit, () => Int.max_value()).chosen {
       first.prefixes[at] == a[rule.node.start].key[..rule.node.depth]
     }
 
     // and the shuffled entries have the same key in that place.
-    prove every at, rule in best_plan(b_candidates, limit).chosen {
+    prove every at, rule in best_plan(b_candidates, limit, () => Int.max_value()).chosen {
       second.prefixes[at] == b[rule.node.start].key[..rule.node.depth]
     }
 
