@@ -19,7 +19,7 @@ import ./meaning {
 }
 import ./scores {
   Offer, Split, Table, best_score, best_share, best_split, estimated, is_estimate, joined,
-  no_share_is_better, price, room_in, ruled_out, score_at, with_offer,
+  joined_at_steps, no_share_is_better, price, room_in, ruled_out, score_at, with_offer,
 }
 
 // The branches, with the tables that a filter and a limit give them.
@@ -138,8 +138,8 @@ fn fill(
   exact
 }
 
-// Returns a branch's table for when it has no rule of its own. If both of its halves can use more
-// than `effort` rules, the table is only exact for that many, and `exact` is lowered to say so.
+// Returns a branch's table for when it has no rule of its own. If that would mean trying more than
+// `effort` shares of each budget, it's only exact for that many rules, and `exact` is lowered.
 fn without_a_rule(
   branch: Branch,
   roles: [Role],
@@ -164,6 +164,7 @@ fn without_a_rule(
   left = tables[branch.left].under(is_caught)
   right = tables[branch.left + 1].under(is_caught)
   if min(left.most(), right.most()) <= effort { return joined(left, right, limit) }
+  if right.steps().size <= effort { return joined_at_steps(left, right, limit) }
   exact = effort
   estimated(left, right, limit, effort)
 }

@@ -98,6 +98,49 @@ pub fn joined(left: Table, right: Table, limit: Budget) -> Table {
   Table { scores }
 }
 
+// Returns the budgets at which the score falls, and 0.
+pub fn Table.steps(self) -> List<Size> {
+  claim every step in result { step <= @most() }
+  claim every rules in 0..@most() + 1 {
+    if rules == 0 or @scores[rules] < @scores[rules - 1] { result.has(rules) }
+  }
+
+  var steps: List<Size> = [0]
+  for rules in 1..@scores.size {
+    if @scores[rules] < @scores[rules - 1] { steps.push(rules) }
+  }
+
+  steps
+}
+
+// The same as `joined`, and much quicker if the second table is long but has few steps.
+pub fn joined_at_steps(left: Table, right: Table, limit: Budget) -> Table {
+  claim result.most() <= limit
+  claim every rules in 0..limit + 1 { score_at(result, rules) == best_score(left, right, rules) }
+
+  steps = right.steps()
+  most = min(left.most() + right.most(), limit)
+  scores = List.filled_by(most + 1, rules => best_at_steps(left, right, steps, rules))
+  prove every j in 0..scores.size {
+    every i in 0..j { scores[j] <= scores[i] }
+  } by {
+    more_rules_do_no_harm(left, right, i, j)
+  }
+
+  Table { scores }
+}
+
+fn best_at_steps(left: Table, right: Table, steps: [Size], rules: Size) -> Score {
+  var best: Score = ruled_out
+  for share in steps {
+    if share <= rules {
+      best = min(best, add(left.at(rules - share), right.at(share)))
+    }
+  }
+
+  best
+}
+
 // The same as `joined` for up to `exact` rules, and never a higher score for more. That takes
 // about as long as a sort, where joining two long tables takes the product of their sizes.
 pub fn estimated(left: Table, right: Table, limit: Budget, exact: Budget) -> Table {

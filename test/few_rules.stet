@@ -66,6 +66,14 @@ fn check_folders() {
   for kind in Kind.all {
     check(quickly("one short", plateau, 399_999, Filter { kind }), [catching([7])], [2_000_000, 1])
   }
+
+  // The same goes for either of two folders, beside the one rule that the other needs.
+  two = List.filled_by(400_000, at => entry([at % 2, at], :wanted(5)))
+    + [entry([0], :unwanted(1)), entry([1], :unwanted(1)), entry([], :protected)]
+  for kind in Kind.all {
+    choice_of_two = quickly("two folders", two, 200_000, Filter { kind })
+    check(choice_of_two, [catching([0]), catching([1])], [2_000_000, 1_000_001, 2])
+  }
 }
 
 // Shares 400,000 wanted keys among a few folders, in subfolders that have `group` keys each.
