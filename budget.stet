@@ -72,31 +72,29 @@ pub spec fn is_best_plan(candidates: [Candidate], limit: Int, plan: Plan) -> Boo
     and plan.chosen.sum(rule => rule.gain) == plan.gains[useful]
 }
 
-// Filling this many rows takes longer than asking for a lower ceiling does.
-const patience = 1000
-
-// `most_gain` gives a gain that no plan within the limit can beat. It's slow, and seldom called.
-internal fn best_plan(candidates: [Candidate], limit: Int, most_gain: pure fn() -> Int) -> Plan {
+// `most_gain` is a gain that no plan within the limit can beat.
+internal fn best_plan(candidates: [Candidate], limit: Int, most_gain: Int) -> Plan {
   proved require are_in_order(candidates), limit >= 0
-  proved require best(candidates, limit, candidates.size) <= most_gain()
+  proved require best(candidates, limit, candidates.size) <= most_gain
   proved require best(candidates, candidates.size, candidates.size) <= Int.max_value()
   claim is_best_plan(candidates, limit, result)
+  claim result.chosen == fewest_picked(candidates, limit)
 
   steps = steps_of(candidates)
   proof {
     cell_is_best(candidates, steps, steps.size, steps.size)
     enough_rules_are_unlimited(steps, steps.size, steps.size)
+    cell_is_best(candidates, steps, limit, steps.size)
   }
 
   // Reaching this ends the search, however large the limit is. A rule that gains nothing doesn't,
   // since it may take several narrow rules together to beat one wide one.
-  var ceiling = unlimited_gain(steps)
+  ceiling = min(unlimited_gain(steps), most_gain)
 
   var row = List.filled(steps.size + 1, 0), previous = List.filled(steps.size + 1, 0)
   var gains: List<Int> = [0], taken = List<BitSet>(), useful: Size = 0
   while taken.size < limit and row[steps.size] < ceiling {
     invariant useful <= taken.size <= limit and gains.size == taken.size + 1
-    invariant every rules in 0..limit + 1 { cell(steps, rules, steps.size) <= ceiling }
 
     // The row is always the table's, for as many rules as have been tried.
     invariant is_row(steps, taken.size, row), previous.size == row.size
@@ -110,12 +108,6 @@ internal fn best_plan(candidates: [Candidate], limit: Int, most_gain: pure fn() 
     taken.push(fill_row(steps, previous, edit row, proof_only(taken.size + 1)))
     gains.push(row[steps.size])
     if row[steps.size] > gains[useful] { useful = taken.size }
-
-    // The ceiling may take more rules than the limit has, and then only a lower one ends the
-    // search.
-    if taken.size == useful + patience and limit < steps.size {
-      ceiling = min(ceiling, most_gain())
-    }
   }
 
   prove every rules in 0..limit + 1 {
@@ -123,11 +115,49 @@ internal fn best_plan(candidates: [Candidate], limit: Int, most_gain: pure fn() 
   } by {
     if rules > taken.size {
       more_rules_gain_no_less(steps, taken.size, rules, steps.size)
+      more_rules_gain_no_less(steps, rules, limit, steps.size)
     }
   }
 
+  proof idle_rules_are_dropped(candidates, useful, limit)
   gains.truncate(useful + 1)
   Plan { gains, chosen: trace_back(candidates, steps, taken[..useful]) }
+}
+
+// Whether `best_plan` is likely to waste a long search, unless it's given a close `most_gain`. That
+// happens if it soon stops gaining, but the limit is too low for the best gain of all.
+internal fn would_stall(candidates: [Candidate], limit: Int) -> Bool {
+  proved require are_in_order(candidates)
+  proved require best(candidates, candidates.size, candidates.size) <= Int.max_value()
+
+  // Finding a close `most_gain` takes as long as some hundreds of rows do.
+  if not (1000 < limit < candidates.size) { return false }
+  steps = steps_of(candidates)
+  proof {
+    cell_is_best(candidates, steps, 128, steps.size)
+    cell_is_best(candidates, steps, steps.size, steps.size)
+    more_rules_gain_no_less(steps, 128, steps.size, steps.size)
+  }
+
+  limit < rules_needed(steps) and best_plan(candidates, 128, Int.max_value()).chosen.size <= 64
+}
+
+// Returns the fewest rules that have the best gain with any number.
+fn rules_needed(steps: [Step]) -> Int {
+  proved require look_back(steps)
+
+  // For each count of steps, the best gain negated and the rules that it takes, so less is better.
+  var plans: List<(i128, Int)> = [(0, 0)]
+  for at, step in steps {
+    invariant plans.size == at + 1
+    invariant every plan in plans { -Int.max_value() * at <= plan.0 <= 0 and 0 <= plan.1 <= at }
+
+    (loss, rules) = plans[step.earlier]
+    with_it = (loss - step.gain, rules + 1)
+    plans.push(if with_it < plans[at] { with_it } else { plans[at] })
+  }
+
+  plans[steps.size].1
 }
 
 fn steps_of(candidates: [Candidate]) -> List<Step> {
@@ -206,6 +236,7 @@ fn trace_back(candidates: [Candidate], steps: [Step], taken: [BitSet]) -> List<C
   claim result.size <= taken.size, are_apart(result), every rule in result { candidates.has(rule) }
   claim result.sum(rule => rule.gain) == cell(steps, taken.size, steps.size)
   claim every rule in result { beats_its_parts(candidates, rule) }
+  claim result == picked(candidates, taken.size, steps.size)
 
   var chosen = List<Candidate>(), rules = taken.size, count = steps.size
   while rules > 0 and count > 0 {
@@ -215,6 +246,10 @@ fn trace_back(candidates: [Candidate], steps: [Step], taken: [BitSet]) -> List<C
       every i in 0..count { candidates[i].node.end <= rule.node.start }
     }
 
+    invariant picked(candidates, rules, count) + chosen.reversed()
+      == picked(candidates, taken.size, steps.size)
+
+    proof picks_by_its_cell(candidates, steps, rules, count)
     count -= 1
     if taken[rules - 1].has(count) {
       proof taken_beats_its_parts(candidates, steps, rules, count)

@@ -10,7 +10,7 @@ fn plateau() -> List<Candidate> {
 }
 
 fn planned(candidates: [Candidate], limit: Int) -> Plan {
-  best_plan(candidates, limit, () => Int.max_value())
+  best_plan(candidates, limit, Int.max_value())
 }
 
 expect planned([], 5) == Plan { gains: [0], chosen: [] }
@@ -34,4 +34,12 @@ test "the best are found among more candidates than a word has bits" {
   best = planned(candidates, 3)
   expect best.gains == [0, 200, 399, 597]
   expect best.chosen == candidates.filter(candidate => candidate.gain >= 198)
+}
+
+test "a search only stalls if a large limit is too low for the best gain, and few rules help" {
+  narrow = List.filled_by(2000, at => span(at, at + 1, 5))
+  expect would_stall(narrow + [span(0, 2000, 9999)], each(1001, 1999))
+  expect not would_stall(narrow + [span(0, 2000, 9999)], each(1000, 2000, Int.max_value()))
+  expect not would_stall(narrow + [span(0, 2000, 10_000)], 1500)
+  expect not would_stall(narrow, 1500)
 }

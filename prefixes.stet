@@ -14,7 +14,9 @@ part proofs/order
 part proofs/rules
 
 import ./branches { Branch, branches_of, describes }
-import ./budget { are_apart, beats_its_parts, best, best_plan, ended_by }
+import ./budget {
+  are_apart, beats_its_parts, best, best_plan, ended_by, fewest_picked, picked, would_stall,
+}
 import ./candidates { Candidate, are_candidates, are_in_order, candidates_of, is_safe }
 import ./entries { catches, gain_of, in_key_order, is_in_key_order, total_gain }
 import ./filters
@@ -186,12 +188,20 @@ pub fn choose<Symbol: Ordered + Key + Copy + Owned>(
       and result.wrongly_caught == listed.filter(entry => is_wrongly_caught(entry, result.prefixes))
   }
 
+  // Even in a tie, the prefixes depend only on the candidates and the limit.
+  claim if succeeds {
+    chosen = fewest_picked(candidates_of(listed, nodes_of(listed)), limit)
+    result.prefixes.size == chosen.size and every at, rule in chosen {
+      result.prefixes[at] == listed[rule.node.start].key[..rule.node.depth]
+    }
+  }
+
   wanted = wanted_weight(entries)
   sorted = in_key_order(entries)
   nodes = nodes_of(sorted)
   candidates = candidates_of(sorted, nodes)
   proof gain_is_bounded(sorted, nodes, candidates, candidates.size)
-  plan = best_plan(candidates, limit, () => wanted - cost_floor(entries, limit))
+  plan = best_plan(candidates, limit, most_gain(sorted, nodes, candidates, limit, wanted))
   prefixes = prefixes_of(sorted, plan.chosen)
   proof {
     prefixes_make_the_gain(sorted, plan.chosen, prefixes)
@@ -231,13 +241,30 @@ pub fn choose<Symbol: Ordered + Key + Copy + Owned>(
   }
 }
 
-// Returns a cost that no set of at most `limit` prefixes can beat.
-fn cost_floor<Symbol: Ordered + Copy + Owned>(entries: [Entry<Symbol>], limit: Budget) -> Int {
-  if entries.is_empty() { return 0 }
-  sorted = in_key_order(entries)
+// Returns a gain that no set of at most `limit` prefixes can beat. It only works out a close one if
+// that's likely to save time.
+fn most_gain<Symbol: Ordered + Copy + Owned>(
+  sorted: [Entry<Symbol>],
+  nodes: [Node],  // Only the claims read these.
+  candidates: [Candidate],
+  limit: Budget,
+  wanted: Int,
+) -> Int {
+  proved require is_in_key_order(sorted), wanted == total_wanted(sorted)
+  proved require every node in nodes { is_exact(sorted, node) }
+  proved require are_candidates(sorted, nodes, candidates), are_in_order(candidates)
+  claim best(candidates, limit, candidates.size) <= result
+
+  proof {
+    gain_is_bounded(sorted, nodes, candidates, limit)
+    gain_is_bounded(sorted, nodes, candidates, candidates.size)
+  }
+
+  if not would_stall(candidates, limit) { return wanted }
   filter = Filter { kind: :no_exceptions }
   tree = ScoredTree(branches_of(sorted), sorted.map(entry => entry.role), filter, limit)
-  Int(tree.table().at(tree.table().most()) / unit)
+  proof tree_limits_the_gain(sorted, nodes, candidates, tree)
+  wanted - Int(tree.table().at(tree.table().most()) / unit)
 }
 
 fn prefixes_of<Symbol: Equal + Copy + Owned>(

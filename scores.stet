@@ -100,13 +100,12 @@ pub fn joined(left: Table, right: Table, limit: Budget) -> Table {
 
 // Returns the budgets at which the score falls, and 0.
 pub fn Table.steps(self) -> List<Size> {
-  claim every step in result { step <= @most() }
-  claim every rules in 0..@most() + 1 {
-    if rules == 0 or @scores[rules] < @scores[rules - 1] { result.has(rules) }
-  }
+  claim are_steps_of(self, result, @scores.size)
 
   var steps: List<Size> = [0]
   for rules in 1..@scores.size {
+    invariant are_steps_of(self, steps, rules)
+
     if @scores[rules] < @scores[rules - 1] { steps.push(rules) }
   }
 
@@ -131,11 +130,23 @@ pub fn joined_at_steps(left: Table, right: Table, limit: Budget) -> Table {
 }
 
 fn best_at_steps(left: Table, right: Table, steps: [Size], rules: Size) -> Score {
+  claim if are_steps_of(right, steps, right.most() + 1) { result == best_score(left, right, rules) }
+
   var best: Score = ruled_out
-  for share in steps {
+  for at, share in steps {
+    invariant best >= best_score(left, right, rules)
+    invariant every tried in steps[..at] {
+      if tried <= rules { best <= shared_score(left, right, rules, tried) }
+    }
+
+    proof if share <= rules { no_share_is_better(left, right, rules, rules - share, share) }
     if share <= rules {
       best = min(best, add(left.at(rules - share), right.at(share)))
     }
+  }
+
+  proof if are_steps_of(right, steps, right.most() + 1) {
+    step_is_as_good(left, right, steps, rules, best_share(left, right, rules), best)
   }
 
   best
@@ -175,10 +186,28 @@ fn hoped_for(left: Table, right: Table) -> Table {
   claim every rules: Budget { score_at(result, rules) <= best_score(left, right, rules) }
 
   savings = largest_first(left.savings() + right.savings())
+  spec total = score_at(left, 0) + score_at(right, 0)
+  proof {
+    savings_add_up(left, left.savings(), left.most())
+    savings_add_up(right, right.savings(), right.most())
+    prove savings.sum() <= total
+  }
+
   var score = left.at(0) + right.at(0), scores: List<Score> = [min(score, ruled_out)]
-  for saving in savings {
+  for at, saving in savings {
+    invariant scores.size == at + 1, score == total - savings[..at].sum(), never_rises(scores)
+    invariant every rules in 0..at + 1 {
+      scores[rules] == min(total - savings[..rules].sum(), ruled_out)
+    }
+
     score -= saving
     scores.push(min(score, ruled_out))
+  }
+
+  prove every rules: Budget {
+    scores[min(rules, savings.size)] <= best_score(left, right, rules)
+  } by {
+    no_share_saves_more(left, right, left.savings(), right.savings(), savings, rules)
   }
 
   Table { scores }
@@ -186,10 +215,14 @@ fn hoped_for(left: Table, right: Table) -> Table {
 
 // Returns what each rule takes off the score.
 fn Table.savings(self) -> List<Score> {
+  claim are_savings_of(self, result)
+
   List.filled_by(@most(), rules => @scores[rules] - @scores[rules + 1])
 }
 
 fn largest_first(take savings: List<Score>) -> List<Score> {
+  claim is_permutation(result, old savings), never_rises(result)
+
   savings.sort_with((a, b) => a > b)
   savings
 }

@@ -140,3 +140,60 @@ proof fn taken_beats_its_parts(candidates: [Candidate], steps: [Step], rules: In
     more_steps_gain_no_less(steps, rules, i + 1, at)
   }
 }
+
+// The candidates that make one cell of the table, from left to right.
+internal spec fn picked(candidates: [Candidate], rules: Int, count: Int) -> [Candidate] {
+  decreases count
+
+  if rules <= 0 or count <= 0 or count > candidates.size { return [] }
+  if best(candidates, rules, count) == best(candidates, rules, count - 1) {
+    return picked(candidates, rules, count - 1)
+  }
+
+  last = candidates[count - 1]
+  picked(candidates, rules - 1, ended_by(candidates[..count - 1], last.node.start)) + [last]
+}
+
+// The same for all the candidates, without the last rules if they gain nothing. So a plan doesn't
+// depend on where its search ended.
+internal spec fn fewest_picked(candidates: [Candidate], limit: Int) -> [Candidate] {
+  decreases limit
+
+  count = candidates.size
+  is_idle = limit > 0 and best(candidates, limit, count) == best(candidates, limit - 1, count)
+  if is_idle { fewest_picked(candidates, limit - 1) } else { picked(candidates, limit, count) }
+}
+
+proof fn idle_rules_are_dropped(candidates: [Candidate], useful: Int, limit: Int) {
+  spec count = candidates.size
+
+  require 0 <= useful <= limit
+  require useful == 0 or best(candidates, useful - 1, count) < best(candidates, useful, count)
+  require every rules in useful..limit + 1 {
+    best(candidates, rules, count) == best(candidates, useful, count)
+  }
+
+  claim fewest_picked(candidates, limit) == picked(candidates, useful, count)
+
+  decreases limit
+
+  if useful < limit { idle_rules_are_dropped(candidates, useful, limit - 1) }
+}
+
+proof fn picks_by_its_cell(candidates: [Candidate], steps: [Step], rules: Int, count: Int) {
+  require are_steps_of(candidates, steps), look_back(steps), rules > 0, 0 < count <= steps.size
+  claim picked(candidates, rules, count)
+    == if cell(steps, rules, count) > cell(steps, rules, count - 1) {
+      picked(candidates, rules - 1, steps[count - 1].earlier) + [candidates[count - 1]]
+    } else {
+      picked(candidates, rules, count - 1)
+    }
+
+  cell_is_best(candidates, steps, rules, count)
+  cell_is_best(candidates, steps, rules, count - 1)
+  boundary_is_count(
+    candidates[..count - 1],
+    candidates[count - 1].node.start,
+    steps[count - 1].earlier,
+  )
+}

@@ -5,19 +5,6 @@
 
 part of prefixes
 
-// The candidates that make one cell of the table, from left to right.
-spec fn picked(candidates: [Candidate], rules: Int, count: Int) -> [Candidate] {
-  decreases count
-
-  if rules <= 0 or count <= 0 or count > candidates.size { return [] }
-  if best(candidates, rules, count) == best(candidates, rules, count - 1) {
-    return picked(candidates, rules, count - 1)
-  }
-
-  last = candidates[count - 1]
-  picked(candidates, rules - 1, ended_by(candidates[..count - 1], last.node.start)) + [last]
-}
-
 proof fn first_ones_have_ended(candidates: [Candidate], position: Int) {
   require are_in_order(candidates)
   claim every i in 0..ended_by(candidates, position) { candidates[i].node.end <= position }
@@ -89,4 +76,27 @@ proof fn gain_is_bounded<Symbol: Equal + Copy + Owned>(
   picked_make_the_cell(candidates, budget, candidates.size)
   prefixes = prefixes_of(entries, chosen)
   prefixes_make_the_gain(entries, chosen, prefixes)
+}
+
+// The table's gain is a real set's, and no set costs less than the tree's score says.
+proof fn tree_limits_the_gain<Symbol: Equal + Copy + Owned>(
+  entries: [Entry<Symbol>],
+  nodes: [Node],
+  candidates: [Candidate],
+  tree: ScoredTree,
+) {
+  require entries.size <= Size.max_items(), candidates.size <= Size.max_items()
+  require every node in nodes { is_exact(entries, node) }
+  require are_candidates(entries, nodes, candidates), are_in_order(candidates)
+  require is_tree_of(tree, entries), tree.filter == Filter { kind: :no_exceptions }
+  claim best(candidates, tree.limit, candidates.size)
+    <= total_wanted(entries) - score_at(tree.table(), tree.limit) / unit
+
+  chosen = picked(candidates, tree.limit, candidates.size)
+  picked_make_the_cell(candidates, tree.limit, candidates.size)
+  prefixes = prefixes_of(entries, chosen)
+  prefixes_make_the_gain(entries, chosen, prefixes)
+  rules = catching_rules(prefixes)
+  catching_rules_cost_the_same(entries, prefixes, rules)
+  no_set_scores_less(entries, entries, tree, rules, tree.limit)
 }

@@ -6,12 +6,14 @@ import tasks
 
 const largest = Int.max_value()
 
-// Each call takes about a second at most. One whose time grows with the limit takes minutes.
+// Each call takes a second or two at most. One whose time grows with the limit takes minutes.
+const time_limit = tasks.Limits { cpu: :total(15s) }
+
 fn quickly(name: Str, entries: [Entry<Int>], limit: Budget, filter: Filter) -> FilterChoice<Int> {
   call = "{name}, {filter.kind.name}, least length {filter.least_length}, limit {limit}"
   start = Clock.monotonic()
   choice = tasks.isolated(
-    limits: tasks.Limits { cpu: :total(15s) },
+    limits: time_limit,
     () => prefixes.choose_for(entries, limit, filter),
   ) catch tasks.StopReport(report) {
     panic("{call}: {report}")
@@ -66,6 +68,9 @@ fn check_folders() {
   for kind in Kind.all {
     check(quickly("one short", plateau, 399_999, Filter { kind }), [catching([7])], [2_000_000, 1])
   }
+
+  kept = tasks.isolated(limits: time_limit, () => prefixes.choose_keeping(plateau, 400_000, [[8]]))
+  if kept.prefixes != [[7], [8]] { panic("the prefixes are wrong when one is kept") }
 
   // The same goes for either of two folders, beside the one rule that the other needs.
   two = List.filled_by(400_000, at => entry([at % 2, at], :wanted(5)))
