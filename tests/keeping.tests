@@ -1,7 +1,8 @@
 // Examples of keeping prefixes, with a letter for each symbol.
 
 import prefixes {
-  Budget, CatchesProtected, Entry, KeptChoice, Role, TooHeavy, TooManyKept, choose_keeping,
+  Budget, CatchesProtected, Entry, Filter, KeptChoice, Kind, Role, TooHeavy, TooManyKept, choose,
+  choose_for, choose_keeping,
 }
 import sim
 import tasks
@@ -10,9 +11,18 @@ type Words = List<(Str, Role)>
 
 const most = Int.max_value()
 
+fn entries_of(words: [(Str, Role)]) -> List<Entry<Char>> {
+  words.map(((word, role)) => Entry { key: word.char_list(), role })
+}
+
 fn chosen(words: [(Str, Role)], limit: Budget, keep: [Str]) -> KeptChoice<Char> {
-  entries = words.map(((word, role)) => Entry { key: word.char_list(), role })
-  choose_keeping(entries, limit, keep.map(prefix => prefix.char_list()))
+  choose_keeping(entries_of(words), limit, keep.map(prefix => prefix.char_list()))
+}
+
+// The message of the failure, or none if there isn't one.
+fn refusal(words: [(Str, Role)], limit: Budget, keep: [Str]) -> Text? {
+  _ = chosen(words, limit, keep) catch failure { return "{failure}" }
+  none
 }
 
 // The costs are for the budgets from the number kept up to the limit.
@@ -102,6 +112,33 @@ test "so does that weight and the missed weight together, even if more prefixes 
 
 test "wanted weights that are too heavy for choose are too heavy even if they're caught" {
   expect chosen([("a", :wanted(most)), ("b", :wanted(1))], 2, ["a", "b"]) fails TooHeavy {}
+}
+
+const too_heavy = "the total weight of the wanted keys, or the cost with just the kept prefixes, "
+  + "is more than an Int can hold"
+
+test "too much weight isn't blamed on the wanted keys alone" {
+  cases: List<(Words, Int, List<Str>)> = [
+    ([("ax", :unwanted(most)), ("ay", :unwanted(most))], 1, ["a"]),
+    ([("b", :wanted(most)), ("ax", :unwanted(1))], 2, ["a"]),
+    ([("ax", :wanted(most)), ("ay", :wanted(1))], 1, []),
+  ]
+
+  for (words, limit, keep) in cases { expect refusal(words, limit, keep) == too_heavy }
+}
+
+test "the other two ways to choose give the same message" {
+  entries = entries_of([("ax", :wanted(most)), ("ay", :wanted(1))])
+  filter = Filter { kind: each(Kind.all) }
+  expect ("{choose(entries, 1).cost}" catch failure { "{failure}" }) == too_heavy
+  expect ("{choose_for(entries, 1, filter).cost}" catch failure { "{failure}" }) == too_heavy
+}
+
+test "the message for a clash points to the prefix and the key" {
+  words: Words = [("dog", :wanted(4)), ("dove", :protected)]
+  expect refusal(words, 2, ["do"])
+    == "the kept prefix at index 0 catches the protected entry at index 1"
+  expect_choice(chosen(words, 2, ["dog"]), ["dog"], [0, 0])
 }
 
 test "a prefix that catches a protected key can't be kept" {
