@@ -1,12 +1,7 @@
 # Notes
 
 ## Open questions about the spec
-- What should happen if a prefix that I keep catches a protected key? The ticket doesn't say, and no
-  result could obey both rule 2 and rule 14. For now `choose_keeping` fails, and points to the prefix
-  and the key, so that I can give up one or the other.
-- May the message of `TooHeavy` be reworded? It speaks only of the wanted weights, but the same
-  failure is now given when the cost with just the kept prefixes doesn't fit. For now it stays, since
-  `choose` and `choose_for` have to keep their answers, and a new field would break their callers.
+None.
 
 ## Rules that must always hold
 These hold for all three ways to choose. `choose` and `choose_keeping` are for a filter with no
@@ -40,6 +35,7 @@ compared below are those that have them all, and budgets start at the number kep
 13. For a filter with no exceptions and a least length of 0, `choose_for` gives the prefixes and
     costs of `choose`. So does `choose_keeping`, with nothing to keep.
 14. Any result that I get has every prefix that I asked to keep, just as I wrote it.
+15. A failure's message is true of the input that caused it.
 
 ## Other rules
 - A key of weight 0 is reported like any other if it's missed or wrongly caught, but no rule is spent

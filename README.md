@@ -156,7 +156,7 @@ It fails with the first of these that applies.
 | Failure | When |
 |-|-|
 | `TooManyKept { kept_count, limit }` | You keep more prefixes than the limit. |
-| `TooHeavy` | The wanted weights, or the cost with just the kept prefixes, don't fit in an Int. Its message only mentions the first. |
+| `TooHeavy` | The wanted weights, or the cost with just the kept prefixes, don't fit in an Int. |
 | `CatchesProtected { prefix_at, entry_at }` | A kept prefix catches a protected key, so you have to give up one or the other. Those are their indexes in your two lists. |
 
 ## In a library for other languages
@@ -271,6 +271,7 @@ prefixes.stet and proved.stet, whose terms meaning.stet defines.
   100,000 with 50 rules, and on 10,000 with no limit. `choose_keeping` is run on a million, with 1,000
   and with 100,000 prefixes kept.
 - Which clash `CatchesProtected` points to, if there are several.
+- A failure's message is true of the input that caused it.
 
 The tests also compare whole answers with two models that share no code with the package: a search of
 all sets of prefixes on up to seven entries, and a recursion over the prefix tree on 200 entries and

@@ -71,7 +71,8 @@ pub data TooHeavy {}
 
 TooHeavy is Shown {
   fn text(self) -> Text {
-    "the weights of the wanted keys add up to more than an Int can hold"
+    "the total weight of the wanted keys, or the cost with just the kept prefixes, "
+      + "is more than an Int can hold"
   }
 }
 

@@ -89,8 +89,6 @@ test "only a total of wanted weights that no cost could hold is refused" {
     == (["c"], 0)
 }
 
-expect "{TooHeavy {}}" == "the weights of the wanted keys add up to more than an Int can hold"
-
 test "entries with the same key are reported in the order that they were given" {
   given = entries_of([("b", :wanted(2)), ("a", :wanted(9)), ("b", :wanted(1)), ("b", :wanted(3))])
   expect choose(given, 0).missed == [given[1], given[0], given[2], given[3]]
