@@ -1,7 +1,13 @@
 # Notes
 
 ## Open questions about the spec
-None.
+- Does rule 16 have to hold when the limit is just too low for a huge set that's better? It does with
+  the largest limit, and in the other cases that test/few_rules.stet tries, but not always. Take
+  100,000 folders under [7], each with three wanted keys of weight 5, and each itself unwanted with
+  weight 1. Without exceptions, the answer is one rule up to a limit of 100,001, and 100,002 rules
+  after that. A limit of 100,000 takes half a second, but 100,001 takes over a minute. To show that
+  no set fits such a limit is a knapsack problem, and no quick way is known that solves them all.
+  For now the call stays exact, and takes the time.
 
 ## Rules that must always hold
 These hold for all three ways to choose. `choose` and `choose_keeping` are for a filter with no
@@ -36,6 +42,8 @@ compared below are those that have them all, and budgets start at the number kep
     costs of `choose`. So does `choose_keeping`, with nothing to keep.
 14. Any result that I get has every prefix that I asked to keep, just as I wrote it.
 15. A failure's message is true of the input that caused it.
+16. However large my limit, an answer of 50 rules or fewer takes a few seconds at most for 400,000
+    short keys, in a native build. Rules 3, 5 and 6 come first: see the open question.
 
 ## Other rules
 - A key of weight 0 is reported like any other if it's missed or wrongly caught, but no rule is spent

@@ -181,9 +181,9 @@ export fn plan(entries: [Entry<u8>], limit: Budget, filter: Filter) -> Plan fail
 ## Speed
 In `choose`, the keys are sorted, and a table over their prefix tree is filled a rule at a time.
 Time grows with keys × rules, and the table takes up to about four bits for each key and rule. It
-stops once no more rules could help. That may take as many rules as there are wanted keys, so with a
-huge limit, twice the keys take four times the time and memory. These were measured with the
-ten-digit keys that test/large.stet makes:
+stops once no more rules could help. That may take as many rules as there are wanted keys, and then
+twice the keys take four times the time and memory. These were measured with the ten-digit keys that
+test/large.stet makes:
 
 | Keys | Rules | Time | Memory |
 |-:|-:|-:|-:|
@@ -208,6 +208,12 @@ the tree is thousands of levels deep. These are for `:nested`:
 `choose_keeping` finds what the kept prefixes catch by binary search, and calls `choose` on the other
 keys with the rest of the limit. A million keys with 1,000 kept prefixes and 50 more take about as
 long as 50 do in `choose`, and 310 MB. Keeping 100,000 is hardly slower.
+
+If the answer has 50 rules or fewer, a huge limit costs little, in all three ways. 400,000 short keys
+take about half a second and 400 MB, and up to two seconds with a limit near 1,000. So you can give
+the largest limit to learn how many rules you need. With a smaller limit there's one exception. If a
+set of many thousands of rules would be better, and your limit is only a little too low for it, the
+call may take as long as finding that set would.
 
 ## What's proved
 All of this is proved for any entries, limit, filter and prefixes to keep, with eight types of symbol:
@@ -266,7 +272,9 @@ prefixes.stet and proved.stet, whose terms meaning.stet defines.
   twenty types of symbol. A float is refused as a symbol.
 - A library can be released for those six languages with the example above, or with exports that name
   each of the package's failures and the seven types.
-- Large inputs finish, with a cost that matches the rules. No test limits their time or memory.
+- An answer of a few rules comes quickly from 400,000 keys, with the largest limit and with others.
+  test/few_rules.stet allows each call 15 seconds of processor time.
+- Other large inputs finish, with a cost that matches the rules. No test limits their time or memory.
   `choose` is run on a million keys with 50 rules, and on 50,000 with no limit. `choose_for` is run on
   100,000 with 50 rules, and on 10,000 with no limit. `choose_keeping` is run on a million, with 1,000
   and with 100,000 prefixes kept.
