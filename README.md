@@ -179,6 +179,14 @@ export fn plan(entries: [Entry<u8>], limit: Budget, filter: Filter) -> Plan fail
 ```
 
 ## Speed
+The times below are for a native build, such as `stet build` makes of a tool or a server. Built as
+JavaScript, as a web page is by default, a million keys with 50 rules take 10 to 30 seconds. Built as
+Wasm, they take 1 to 2.
+
+So for large inputs in a web page, use Wasm. Make the call in an `export fn`, such as `plan` above, and
+name its module in the page's `site.Config { wasm: ["site/src/planner"] }` (`stet doc BROWSER.wasm`).
+If the page isn't written in Stet, release your library with `--lib wasm` and not `--lib js`.
+
 In `choose`, the keys are sorted, and a table over their prefix tree is filled a rule at a time.
 Time grows with keys × rules, and the table takes up to about four bits for each key and rule. It
 stops once no more rules could help. That may take as many rules as there are wanted keys, and then
