@@ -134,7 +134,6 @@ internal fn would_stall(candidates: [Candidate], limit: Int) -> Bool {
   if not (1000 < limit < candidates.size) { return false }
   steps = steps_of(candidates)
   proof {
-    cell_is_best(candidates, steps, 128, steps.size)
     cell_is_best(candidates, steps, steps.size, steps.size)
     more_rules_gain_no_less(steps, 128, steps.size, steps.size)
   }

@@ -130,9 +130,6 @@ fn fill(
     }
 
     prove is_filled(branch, roles, filter, limit, exact, tables, at)
-    prove every done in at + 1..branches.size {
-      is_filled(branches[done], roles, filter, limit, exact, tables, done)
-    }
   }
 
   exact

@@ -256,11 +256,7 @@ fn most_gain<Symbol: Ordered + Copy + Owned>(
   proved require are_candidates(sorted, nodes, candidates), are_in_order(candidates)
   claim best(candidates, limit, candidates.size) <= result
 
-  proof {
-    gain_is_bounded(sorted, nodes, candidates, limit)
-    gain_is_bounded(sorted, nodes, candidates, candidates.size)
-  }
-
+  proof gain_is_bounded(sorted, nodes, candidates, limit)
   if not would_stall(candidates, limit) { return wanted }
   filter = Filter { kind: :no_exceptions }
   tree = ScoredTree(branches_of(sorted), sorted.map(entry => entry.role), filter, limit)
@@ -648,8 +644,6 @@ fn settled(take tree: ScoredTree) -> ScoredTree {
   claim result.filter == (old tree).filter, result.limit == (old tree).limit, is_settled(result)
 
   loop {
-    invariant tree.branches == (old tree).branches, tree.roles == (old tree).roles
-    invariant tree.filter == (old tree).filter, tree.limit == (old tree).limit
     decreases tree.limit - tree.exact
 
     useful = useful_costs(tree.table()).size - 1

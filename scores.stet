@@ -104,8 +104,6 @@ pub fn Table.steps(self) -> List<Size> {
 
   var steps: List<Size> = [0]
   for rules in 1..@scores.size {
-    invariant are_steps_of(self, steps, rules)
-
     if @scores[rules] < @scores[rules - 1] { steps.push(rules) }
   }
 
@@ -133,12 +131,7 @@ fn best_at_steps(left: Table, right: Table, steps: [Size], rules: Size) -> Score
   claim if are_steps_of(right, steps, right.most() + 1) { result == best_score(left, right, rules) }
 
   var best: Score = ruled_out
-  for at, share in steps {
-    invariant best >= best_score(left, right, rules)
-    invariant every tried in steps[..at] {
-      if tried <= rules { best <= shared_score(left, right, rules, tried) }
-    }
-
+  for share in steps {
     proof if share <= rules { no_share_is_better(left, right, rules, rules - share, share) }
     if share <= rules {
       best = min(best, add(left.at(rules - share), right.at(share)))

@@ -190,7 +190,6 @@ proof fn picks_by_its_cell(candidates: [Candidate], steps: [Step], rules: Int, c
     }
 
   cell_is_best(candidates, steps, rules, count)
-  cell_is_best(candidates, steps, rules, count - 1)
   boundary_is_count(
     candidates[..count - 1],
     candidates[count - 1].node.start,

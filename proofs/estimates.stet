@@ -49,12 +49,12 @@ proof fn largest_save_the_most(
   first_savings_are_bounded(a, first, bar)
   first_savings_are_bounded(b, second, bar)
   first_savings_are_bounded(sorted, count, bar)
-  prove excess(sorted[count..], bar) == 0
   prove excess(sorted[..count], bar) == excess(sorted, bar)
+
+  // The two halves have that excess between them, and their first savings have no more of it.
   prove excess(sorted, bar) == excess(a, bar) + excess(b, bar)
   prove excess(a[..first], bar) <= excess(a, bar)
   prove excess(b[..second], bar) <= excess(b, bar)
-  prove (first + second) * bar <= count * bar
 }
 
 proof fn no_share_saves_more(
@@ -75,6 +75,8 @@ proof fn no_share_saves_more(
   share = best_share(left, right, rules)
   first = min(rules - share, a.size)
   second = min(share, b.size)
+
+  // Each half's score is what its first savings leave.
   savings_add_up(left, a, first)
   savings_add_up(right, b, second)
   largest_save_the_most(a, b, sorted, first, second, min(rules, sorted.size))
