@@ -1,7 +1,7 @@
 # Notes
 
 ## Open questions about the spec
-- Does rule 16 have to hold when the limit is just too low for a huge set that's better? It does with
+- Does rule 16 have to hold when the limit is too low for a huge set that's better? It does with
   the largest limit, and in the other cases that test/few_rules.stet tries, but not always. Take
   100,000 folders under [7], each with three wanted keys of weight 5, and each itself unwanted with
   weight 1. Without exceptions, the answer is one rule up to a limit of 100,001, and 100,002 rules

@@ -220,8 +220,8 @@ long as 50 do in `choose`, and 310 MB. Keeping 100,000 is hardly slower.
 If the answer has 50 rules or fewer, a huge limit costs little, in all three ways. 400,000 short keys
 take about half a second and 400 MB, and up to two seconds with a limit near 1,000. So you can give
 the largest limit to learn how many rules you need. With a smaller limit there's one exception. If a
-set of many thousands of rules would be better, and your limit is only a little too low for it, the
-call may take as long as finding that set would.
+set of many thousands of rules would be better, but doesn't fit your limit, the call can take as long
+as finding that set would. That's mostly when the limit is nearly enough.
 
 ## What's proved
 All of this is proved for any entries, limit, filter and prefixes to keep, with eight types of symbol:
