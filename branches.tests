@@ -1,7 +1,6 @@
 import ./entries { in_key_order }
+import ./tests/samples { Letter }
 import ./tree { Node, nodes_of }
-
-type Letter = Int where 0 <= it <= 2  // With only three, generated keys often share a prefix.
 
 // What each branch's keys share, how many there are, and whether a rule can go there.
 fn outline(words: [Str]) -> List<(Text, Int, Bool)> {

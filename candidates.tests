@@ -1,9 +1,10 @@
 import ./entries { Role, in_key_order }
+import ./tests/words { entries_of }
 import ./tree { nodes_of }
 
 // Each candidate's prefix and gain.
 fn gains(words: [(Str, Role)]) -> List<(Text, Int)> {
-  entries = in_key_order(words.map(((word, role)) => Entry { key: word.char_list(), role }))
+  entries = in_key_order(entries_of(words))
   candidates_of(entries, nodes_of(entries)).map(candidate => {
     (Text.from_chars(entries[candidate.node.start].key[..candidate.node.depth]), candidate.gain)
   })

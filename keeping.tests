@@ -1,7 +1,5 @@
 import ./entries { in_key_order }
-
-type Letter = Int where 0 <= it <= 2  // With only three, generated keys often share a prefix.
-type Word = List<Letter> where it.size <= 3
+import ./tests/samples { Letter, SmallKey }
 
 fn caught_words(words: [Str], prefixes: [Str]) -> List<Text> {
   entries = in_key_order(words.map(word => Entry { key: word.char_list(), role: :protected }))
@@ -17,7 +15,10 @@ expect caught_words(["cat", "cub", "dog"], ["x", "ca", "c", "dogs"]) == ["cat", 
 
 expect without_repeats<Int>([[2], [1, 0], [1], [2], []]) == [[], [1], [1, 0], [2]]
 
-test "a split agrees with trying every prefix on every key" (keys: List<Word>, words: List<Word>) {
+test "a split agrees with trying every prefix on every key" (
+  keys: List<SmallKey>,
+  words: List<SmallKey>,
+) {
   entries = in_key_order(keys.map(key => Entry<Letter> { key, role: :protected }))
   prefixes: List<List<Letter>> = words.map(word => word.list())
   parts = split(entries, prefixes)

@@ -2,10 +2,11 @@ import ./branches { branches_of }
 import ./entries { Entry }
 import ./filters { Kind }
 import ./scores { unit }
+import ./tests/words { entries_of }
 
 // Three heavy wanted keys, and beside them three unwanted ones that hide a light wanted one.
 fn layers() -> List<Entry<Char>> {
-  words: List<(Str, Role)> = [
+  entries_of([
     ("aa", :wanted(9)),
     ("ab", :wanted(9)),
     ("ac", :wanted(9)),
@@ -13,9 +14,7 @@ fn layers() -> List<Entry<Char>> {
     ("adb", :unwanted(4)),
     ("adc", :unwanted(4)),
     ("adx", :wanted(2)),
-  ]
-
-  words.map(((word, role)) => Entry { key: word.char_list(), role })
+  ])
 }
 
 // The best score with three rules, and where each of them starts and ends.

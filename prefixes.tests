@@ -1,9 +1,6 @@
 import sim
 import tasks
-
-fn entries_of(words: [(Str, Role)]) -> List<Entry<Char>> {
-  words.map(((word, role)) => Entry { key: word.char_list(), role })
-}
+import ./tests/words { Words, entries_of }
 
 // The chosen prefixes and their cost.
 fn chosen(words: [(Str, Role)], limit: Budget) -> (List<Text>, Int) {
@@ -11,7 +8,7 @@ fn chosen(words: [(Str, Role)], limit: Budget) -> (List<Text>, Int) {
   (choice.prefixes.map(prefix => Text.from_chars(prefix)), choice.cost)
 }
 
-fn animals() -> List<(Str, Role)> {
+fn animals() -> Words {
   [("dog", :wanted(4)), ("cat", :wanted(5)), ("cow", :unwanted(1)), ("cub", :wanted(3))]
 }
 
@@ -22,7 +19,7 @@ expect chosen(animals(), 2) == ([""], 1)
 expect chosen(animals(), each(3, Int.max_value())) == (["cat", "cub", "dog"], 0)
 
 test "a protected key is spared at any price" {
-  words: List<(Str, Role)> = [("ab", :wanted(Int.max_value())), (each("ab", "abc"), :protected)]
+  words: Words = [("ab", :wanted(Int.max_value())), (each("ab", "abc"), :protected)]
   expect chosen(words, 5) == ([], Int.max_value())
 }
 
@@ -31,7 +28,7 @@ test "protecting the empty key rules out the empty prefix, and no other" {
 }
 
 test "a prefix isn't shortened to catch a key that weighs nothing" {
-  free: List<(Str, Role)> = [(each("a", "aba", "abd"), each(Role.wanted(0), :unwanted(0)))]
+  free: Words = [(each("a", "aba", "abd"), each(Role.wanted(0), :unwanted(0)))]
   expect chosen(free + [("abc", :wanted(2))], 1) == (["abc"], 0)
 }
 
@@ -40,7 +37,7 @@ test "a key that's listed more than once counts each time" {
 }
 
 test "both kinds of mistake are reported, even those that weigh nothing" {
-  extra: List<(Str, Role)> = [("", :protected), ("ant", :wanted(0)), ("cod", :unwanted(0))]
+  extra: Words = [("", :protected), ("ant", :wanted(0)), ("cod", :unwanted(0))]
   choice = choose(entries_of(animals() + extra), 1)
   expect choice.missed == entries_of([("ant", :wanted(0)), ("dog", :wanted(4))])
   expect choice.wrongly_caught == entries_of([("cod", :unwanted(0)), ("cow", :unwanted(1))])

@@ -1,6 +1,5 @@
 import ./entries { in_key_order }
-
-type Letter = Int where 0 <= it <= 2  // With only three, generated keys often share a prefix.
+import ./tests/samples { Letter }
 
 // Each node's prefix, and how many keys it has.
 fn outline(words: [Str]) -> List<(Text, Int)> {

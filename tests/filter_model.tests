@@ -1,10 +1,10 @@
 // Compares `choose_for` with two models: a search of every set of rules, and for inputs that are
-// too large for that, a recursion over the prefix tree. Both are written from the ticket's words,
-// and call none of the package's code.
+// too large for that, a recursion over the prefix tree. Both are written from the rules in
+// NOTES.md, and call none of the package's code.
 
 import prefixes { Entry, Filter, FilterChoice, Kind, Role, Rule, Sort, choose, choose_for }
 import random
-import ./samples { SmallLimit, Words, entries_of, random_entries }
+import ./samples { Sample, SmallLimit, random_entries, sampled_entries }
 
 // A set's cost, its size and its number of exceptions. The least of these is the best.
 type Rank = (i128, Int, Int)
@@ -244,12 +244,12 @@ fn expect_first_match(entries: [Entry<Int>], choice: FilterChoice<Int>) {
 type SmallLength = Int where 0 <= it <= 3
 
 test "no set of rules beats the one that's chosen" (
-  words: Words,
+  sample: Sample,
   limit: SmallLimit,
   kind: Kind,
   least_length: SmallLength,
 ) {
-  expect_best(entries_of(words), limit, Filter { kind, least_length })
+  expect_best(sampled_entries(sample), limit, Filter { kind, least_length })
 }
 
 test "every way of giving roles to a small tree gets the best rules" {

@@ -5,12 +5,7 @@ import prefixes {
 }
 import sim
 import tasks
-
-type Words = List<(Str, Role)>
-
-fn entries_of(words: [(Str, Role)]) -> List<Entry<Char>> {
-  words.map(((word, role)) => Entry { key: word.char_list(), role })
-}
+import ./words { Words, entries_of }
 
 fn chosen(
   words: [(Str, Role)],

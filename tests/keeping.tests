@@ -6,14 +6,9 @@ import prefixes {
 }
 import sim
 import tasks
-
-type Words = List<(Str, Role)>
+import ./words { Words, entries_of }
 
 const most = Int.max_value()
-
-fn entries_of(words: [(Str, Role)]) -> List<Entry<Char>> {
-  words.map(((word, role)) => Entry { key: word.char_list(), role })
-}
 
 fn chosen(words: [(Str, Role)], limit: Budget, keep: [Str]) -> KeptChoice<Char> {
   choose_keeping(entries_of(words), limit, keep.map(prefix => prefix.char_list()))

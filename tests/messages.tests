@@ -1,9 +1,7 @@
 // Reads each failure's message as a user would, and checks what it says against the input.
 
 import prefixes { Entry, Role, choose_keeping }
-import ./samples { SmallLimit, Word, Words, entries_of }
-
-type FewWords = List<Word> where it.size <= 3
+import ./samples { Sample, SmallKeep, SmallLimit, sampled_entries, sampled_prefixes }
 
 // Whether one of the reasons that the message gives is true. One that gives no known reason isn't.
 fn is_true(message: Str, entries: [Entry<Int>], limit: Int, keep: [List<Int>]) -> Bool {
@@ -32,14 +30,14 @@ fn is_true(message: Str, entries: [Entry<Int>], limit: Int, keep: [List<Int>]) -
 }
 
 test "a failure's message is true of the input that caused it" (
-  words: Words,
+  sample: Sample,
   limit: SmallLimit,
-  kept: FewWords,
+  kept: SmallKeep,
 ) {
   // Either sort of weight may be so heavy that two keys overfill an Int.
   heavy = Int.max_value() / 9
   (wanted_scale, unwanted_scale) = (each(1, heavy), each(1, heavy))
-  entries = entries_of(words).map(entry => {
+  entries = sampled_entries(sample).map(entry => {
     role: Role = match entry.role {
       :wanted(weight) => :wanted(weight * wanted_scale)
       :unwanted(weight) => :unwanted(weight * unwanted_scale)
@@ -49,7 +47,7 @@ test "a failure's message is true of the input that caused it" (
     Entry { key: entry.key, role }
   })
 
-  keep = kept.map(word => word.map(letter => Int(letter)))
+  keep = sampled_prefixes(kept)
   _ = choose_keeping(entries, limit, keep) catch failure {
     expect is_true("{failure}", entries, limit, keep)
   }

@@ -4,7 +4,9 @@
 
 import prefixes { CatchesProtected, Entry, Role, TooManyKept, choose, choose_keeping }
 import random
-import ./samples { SmallLimit, Word, Words, entries_of, random_entries }
+import ./samples {
+  Sample, SmallKeep, SmallLimit, random_entries, sampled_entries, sampled_prefixes,
+}
 
 fn is_caught(key: [Int], rules: [List<Int>]) -> Bool { rules.any(rule => key.starts_with(rule)) }
 
@@ -136,8 +138,8 @@ fn expect_costs(entries: [Entry<Int>], least: [Int]) {
   }
 }
 
-test "no set of prefixes beats the one that's chosen" (words: Words, limit: SmallLimit) {
-  expect_best(entries_of(words), limit)
+test "no set of prefixes beats the one that's chosen" (sample: Sample, limit: SmallLimit) {
+  expect_best(sampled_entries(sample), limit)
 }
 
 test "every way of giving roles to a small tree gets the best prefixes" {
@@ -203,15 +205,12 @@ fn expect_best_keeping(entries: [Entry<Int>], limit: Size, keep: [List<Int>]) {
   }
 }
 
-type Kept = List<Word> where it.size <= 3
-
 test "no set that has the kept prefixes beats the one that's chosen" (
-  words: Words,
+  sample: Sample,
   limit: SmallLimit,
-  keep: Kept,
+  keep: SmallKeep,
 ) {
-  prefixes = keep.map(word => word.map(letter => Int(letter)))
-  expect_best_keeping(entries_of(words), limit + each(0, 2), prefixes)
+  expect_best_keeping(sampled_entries(sample), limit + each(0, 2), sampled_prefixes(keep))
 }
 
 test "keeping any two prefixes of a small tree gets the best set, whatever the roles" {

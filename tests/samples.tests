@@ -1,26 +1,30 @@
-// Entries for the tests that compare the package with a model.
+// Inputs for the tests that generate theirs, with a whole number for each symbol.
 
 import prefixes { Entry, Role }
 import random
 
-pub type Letter = Int where 0 <= it <= 2
-
 // With few letters, short keys and small weights, generated keys often nest, repeat and tie.
-pub type Word = List<Letter> where it.size <= 3
+pub type Letter = Int where 0 <= it <= 2
+pub type SmallKey = List<Letter> where it.size <= 3
 pub type SmallWeight = Int where 0 <= it <= 9
 pub type SmallRole = wanted(SmallWeight) | unwanted(SmallWeight) | protected
-pub type Words = List<(Word, SmallRole)> where it.size <= 7
+pub type Sample = List<(SmallKey, SmallRole)> where it.size <= 7
+pub type SmallKeep = List<SmallKey> where it.size <= 3
 pub type SmallLimit = Int where 0 <= it <= 4
 
-pub fn entries_of(words: Words) -> List<Entry<Int>> {
-  words.map(((word, role)) => Entry<Int> {
-    key: word.map(letter => Int(letter)),
+pub fn sampled_entries(sample: Sample) -> List<Entry<Int>> {
+  sample.map(((key, role)) => Entry<Int> {
+    key: key.map(letter => Int(letter)),
     role: match role {
       :wanted(weight) => :wanted(weight)
       :unwanted(weight) => :unwanted(weight)
       :protected => :protected
     },
   })
+}
+
+pub fn sampled_prefixes(keep: SmallKeep) -> List<List<Int>> {
+  keep.map(prefix => prefix.map(letter => Int(letter)))
 }
 
 // Half of the keys branch off an earlier one, so that they nest and repeat in any alphabet.
