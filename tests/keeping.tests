@@ -1,8 +1,7 @@
 // Examples of keeping prefixes, with a letter for each symbol.
 
 import prefixes {
-  Budget, CatchesProtected, Entry, Filter, KeptChoice, Kind, Role, TooHeavy, TooManyKept, choose,
-  choose_for, choose_keeping,
+  Budget, CatchesProtected, KeptChoice, Role, TooHeavy, TooManyKept, choose_keeping,
 }
 import sim
 import tasks
@@ -12,12 +11,6 @@ const most = Int.max_value()
 
 fn chosen(words: [(Str, Role)], limit: Budget, keep: [Str]) -> KeptChoice<Char> {
   choose_keeping(entries_of(words), limit, keep.map(prefix => prefix.char_list()))
-}
-
-// The message of the failure, or none if there isn't one.
-fn refusal(words: [(Str, Role)], limit: Budget, keep: [Str]) -> Text? {
-  _ = chosen(words, limit, keep) catch failure { return "{failure}" }
-  none
 }
 
 // The costs are for the budgets from the number kept up to the limit.
@@ -109,33 +102,6 @@ test "wanted weights that are too heavy for choose are too heavy even if they're
   expect chosen([("a", :wanted(most)), ("b", :wanted(1))], 2, ["a", "b"]) fails TooHeavy {}
 }
 
-const too_heavy = "the total weight of the wanted keys, or the cost with just the kept prefixes, "
-  + "is more than an Int can hold"
-
-test "too much weight isn't blamed on the wanted keys alone" {
-  cases: List<(Words, Int, List<Str>)> = [
-    ([("ax", :unwanted(most)), ("ay", :unwanted(most))], 1, ["a"]),
-    ([("b", :wanted(most)), ("ax", :unwanted(1))], 2, ["a"]),
-    ([("ax", :wanted(most)), ("ay", :wanted(1))], 1, []),
-  ]
-
-  for (words, limit, keep) in cases { expect refusal(words, limit, keep) == too_heavy }
-}
-
-test "the other two ways to choose give the same message" {
-  entries = entries_of([("ax", :wanted(most)), ("ay", :wanted(1))])
-  filter = Filter { kind: each(Kind.all) }
-  expect ("{choose(entries, 1).cost}" catch failure { "{failure}" }) == too_heavy
-  expect ("{choose_for(entries, 1, filter).cost}" catch failure { "{failure}" }) == too_heavy
-}
-
-test "the message for a clash points to the prefix and the key" {
-  words: Words = [("dog", :wanted(4)), ("dove", :protected)]
-  expect refusal(words, 2, ["do"])
-    == "the kept prefix at index 0 catches the protected entry at index 1"
-  expect_choice(chosen(words, 2, ["dog"]), ["dog"], [0, 0])
-}
-
 test "a prefix that catches a protected key can't be kept" {
   words = animals() + [("dove", :protected), ("doe", :protected)]
   expect chosen(words, 4, ["dov", "doe", "do", "c"]) fails CatchesProtected {
@@ -144,6 +110,10 @@ test "a prefix that catches a protected key can't be kept" {
   }
 
   expect chosen([("", :protected)], 1, [""]) fails CatchesProtected { prefix_at: 0, entry_at: 0 }
+}
+
+test "a prefix beside a protected key can be kept" {
+  expect_choice(chosen([("dog", :wanted(4)), ("dove", :protected)], 2, ["dog"]), ["dog"], [0, 0])
 }
 
 test "a kept prefix may start with a protected key, which the added ones spare" {
@@ -166,9 +136,3 @@ test "a huge limit has a cost for every budget" {
   choice = chosen(animals(), most, ["e"])
   expect choice.cost_at(most) == 9 and choice.saving_at(most) == 0
 }
-
-expect "{TooManyKept { kept_count: 3, limit: 2 }}"
-  == "more prefixes are kept (3) than the limit allows (2)"
-
-expect "{CatchesProtected { prefix_at: 1, entry_at: 6 }}"
-  == "the kept prefix at index 1 catches the protected entry at index 6"

@@ -1,7 +1,52 @@
-// Reads each failure's message as a user would, and checks what it says against the input.
+// The failures' messages: their exact words, and that what they say is true of the input.
 
-import prefixes { Entry, Role, choose_keeping }
+import prefixes {
+  Budget, CatchesProtected, Entry, Filter, Kind, Role, TooManyKept, choose, choose_for,
+  choose_keeping,
+}
 import ./samples { Sample, SmallKeep, SmallLimit, sampled_entries, sampled_prefixes }
+import ./words { Words, entries_of }
+
+const most = Int.max_value()
+
+// The message of the failure, or none if there isn't one.
+fn refusal(words: [(Str, Role)], limit: Budget, keep: [Str]) -> Text? {
+  prefixes = keep.map(prefix => prefix.char_list())
+  _ = choose_keeping(entries_of(words), limit, prefixes) catch failure { return "{failure}" }
+  none
+}
+
+const too_heavy = "the total weight of the wanted keys, or the cost with just the kept prefixes, "
+  + "is more than an Int can hold"
+
+test "too much weight isn't blamed on the wanted keys alone" {
+  cases: List<(Words, Int, List<Str>)> = [
+    ([("ax", :unwanted(most)), ("ay", :unwanted(most))], 1, ["a"]),
+    ([("b", :wanted(most)), ("ax", :unwanted(1))], 2, ["a"]),
+    ([("ax", :wanted(most)), ("ay", :wanted(1))], 1, []),
+  ]
+
+  for (words, limit, keep) in cases { expect refusal(words, limit, keep) == too_heavy }
+}
+
+test "the other two ways to choose give the same message" {
+  entries = entries_of([("ax", :wanted(most)), ("ay", :wanted(1))])
+  filter = Filter { kind: each(Kind.all) }
+  expect ("{choose(entries, 1).cost}" catch failure { "{failure}" }) == too_heavy
+  expect ("{choose_for(entries, 1, filter).cost}" catch failure { "{failure}" }) == too_heavy
+}
+
+test "the message for a clash points to the prefix and the key" {
+  words: Words = [("dog", :wanted(4)), ("dove", :protected)]
+  expect refusal(words, 2, ["do"])
+    == "the kept prefix at index 0 catches the protected entry at index 1"
+}
+
+expect "{TooManyKept { kept_count: 3, limit: 2 }}"
+  == "more prefixes are kept (3) than the limit allows (2)"
+
+expect "{CatchesProtected { prefix_at: 1, entry_at: 6 }}"
+  == "the kept prefix at index 1 catches the protected entry at index 6"
 
 // Whether one of the reasons that the message gives is true. One that gives no known reason isn't.
 fn is_true(message: Str, entries: [Entry<Int>], limit: Int, keep: [List<Int>]) -> Bool {
