@@ -1,4 +1,8 @@
-fn table_of(scores: [Score]) -> Table { Table { scores: copy scores } }
+fn table_of(scores: [Score]) -> Table {
+  require scores.size > 0, every rules in 1..scores.size { scores[rules] <= scores[rules - 1] }
+
+  Table { scores: copy scores }
+}
 
 expect table_of([9, 4]).at(each(1, 2, 1000)) == 4
 
