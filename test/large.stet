@@ -45,19 +45,22 @@ fn fan(count: Size) -> List<Entry<Int>> {
   List.filled_by(count, at => Entry { key: [at], role: :wanted(at + 1) })
 }
 
-fn check(entries: [Entry<u8>], choice: Choice<u8>) {
+// Checks that no protected key is caught, and that the mistakes and the cost agree with the rules.
+fn check_cost<Symbol: Owned>(
+  entries: [Entry<Symbol>],
+  mistakes: [Entry<Symbol>],
+  reported_cost: Int,
+  catches: fn([Symbol]) -> Bool,
+) {
   var cost = 0
   for entry in entries {
-    // The prefixes are sorted and don't nest, so only the last one up to the key can catch it.
-    after = choice.prefixes.partition_point(prefix => prefix <= entry.key)
-    is_caught = after > 0 and entry.key.starts_with(choice.prefixes[after - 1])
+    is_caught = catches(entry.key)
     if is_caught and entry.role is :protected { panic("a protected key was caught") }
     if is_caught != (entry.role is :wanted(_)) { cost += entry.weight() }
   }
 
-  reported = (choice.missed + choice.wrongly_caught).sum(entry => Int(entry.weight()))
-  if cost != choice.cost or cost != reported { panic("the costs disagree") }
-  if choice.prefixes.size > choice.limit { panic("there are too many prefixes") }
+  listed = mistakes.sum(entry => Int(entry.weight()))
+  if cost != reported_cost or cost != listed { panic("the costs disagree") }
 }
 
 fn check_order(choice: Choice<u8>) {
@@ -89,7 +92,13 @@ fn run(name: Str, entries: [Entry<u8>], limit: prefixes.Budget) {
   choice = prefixes.choose(entries, limit)
   time = Clock.monotonic() - start
   check_order(choice)
-  check(entries, choice)
+  if choice.prefixes.size > choice.limit { panic("there are too many prefixes") }
+  check_cost(entries, choice.missed + choice.wrongly_caught, choice.cost, key => {
+    // The prefixes are sorted and don't nest, so only the last one up to the key can catch it.
+    after = choice.prefixes.partition_point(prefix => prefix <= key)
+    after > 0 and key.starts_with(choice.prefixes[after - 1])
+  })
+
   check_shuffled(entries, choice)
   Console.print("{name}: {entries.size} keys and {choice.prefixes.size} rules in {time}")
 }
@@ -104,15 +113,10 @@ fn run_for<Symbol: Ordered + Key + Copy + Owned>(
   choice = prefixes.choose_for(entries, limit, filter)
   time = Clock.monotonic() - start
 
-  var cost = 0
-  for entry in entries {
-    is_caught = choice.rule_for(entry.key) is some(rule) and rule.sort == :catching
-    if is_caught and entry.role is :protected { panic("a protected key was caught") }
-    if is_caught != (entry.role is :wanted(_)) { cost += entry.weight() }
-  }
+  check_cost(entries, choice.missed + choice.wrongly_caught, choice.cost, key => {
+    choice.rule_for(key) is some(rule) and rule.sort == :catching
+  })
 
-  reported = (choice.missed + choice.wrongly_caught).sum(entry => Int(entry.weight()))
-  if cost != choice.cost or cost != reported { panic("the costs disagree") }
   if choice.rules.size > limit { panic("there are too many rules") }
   if prefixes.choose_for(entries.reversed(), limit, filter).rules != choice.rules {
     panic("reversing the entries changed the rules")
@@ -151,15 +155,9 @@ fn run_keeping(name: Str, entries: [Entry<u8>], keep: [List<u8>], more: Size) {
   if not choice.prefixes.is_sorted() { panic("the prefixes are out of order") }
 
   sizes = Set.of(choice.prefixes.map(prefix => prefix.size)).keys().sorted()
-  var cost = 0
-  for entry in entries {
-    is_caught = sizes.any(size => chosen.has(entry.key.first_items(size)))
-    if is_caught and entry.role is :protected { panic("a protected key was caught") }
-    if is_caught != (entry.role is :wanted(_)) { cost += entry.weight() }
-  }
-
-  reported = (choice.missed + choice.wrongly_caught).sum(entry => Int(entry.weight()))
-  if cost != choice.cost or cost != reported { panic("the costs disagree") }
+  check_cost(entries, choice.missed + choice.wrongly_caught, choice.cost, key => {
+    sizes.any(size => chosen.has(key.first_items(size)))
+  })
 
   added = choice.prefixes.size - keep.size
   Console.print("{name}: {entries.size} keys, {keep.size} kept and {added} added in {time}")
