@@ -64,6 +64,22 @@ test "only a nested filter may catch inside an exception" {
   expect [1, 2, 3].map(budget => choice.saving_at(budget)) == [17, 10, 0]
 }
 
+test "keys that each start with the one before get as many layers as the filter allows" {
+  words: Words = [
+    ("a", :wanted(8)),
+    ("ab", :unwanted(4)),
+    ("abc", :wanted(2)),
+    ("abcd", :protected),
+  ]
+  expect_choice(
+    chosen(words, 4, :nested),
+    ["except abcd", "catch abc", "except ab", "catch a"],
+    [10, 10, 2, 2, 0],
+  )
+  expect_choice(chosen(words, 4, :final), ["except ab", "catch a"], [10, 10, 2, 2, 2], ["abc"])
+  expect_choice(chosen(words, 4, :no_exceptions), [], [10, 10, 10, 10, 10], ["a", "abc"])
+}
+
 test "a key is decided by the longest rule that it starts with, whether or not it's listed" {
   choice = chosen(layers(), 3, :nested)
   decider = ["adx", "adxy", "ad", "adq", "a", "az", "b", ""].map(word => {
@@ -173,6 +189,27 @@ test "a huge limit finds a thousand rules that beat one, though no fewer do" {
   expect choice.cost_at(0) == 5000
   for budget in 1..1000 { expect choice.cost_at(budget) == 1 }
   for budget in [1000, 1001, Int.max_value()] { expect choice.cost_at(budget) == 0 }
+}
+
+test "a huge limit finds hundreds of rules that only pay off in pairs" {
+  var entries = List<Entry<Int>>(), rules = List<Rule<Int>>()
+  for folder in 0..300 {
+    for at in 0..3 { entries.push(Entry { key: [folder, at], role: :wanted(2) }) }
+    entries.push(Entry { key: [folder, -1], role: :protected })
+    rules.push(Rule { prefix: [folder, -1], sort: :exception })
+    rules.push(Rule { prefix: [folder], sort: :catching })
+  }
+
+  filter = Filter { kind: each(Kind.nested, :final), least_length: 1 }
+  choice = choose_for(entries, Int.max_value(), filter)
+  expect choice.rules == rules
+  expect [0, 1, 2, 3, 4, 599].map(budget => choice.cost_at(budget))
+    == [1800, 1798, 1794, 1792, 1788, 4]
+  for budget in 1..=600 {
+    expect choice.saving_at(budget) == if budget % 2 == 1 { 2 } else { 4 }
+  }
+
+  for budget in [600, 601, Int.max_value()] { expect choice.cost_at(budget) == 0 }
 }
 
 test "a negative limit or least length panics" {

@@ -1,7 +1,7 @@
 // Examples of keeping prefixes, with a letter for each symbol.
 
 import prefixes {
-  Budget, CatchesProtected, KeptChoice, Role, TooHeavy, TooManyKept, choose_keeping,
+  Budget, CatchesProtected, Entry, KeptChoice, Role, TooHeavy, TooManyKept, choose_keeping,
 }
 import sim
 import tasks
@@ -75,6 +75,11 @@ test "an added prefix isn't shortened for a key that a kept one catches" {
   expect_choice(chosen(words, 4, ["aa"]), ["aa", "abc"], [3, 0, 0, 0])
 }
 
+test "an added prefix may be the start of a kept one that's too long to catch its key" {
+  words: Words = [("cat", :wanted(5)), ("cow", :unwanted(9))]
+  expect_choice(chosen(words, 3, ["cats"]), ["cat", "cats"], [5, 0, 0])
+}
+
 test "a prefix that's listed twice counts once, and one inside another counts too" {
   keep = ["d", "ca", "c", "d"]
   expect_choice(chosen(animals(), 3, keep), ["c", "ca", "d"], [1], wrongly_caught: ["cow"])
@@ -135,4 +140,21 @@ test "prefixes are kept when there are no entries" {
 test "a huge limit has a cost for every budget" {
   choice = chosen(animals(), most, ["e"])
   expect choice.cost_at(most) == 9 and choice.saving_at(most) == 0
+}
+
+test "a kept prefix takes a place that a thousand narrow ones would need to beat a wide one" {
+  wanted = List.filled_by(1500, at => Entry<Int> { key: [7, at], role: :wanted(5) })
+  entries = wanted + [Entry { key: [7], role: :unwanted(6) }]
+
+  wide = choose_keeping(entries, 1499, [[8]])
+  expect wide.prefixes == [[7], [8]] and wide.cost == 6
+
+  one_short = choose_keeping(entries, 1500, [[8]])
+  expect one_short.prefixes.size == 1500 and one_short.missed.size == 1 and one_short.cost == 5
+
+  narrow = choose_keeping(entries, 1501, [[8]])
+  expect narrow.prefixes == wanted.map(entry => entry.key) + [[8]]
+  expect narrow.cost_at(1) == 7500
+  for budget in 2..=1499 { expect narrow.cost_at(budget) == 6 }
+  expect narrow.cost_at(1500) == 5 and narrow.cost_at(1501) == 0
 }

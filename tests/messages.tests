@@ -42,6 +42,19 @@ test "the message for a clash points to the prefix and the key" {
     == "the kept prefix at index 0 catches the protected entry at index 1"
 }
 
+test "repeats count in a message's indexes, but not in its number of prefixes" {
+  words: Words = [
+    ("dove", :protected),
+    ("doe", :wanted(4)),
+    ("doe", :protected),
+    ("doe", :protected),
+  ]
+  keep = ["x", "dov", "d", "dov", "d"]
+  expect refusal(words, 3, keep)
+    == "the kept prefix at index 2 catches the protected entry at index 2"
+  expect refusal(words, 2, keep) == "more prefixes are kept (3) than the limit allows (2)"
+}
+
 expect "{TooManyKept { kept_count: 3, limit: 2 }}"
   == "more prefixes are kept (3) than the limit allows (2)"
 
