@@ -1,5 +1,9 @@
 // What a set of prefixes or rules does to a list of entries, in the spec's words. The claims of
 // the three ways to choose are stated in these terms, and no code uses them.
+//
+// Where the ways each have their own form of a term, the bare name is for `choose`, and the one
+// that ends in `_keeping` is for `choose_keeping`. Those for `choose_for` end in `_for` if they're
+// about a filter, and in `_under` if they're about what its rules do.
 
 part proofs/deciding
 
@@ -246,7 +250,7 @@ pub spec fn spares_protected_under<Symbol: Equal + Owned>(
   }
 }
 
-pub spec fn is_allowed<Symbol: Equal + Owned>(
+pub spec fn is_allowed_for<Symbol: Equal + Owned>(
   entries: [Entry<Symbol>],
   filter: Filter,
   budget: Int,
@@ -280,11 +284,11 @@ pub spec fn is_attainable_for<Symbol: Equal + Owned>(
   opaque
 
   any rules: List<Rule<Symbol>> {
-    is_allowed(entries, filter, budget, rules) and cost_under(entries, rules) == cost
+    is_allowed_for(entries, filter, budget, rules) and cost_under(entries, rules) == cost
   }
 }
 
-pub spec fn is_least_cost<Symbol: Equal + Owned>(
+pub spec fn is_least_cost_for<Symbol: Equal + Owned>(
   entries: [Entry<Symbol>],
   filter: Filter,
   budget: Int,
@@ -293,7 +297,7 @@ pub spec fn is_least_cost<Symbol: Equal + Owned>(
   opaque
 
   is_attainable_for(entries, filter, budget, cost) and every others: List<Rule<Symbol>> {
-    if is_allowed(entries, filter, budget, others) { cost <= cost_under(entries, others) }
+    if is_allowed_for(entries, filter, budget, others) { cost <= cost_under(entries, others) }
   }
 }
 
@@ -306,7 +310,7 @@ pub spec fn has_fewest_exceptions<Symbol: Equal + Owned>(
   opaque
 
   every others: List<Rule<Symbol>> {
-    if is_allowed(entries, filter, rules.size, others)
+    if is_allowed_for(entries, filter, rules.size, others)
         and cost_under(entries, others) <= cost_under(entries, rules) {
       exceptions_in(rules).size <= exceptions_in(others).size
     }
@@ -322,7 +326,7 @@ pub spec fn is_served_by<Symbol: Owned>(entry: Entry<Symbol>, sort: Sort) -> Boo
 }
 
 // Whether the rule decides such a key, and would let go of it with this symbol added.
-pub spec fn would_let_go<Symbol: Equal + Owned>(
+pub spec fn would_lose_a_key_under<Symbol: Equal + Owned>(
   entries: [Entry<Symbol>],
   rules: [Rule<Symbol>],
   rule: Rule<Symbol>,
@@ -337,13 +341,13 @@ pub spec fn would_let_go<Symbol: Equal + Owned>(
   }
 }
 
-pub spec fn are_longest<Symbol: Equal + Owned>(
+pub spec fn are_longest_under<Symbol: Equal + Owned>(
   entries: [Entry<Symbol>],
   rules: [Rule<Symbol>],
 ) -> Bool {
   opaque
 
   every rule in rules {
-    every symbol: Symbol { would_let_go(entries, rules, rule, symbol) }
+    every symbol: Symbol { would_lose_a_key_under(entries, rules, rule, symbol) }
   }
 }

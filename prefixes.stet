@@ -22,13 +22,13 @@ import ./entries { catches, gain_of, in_key_order, is_in_key_order, total_gain }
 import ./filters
 import ./keeping { Split, in_order, split, without_repeats }
 import ./meaning {
-  are_added_longest, are_in_match_order, are_longest, are_sorted_and_different,
+  are_added_longest, are_in_match_order, are_longest_under, are_sorted_and_different,
   are_sorted_and_separate, cost_of, cost_under, decider, decides, exceptions_in,
-  first_match_decides, fits, has_all, has_fewest_exceptions, is_allowed, is_allowed_keeping,
+  first_match_decides, fits, has_all, has_fewest_exceptions, is_allowed_for, is_allowed_keeping,
   is_attainable, is_attainable_for, is_attainable_keeping, is_caught, is_caught_under,
-  is_least_cost, is_least_cost_keeping, is_longest, is_missed, is_missed_under, is_needed,
+  is_least_cost_for, is_least_cost_keeping, is_longest, is_missed, is_missed_under, is_needed,
   is_wrongly_caught, is_wrongly_caught_under, lies_inside, matches_nest, spares_protected,
-  spares_protected_under, total_unwanted, total_wanted, would_let_go, would_lose_a_key,
+  spares_protected_under, total_unwanted, total_wanted, would_lose_a_key_under, would_lose_a_key,
 }
 import ./mistakes { catch_the_same, is_covered, mistakes_by_search, mistakes_of, mistakes_under }
 import ./nesting {
@@ -526,7 +526,7 @@ pub fn choose_for<Symbol: Ordered + Key + Copy + Owned>(
   claim terminates
   claim fails == (total_wanted(entries) > Int.max_value())
   claim if succeeds {
-    result.limit == limit and is_allowed(entries, filter, limit, result.rules)
+    result.limit == limit and is_allowed_for(entries, filter, limit, result.rules)
   }
 
   claim if succeeds { result.cost == cost_under(entries, result.rules) }
@@ -547,7 +547,7 @@ pub fn choose_for<Symbol: Ordered + Key + Copy + Owned>(
   claim if succeeds { result.cost == result.cost_at(limit) }
   claim if succeeds {
     every budget in 0..limit + 1 {
-      is_least_cost(entries, filter, budget, result.cost_at(budget))
+      is_least_cost_for(entries, filter, budget, result.cost_at(budget))
     }
   }
 
@@ -559,7 +559,7 @@ pub fn choose_for<Symbol: Ordered + Key + Copy + Owned>(
   claim if succeeds { has_fewest_exceptions(entries, filter, result.rules) }
 
   // No rule could be made longer without letting go of a key that it's there for.
-  claim if succeeds { are_longest(entries, result.rules) }
+  claim if succeeds { are_longest_under(entries, result.rules) }
 
   // With no exceptions and no least length, the prefixes and the costs are those of `choose`.
   claim if succeeds and filter == Filter { kind: :no_exceptions } {
@@ -580,7 +580,7 @@ pub fn choose_for<Symbol: Ordered + Key + Copy + Owned>(
       separate_prefixes_are_longest(entries, choice.prefixes, rules)
       separate_prefixes_fit(entries, choice.prefixes, rules, filter)
       prove every budget in 0..limit + 1 {
-        is_least_cost(entries, filter, budget, choice.cost_at(budget))
+        is_least_cost_for(entries, filter, budget, choice.cost_at(budget))
       } by {
         prefixes_cost_the_least(entries, filter, budget, choice.cost_at(budget))
       }
@@ -609,7 +609,7 @@ pub fn choose_for<Symbol: Ordered + Key + Copy + Owned>(
     rules_are_longest(entries, sorted, tree, costs.size - 1, rules)
     mistakes_under_add_up(sorted, rules)
     prove every budget in 0..limit + 1 {
-      is_least_cost(entries, filter, budget, score_at(tree.table(), budget) / unit)
+      is_least_cost_for(entries, filter, budget, score_at(tree.table(), budget) / unit)
     } by {
       score_has_the_least_cost(entries, sorted, tree, budget)
     }

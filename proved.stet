@@ -17,7 +17,7 @@ import ./filters { Rule }
 import ./keeping { split, without_repeats }
 import ./meaning {
   are_sorted_and_different, are_sorted_and_separate, cost_of, cost_under, first_match_decides,
-  has_all, is_allowed, is_allowed_keeping, is_attainable, is_caught, is_least_cost,
+  has_all, is_allowed_for, is_allowed_keeping, is_attainable, is_caught, is_least_cost_for,
   is_least_cost_keeping, spares_protected, total_wanted,
 }
 import ./prefixes { Budget, Entry, Filter, choose, choose_for, choose_keeping }

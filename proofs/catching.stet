@@ -85,7 +85,7 @@ proof fn prefixes_cost_the_least<Symbol: Equal + Owned>(
     }
   }
 
-  claim is_least_cost(entries, filter, budget, cost)
+  claim is_least_cost_for(entries, filter, budget, cost)
 
   prove every prefixes: List<List<Symbol>> {
     if prefixes.size <= budget
@@ -100,7 +100,7 @@ proof fn prefixes_cost_the_least<Symbol: Equal + Owned>(
   }
 
   prove every others: List<Rule<Symbol>> {
-    if is_allowed(entries, filter, budget, others) { cost <= cost_under(entries, others) }
+    if is_allowed_for(entries, filter, budget, others) { cost <= cost_under(entries, others) }
   } by {
     if entries.size > 0 {
       catching_rules_cost_the_same(entries, others.map(rule => rule.prefix), others)
@@ -118,5 +118,5 @@ proof fn separate_prefixes_are_longest<Symbol: Ordered + Owned>(
     every at, rule in rules { rule.sort == :catching and rule.prefix == prefixes[at] }
   require are_sorted_and_separate(prefixes),
     every prefix in prefixes { is_longest(entries, prefix) }
-  claim are_longest(entries, rules)
+  claim are_longest_under(entries, rules)
 }

@@ -29,7 +29,7 @@ proof fn no_set_scores_less<Symbol: Equal + Owned>(
   budget: Int,
 ) {
   require is_permutation(sorted, entries), is_tree_of(tree, sorted)
-  require is_allowed(entries, tree.filter, budget, rules), budget <= tree.limit
+  require is_allowed_for(entries, tree.filter, budget, rules), budget <= tree.limit
   claim score_at(tree.table(), budget)
     <= unit * cost_under(entries, rules) + exceptions_in(rules).size
   claim score_at(tree.table(), budget) / unit <= cost_under(entries, rules)
@@ -45,7 +45,8 @@ proof fn no_rules_miss_all<Symbol: Equal + Owned>(
   rules: [Rule<Symbol>],
 ) {
   require rules.size == 0
-  claim is_allowed(entries, filter, 0, rules), cost_under(entries, rules) == total_wanted(entries)
+  claim is_allowed_for(entries, filter, 0, rules),
+    cost_under(entries, rules) == total_wanted(entries)
 }
 
 proof fn best_set_is_real<Symbol: Ordered + Owned>(
@@ -58,7 +59,7 @@ proof fn best_set_is_real<Symbol: Ordered + Owned>(
   require is_permutation(sorted, entries), is_in_key_order(sorted), is_tree_of(tree, sorted)
   require total_wanted(entries) <= Int.max_value(), 0 <= budget <= tree.exact
   require spell(sorted, best_set(tree, 0, false, budget), rules)
-  claim is_allowed(entries, tree.filter, budget, rules),
+  claim is_allowed_for(entries, tree.filter, budget, rules),
     has_fewest_exceptions(entries, tree.filter, rules)
   claim score_at(tree.table(), budget) / unit == cost_under(entries, rules)
 
@@ -74,7 +75,7 @@ proof fn best_set_is_real<Symbol: Ordered + Owned>(
   price_is_the_cost(tree, sorted, rules, caught, sorted.size)
   prove exceptions_in(rules).size == fees_of(placed)
   prove every others: List<Rule<Symbol>> {
-    if is_allowed(entries, tree.filter, rules.size, others) {
+    if is_allowed_for(entries, tree.filter, rules.size, others) {
       score_at(tree.table(), budget)
         <= unit * cost_under(entries, others) + exceptions_in(others).size
     }
@@ -97,14 +98,14 @@ proof fn score_has_the_least_cost<Symbol: Ordered + Copy + Owned>(
   require is_permutation(sorted, entries), is_in_key_order(sorted), is_tree_of(tree, sorted)
   require total_wanted(entries) <= Int.max_value(), 0 <= budget <= tree.limit
   require sorted.size <= Size.max_items(), is_settled(tree)
-  claim is_least_cost(entries, tree.filter, budget, score_at(tree.table(), budget) / unit)
+  claim is_least_cost_for(entries, tree.filter, budget, score_at(tree.table(), budget) / unit)
 
   useful = min(budget, min(tree.exact, tree.table().most()))
   best_set_is_nested(tree, 0, false, useful)
   rules = rules_of(sorted, best_set(tree, 0, false, useful))
   best_set_is_real(entries, sorted, tree, useful, rules)
   prove every others: List<Rule<Symbol>> {
-    if is_allowed(entries, tree.filter, budget, others) {
+    if is_allowed_for(entries, tree.filter, budget, others) {
       score_at(tree.table(), budget) / unit <= cost_under(entries, others)
     }
   } by {

@@ -36,11 +36,11 @@ proof fn least_costs_agree_for<Symbol: Equal + Owned>(
   b_cost: Int,
 ) {
   require is_permutation(a, b)
-  require is_least_cost(a, filter, budget, a_cost), is_least_cost(b, filter, budget, b_cost)
+  require is_least_cost_for(a, filter, budget, a_cost), is_least_cost_for(b, filter, budget, b_cost)
   claim a_cost == b_cost
 
   prove every rules: List<Rule<Symbol>> {
-    is_allowed(a, filter, budget, rules) == is_allowed(b, filter, budget, rules)
+    is_allowed_for(a, filter, budget, rules) == is_allowed_for(b, filter, budget, rules)
       and cost_under(a, rules) == cost_under(b, rules)
   }
 }

@@ -123,7 +123,7 @@ proof fn longer_rule_lets_go<Symbol: Ordered + Owned>(
 ) {
   require is_tree_of(tree, sorted), 0 <= budget <= tree.exact, are_in_match_order(rules)
   require spell(sorted, best_set(tree, 0, false, budget), rules), 0 <= which < rules.size
-  claim would_let_go(sorted, rules, rules[which], symbol)
+  claim would_lose_a_key_under(sorted, rules, rules[which], symbol)
 
   placed = best_set(tree, 0, false, budget)
   longer = rules[which].prefix + [symbol]
@@ -147,10 +147,10 @@ proof fn rules_are_longest<Symbol: Ordered + Owned>(
 ) {
   require is_permutation(sorted, entries), is_tree_of(tree, sorted), 0 <= budget <= tree.exact
   require spell(sorted, best_set(tree, 0, false, budget), rules), are_in_match_order(rules)
-  claim are_longest(entries, rules)
+  claim are_longest_under(entries, rules)
 
   prove every which, rule in rules {
-    every symbol: Symbol { would_let_go(entries, rules, rule, symbol) }
+    every symbol: Symbol { would_lose_a_key_under(entries, rules, rule, symbol) }
   } by {
     longer_rule_lets_go(sorted, tree, budget, rules, which, symbol)
   }
