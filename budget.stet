@@ -21,8 +21,8 @@ pub data Plan {
   chosen: List<Candidate>,
 }
 
-// What the table needs of a candidate. `earlier` counts the candidates that end before it starts.
-data Step { earlier: Size, gain: Int }
+// The table has a column for each candidate. `earlier` counts those that end before it starts.
+data Column { earlier: Size, gain: Int }
 
 // The table, for at most `rules` of the first `count` candidates.
 pub spec fn best(candidates: [Candidate], rules: Int, count: Int) -> Int {
@@ -80,48 +80,48 @@ internal fn best_plan(candidates: [Candidate], limit: Int, most_gain: Int) -> Pl
   claim is_best_plan(candidates, limit, result)
   claim result.chosen == fewest_picked(candidates, limit)
 
-  steps = steps_of(candidates)
+  columns = columns_of(candidates)
   proof {
-    cell_is_best(candidates, steps, steps.size, steps.size)
-    enough_rules_are_unlimited(steps, steps.size, steps.size)
-    cell_is_best(candidates, steps, limit, steps.size)
+    cell_is_best(candidates, columns, columns.size, columns.size)
+    enough_rules_are_unlimited(columns, columns.size, columns.size)
+    cell_is_best(candidates, columns, limit, columns.size)
   }
 
   // Reaching this ends the search, however large the limit is. A rule that gains nothing doesn't,
   // since it may take several narrow rules together to beat one wide one.
-  ceiling = min(unlimited_gain(steps), most_gain)
+  ceiling = min(unlimited_gain(columns), most_gain)
 
-  var row = List.filled(steps.size + 1, 0), previous = List.filled(steps.size + 1, 0)
+  var row = List.filled(columns.size + 1, 0), previous = List.filled(columns.size + 1, 0)
   var gains: List<Int> = [0], taken = List<BitSet>(), useful: Size = 0
-  while taken.size < limit and row[steps.size] < ceiling {
+  while taken.size < limit and row[columns.size] < ceiling {
     invariant useful <= taken.size <= limit and gains.size == taken.size + 1
 
     // The row is always the table's, for as many rules as have been tried.
-    invariant is_row(steps, taken.size, row), previous.size == row.size
-    invariant every rules in 0..taken.size { are_taken(steps, rules + 1, taken[rules]) }
-    invariant every rules in 0..gains.size { gains[rules] == cell(steps, rules, steps.size) }
+    invariant is_row(columns, taken.size, row), previous.size == row.size
+    invariant every rules in 0..taken.size { are_taken(columns, rules + 1, taken[rules]) }
+    invariant every rules in 0..gains.size { gains[rules] == cell(columns, rules, columns.size) }
     invariant every rules in 0..useful { gains[rules] < gains[useful] }
     invariant every rules in useful..gains.size { gains[rules] == gains[useful] }
 
-    proof more_rules_gain_no_less(steps, taken.size, taken.size + 1, steps.size)
+    proof more_rules_gain_no_less(columns, taken.size, taken.size + 1, columns.size)
     swap(edit row, edit previous)
-    taken.push(fill_row(steps, previous, edit row, proof_only(taken.size + 1)))
-    gains.push(row[steps.size])
-    if row[steps.size] > gains[useful] { useful = taken.size }
+    taken.push(fill_row(columns, previous, edit row, proof_only(taken.size + 1)))
+    gains.push(row[columns.size])
+    if row[columns.size] > gains[useful] { useful = taken.size }
   }
 
   prove every rules in 0..limit + 1 {
     gains[min(rules, useful)] == best(candidates, rules, candidates.size)
   } by {
     if rules > taken.size {
-      more_rules_gain_no_less(steps, taken.size, rules, steps.size)
-      more_rules_gain_no_less(steps, rules, limit, steps.size)
+      more_rules_gain_no_less(columns, taken.size, rules, columns.size)
+      more_rules_gain_no_less(columns, rules, limit, columns.size)
     }
   }
 
   proof idle_rules_are_dropped(candidates, useful, limit)
   gains.truncate(useful + 1)
-  Plan { gains, chosen: trace_back(candidates, steps, taken[..useful]) }
+  Plan { gains, chosen: trace_back(candidates, columns, taken[..useful]) }
 }
 
 // Whether `best_plan` is likely to waste a long search, unless it's given a close `most_gain`. That
@@ -132,91 +132,92 @@ internal fn would_stall(candidates: [Candidate], limit: Int) -> Bool {
 
   // Finding a close `most_gain` takes as long as some hundreds of rows do.
   if not (1000 < limit < candidates.size) { return false }
-  steps = steps_of(candidates)
+  columns = columns_of(candidates)
   proof {
-    cell_is_best(candidates, steps, steps.size, steps.size)
-    more_rules_gain_no_less(steps, 128, steps.size, steps.size)
+    cell_is_best(candidates, columns, columns.size, columns.size)
+    more_rules_gain_no_less(columns, 128, columns.size, columns.size)
   }
 
-  limit < rules_needed(steps) and best_plan(candidates, 128, Int.max_value()).chosen.size <= 64
+  limit < rules_needed(columns) and best_plan(candidates, 128, Int.max_value()).chosen.size <= 64
 }
 
 // Returns the fewest rules that have the best gain with any number.
-fn rules_needed(steps: [Step]) -> Int {
-  proved require look_back(steps)
+fn rules_needed(columns: [Column]) -> Int {
+  proved require look_back(columns)
 
-  // For each count of steps, the best gain negated and the rules that it takes, so less is better.
+  // For each count of columns, the best gain negated and the rules that it takes, so less is
+  // better.
   var plans: List<(i128, Int)> = [(0, 0)]
-  for at, step in steps {
+  for at, column in columns {
     invariant plans.size == at + 1
     invariant every plan in plans { -Int.max_value() * at <= plan.0 <= 0 and 0 <= plan.1 <= at }
 
-    (loss, rules) = plans[step.earlier]
-    with_it = (loss - step.gain, rules + 1)
+    (loss, rules) = plans[column.earlier]
+    with_it = (loss - column.gain, rules + 1)
     plans.push(if with_it < plans[at] { with_it } else { plans[at] })
   }
 
-  plans[steps.size].1
+  plans[columns.size].1
 }
 
-fn steps_of(candidates: [Candidate]) -> List<Step> {
+fn columns_of(candidates: [Candidate]) -> List<Column> {
   proved require are_in_order(candidates)
-  claim are_steps_of(candidates, result), look_back(result)
+  claim are_columns_of(candidates, result), look_back(result)
 
   candidates.map(candidate => {
     earlier = candidates.partition_point(other => other.node.end <= candidate.node.start)
-    Step { earlier, gain: candidate.gain }
+    Column { earlier, gain: candidate.gain }
   })
 }
 
 // Returns the best gain with any number of rules.
-fn unlimited_gain(steps: [Step]) -> Int {
-  proved require look_back(steps), unlimited(steps, steps.size) <= Int.max_value()
-  claim every rules: Int { cell(steps, rules, steps.size) <= result }
+fn unlimited_gain(columns: [Column]) -> Int {
+  proved require look_back(columns), unlimited(columns, columns.size) <= Int.max_value()
+  claim every rules: Int { cell(columns, rules, columns.size) <= result }
 
   var gains: List<Int> = [0]
-  for at, step in steps {
+  for at, column in columns {
     invariant gains.size == at + 1
-    invariant every count in 0..at + 1 { gains[count] == unlimited(steps, count) }
+    invariant every count in 0..at + 1 { gains[count] == unlimited(columns, count) }
 
-    proof unlimited_grows(steps, at + 1, steps.size)
-    gains.push(max(gains[at], gains[step.earlier] + step.gain))
+    proof unlimited_grows(columns, at + 1, columns.size)
+    gains.push(max(gains[at], gains[column.earlier] + column.gain))
   }
 
   prove every rules: Int {
-    cell(steps, rules, steps.size) <= unlimited(steps, steps.size)
+    cell(columns, rules, columns.size) <= unlimited(columns, columns.size)
   } by {
-    no_cell_beats_unlimited(steps, rules, steps.size)
+    no_cell_beats_unlimited(columns, rules, columns.size)
   }
 
-  gains[steps.size]
+  gains[columns.size]
 }
 
 // Fills the row for one more rule than `previous` had, and returns the candidates that it takes.
-fn fill_row(steps: [Step], previous: [Int], edit row: [Int], rules: ProofOnly<Int>) -> BitSet {
-  proved require look_back(steps),
+fn fill_row(columns: [Column], previous: [Int], edit row: [Int], rules: ProofOnly<Int>) -> BitSet {
+  proved require look_back(columns),
     rules >= 1,
-    is_row(steps, rules - 1, previous),
+    is_row(columns, rules - 1, previous),
     row.size == previous.size
-  proved require unlimited(steps, steps.size) <= Int.max_value()
-  claim is_row(steps, rules, row), are_taken(steps, rules, result)
+  proved require unlimited(columns, columns.size) <= Int.max_value()
+  claim is_row(columns, rules, row), are_taken(columns, rules, result)
 
   var taken = BitSet.new(), most = 0
   row[0] = 0
-  for at, step in steps {
-    invariant most == cell(steps, rules, at)
-    invariant every count in 0..at + 1 { row[count] == cell(steps, rules, count) }
-    invariant every i in 0..steps.size {
-      taken.has(i) == (i < at and cell(steps, rules, i + 1) > cell(steps, rules, i))
+  for at, column in columns {
+    invariant most == cell(columns, rules, at)
+    invariant every count in 0..at + 1 { row[count] == cell(columns, rules, count) }
+    invariant every i in 0..columns.size {
+      taken.has(i) == (i < at and cell(columns, rules, i + 1) > cell(columns, rules, i))
     }
 
     proof {
-      no_cell_beats_unlimited(steps, rules, at + 1)
-      unlimited_grows(steps, at + 1, steps.size)
+      no_cell_beats_unlimited(columns, rules, at + 1)
+      unlimited_grows(columns, at + 1, columns.size)
     }
 
     // A tie leaves the candidate out, so a node has to beat its children to be taken.
-    with_it = previous[step.earlier] + step.gain
+    with_it = previous[column.earlier] + column.gain
     if with_it > most {
       most = with_it
       taken.add(at)
@@ -229,31 +230,31 @@ fn fill_row(steps: [Step], previous: [Int], edit row: [Int], rules: ProofOnly<In
 }
 
 // Follows the table back from its last cell, and returns the candidates that were taken.
-fn trace_back(candidates: [Candidate], steps: [Step], taken: [BitSet]) -> List<Candidate> {
-  proved require are_in_order(candidates), are_steps_of(candidates, steps), look_back(steps)
-  proved require every rules in 0..taken.size { are_taken(steps, rules + 1, taken[rules]) }
+fn trace_back(candidates: [Candidate], columns: [Column], taken: [BitSet]) -> List<Candidate> {
+  proved require are_in_order(candidates), are_columns_of(candidates, columns), look_back(columns)
+  proved require every rules in 0..taken.size { are_taken(columns, rules + 1, taken[rules]) }
   claim result.size <= taken.size, are_apart(result), every rule in result { candidates.has(rule) }
-  claim result.sum(rule => rule.gain) == cell(steps, taken.size, steps.size)
+  claim result.sum(rule => rule.gain) == cell(columns, taken.size, columns.size)
   claim every rule in result { beats_its_parts(candidates, rule) }
-  claim result == picked(candidates, taken.size, steps.size)
+  claim result == picked(candidates, taken.size, columns.size)
 
-  var chosen = List<Candidate>(), rules = taken.size, count = steps.size
+  var chosen = List<Candidate>(), rules = taken.size, count = columns.size
   while rules > 0 and count > 0 {
-    invariant chosen.sum(rule => rule.gain) + cell(steps, rules, count)
-      == cell(steps, taken.size, steps.size)
+    invariant chosen.sum(rule => rule.gain) + cell(columns, rules, count)
+      == cell(columns, taken.size, columns.size)
     invariant every rule in chosen {
       every i in 0..count { candidates[i].node.end <= rule.node.start }
     }
 
     invariant picked(candidates, rules, count) + chosen.reversed()
-      == picked(candidates, taken.size, steps.size)
+      == picked(candidates, taken.size, columns.size)
 
-    proof picks_by_its_cell(candidates, steps, rules, count)
+    proof picks_by_its_cell(candidates, columns, rules, count)
     count -= 1
     if taken[rules - 1].has(count) {
-      proof taken_beats_its_parts(candidates, steps, rules, count)
+      proof taken_beats_its_parts(candidates, columns, rules, count)
       chosen.push(candidates[count])
-      count = steps[count].earlier
+      count = columns[count].earlier
       rules -= 1
     }
   }

@@ -18,8 +18,8 @@ import ./meaning {
   change_has_a_rule, decider, exceptions_in, fits, is_caught_under, rule_has_the_last_word,
 }
 import ./scores {
-  Offer, Split, Table, best_score, best_share, best_split, estimated, is_estimate, joined,
-  joined_at_steps, no_share_is_better, price, room_in, ruled_out, score_at, with_offer,
+  Offer, Sharing, Table, best_score, best_share, best_sharing, estimated, is_estimate, joined,
+  joined_at_drops, no_share_is_better, price, room_in, ruled_out, score_at, with_offer,
 }
 
 // The branches, with the tables that a filter and a limit give them.
@@ -161,23 +161,23 @@ fn without_a_rule(
   left = tables[branch.left].under(is_caught)
   right = tables[branch.left + 1].under(is_caught)
   if min(left.most(), right.most()) <= effort { return joined(left, right, limit) }
-  if right.steps().size <= effort { return joined_at_steps(left, right, limit) }
+  if right.drops().size <= effort { return joined_at_drops(left, right, limit) }
   exact = effort
   estimated(left, right, limit, effort)
 }
 
 // Returns one budget of that table, and how it's shared.
-fn ScoredTree.split(self, at: Size, is_caught: Bool, rules: Size) -> Split {
+fn ScoredTree.sharing(self, at: Size, is_caught: Bool, rules: Size) -> Sharing {
   proved require at < @branches.size
   claim result.score == unruled(self, at, is_caught, rules)
   claim result.share == share_at(self, at, is_caught, rules)
 
   branch = @branches[at]
   if branch.is_leaf() {
-    return Split { score: price(@roles[branch.start], is_caught), share: 0 }
+    return Sharing { score: price(@roles[branch.start], is_caught), share: 0 }
   }
 
-  best_split(
+  best_sharing(
     @tables[branch.left].under(is_caught),
     @tables[branch.left + 1].under(is_caught),
     rules,
@@ -208,14 +208,15 @@ internal fn ScoredTree.placed(self, budget: Size) -> List<Placed> {
 
     // A tie leaves the rule out, so a rule is never shorter than it has to be.
     if offer_at(branch, @filter, is_caught) is some(offer)
-        and @tables[task.at].under(is_caught).at(rules) < @split(task.at, is_caught, rules).score {
+        and @tables[task.at].under(is_caught).at(rules)
+          < @sharing(task.at, is_caught, rules).score {
       placed.push(Placed { branch, sort: if is_caught { :exception } else { :catching } })
       is_caught = not is_caught
       rules = offer.room(rules)
     }
 
     if not branch.is_leaf() {
-      share = @split(task.at, is_caught, rules).share
+      share = @sharing(task.at, is_caught, rules).share
       tasks.push(Task { at: branch.left, is_caught, rules: rules - share })
       tasks.push(Task { at: branch.left + 1, is_caught, rules: share })
     }

@@ -48,7 +48,7 @@ pub spec fn shared_score(left: Table, right: Table, rules: Int, share: Int) -> I
   min(score_at(left, rules - share) + score_at(right, share), ruled_out)
 }
 
-// The share that `best_split` picks.
+// The share that `best_sharing` picks.
 pub spec fn best_share(left: Table, right: Table, rules: Int) -> Int {
   opaque
 
@@ -62,21 +62,21 @@ pub spec fn best_score(left: Table, right: Table, rules: Int) -> Int {
 }
 
 // A way to share a budget between two halves, in which the second gets `share` rules.
-pub data Split { score: Score, share: Size }
+pub data Sharing { score: Score, share: Size }
 
-pub fn best_split(left: Table, right: Table, rules: Size) -> Split {
+pub fn best_sharing(left: Table, right: Table, rules: Size) -> Sharing {
   claim result.share == best_share(left, right, rules),
     result.score == best_score(left, right, rules)
 
   // Neither half is given more than it can use while the other is short.
   most = min(rules, right.most())
-  var best = Split { score: add(left.at(rules - most), right.at(most)), share: most }
+  var best = Sharing { score: add(left.at(rules - most), right.at(most)), share: most }
   for share in max(rules - left.most(), 0)..most {
     invariant best.share == best_share_below(left, right, rules, min(share, most))
     invariant best.score == shared_score(left, right, rules, best.share)
 
     score = add(left.scores[rules - share], right.scores[share])
-    if score < best.score { best = Split { score, share } }
+    if score < best.score { best = Sharing { score, share } }
   }
 
   best
@@ -88,7 +88,7 @@ pub fn joined(left: Table, right: Table, limit: Budget) -> Table {
   claim every rules in 0..limit + 1 { score_at(result, rules) == best_score(left, right, rules) }
 
   most = min(left.most() + right.most(), limit)
-  scores = List.filled_by(most + 1, rules => best_split(left, right, rules).score)
+  scores = List.filled_by(most + 1, rules => best_sharing(left, right, rules).score)
   prove every j in 0..scores.size {
     every i in 0..j { scores[j] <= scores[i] }
   } by {
@@ -99,25 +99,25 @@ pub fn joined(left: Table, right: Table, limit: Budget) -> Table {
 }
 
 // Returns the budgets at which the score falls, and 0.
-pub fn Table.steps(self) -> List<Size> {
-  claim are_steps_of(self, result, @scores.size)
+pub fn Table.drops(self) -> List<Size> {
+  claim are_drops_of(self, result, @scores.size)
 
-  var steps: List<Size> = [0]
+  var drops: List<Size> = [0]
   for rules in 1..@scores.size {
-    if @scores[rules] < @scores[rules - 1] { steps.push(rules) }
+    if @scores[rules] < @scores[rules - 1] { drops.push(rules) }
   }
 
-  steps
+  drops
 }
 
-// The same as `joined`, and much quicker if the second table is long but has few steps.
-pub fn joined_at_steps(left: Table, right: Table, limit: Budget) -> Table {
+// The same as `joined`, and much quicker if the second table is long but has few drops.
+pub fn joined_at_drops(left: Table, right: Table, limit: Budget) -> Table {
   claim result.most() <= limit
   claim every rules in 0..limit + 1 { score_at(result, rules) == best_score(left, right, rules) }
 
-  steps = right.steps()
+  drops = right.drops()
   most = min(left.most() + right.most(), limit)
-  scores = List.filled_by(most + 1, rules => best_at_steps(left, right, steps, rules))
+  scores = List.filled_by(most + 1, rules => best_at_drops(left, right, drops, rules))
   prove every j in 0..scores.size {
     every i in 0..j { scores[j] <= scores[i] }
   } by {
@@ -127,19 +127,19 @@ pub fn joined_at_steps(left: Table, right: Table, limit: Budget) -> Table {
   Table { scores }
 }
 
-fn best_at_steps(left: Table, right: Table, steps: [Size], rules: Size) -> Score {
-  claim if are_steps_of(right, steps, right.most() + 1) { result == best_score(left, right, rules) }
+fn best_at_drops(left: Table, right: Table, drops: [Size], rules: Size) -> Score {
+  claim if are_drops_of(right, drops, right.most() + 1) { result == best_score(left, right, rules) }
 
   var best: Score = ruled_out
-  for share in steps {
+  for share in drops {
     proof if share <= rules { no_share_is_better(left, right, rules, rules - share, share) }
     if share <= rules {
       best = min(best, add(left.at(rules - share), right.at(share)))
     }
   }
 
-  proof if are_steps_of(right, steps, right.most() + 1) {
-    step_is_as_good(left, right, steps, rules, best_share(left, right, rules), best)
+  proof if are_drops_of(right, drops, right.most() + 1) {
+    drop_is_as_good(left, right, drops, rules, best_share(left, right, rules), best)
   }
 
   best
@@ -155,7 +155,7 @@ pub fn estimated(left: Table, right: Table, limit: Budget, exact: Budget) -> Tab
 
   hopes = hoped_for(left, right)
   scores = List.filled_by(min(hopes.most(), limit) + 1, rules => {
-    if rules <= exact { best_split(left, right, rules).score } else { hopes.at(rules) }
+    if rules <= exact { best_sharing(left, right, rules).score } else { hopes.at(rules) }
   })
 
   prove every j in 0..scores.size {

@@ -17,10 +17,10 @@ test "a half may need several rules before it saves anything" {
   (steady, late) = (table_of([9, 6, 4]), table_of([8, 8, 0]))
   expect joined(steady, late, 9).scores == [17, 14, 9, 6, 4]
   expect joined(steady, late, 2).scores == [17, 14, 9]
-  expect late.steps() == [0, 2]
+  expect late.drops() == [0, 2]
   limit = each(0, 2, 9)
-  expect joined_at_steps(steady, late, limit) == joined(steady, late, limit)
-  expect [1, 2, 3, 9].map(rules => best_split(steady, late, rules).share) == [0, 2, 2, 2]
+  expect joined_at_drops(steady, late, limit) == joined(steady, late, limit)
+  expect [1, 2, 3, 9].map(rules => best_sharing(steady, late, rules).share) == [0, 2, 2, 2]
 }
 
 test "an offer is taken at the budgets where it's better" {

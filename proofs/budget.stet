@@ -2,10 +2,10 @@
 
 part of budget
 
-spec fn are_steps_of(candidates: [Candidate], steps: [Step]) -> Bool {
-  steps.size == candidates.size and every at, step in steps {
-    step.gain == candidates[at].gain
-      and is_boundary(candidates, candidates[at].node.start, step.earlier)
+spec fn are_columns_of(candidates: [Candidate], columns: [Column]) -> Bool {
+  columns.size == candidates.size and every at, column in columns {
+    column.gain == candidates[at].gain
+      and is_boundary(candidates, candidates[at].node.start, column.earlier)
   }
 }
 
@@ -15,61 +15,66 @@ spec fn is_boundary(candidates: [Candidate], position: Int, count: Int) -> Bool 
     and every i in 0..candidates.size { (candidates[i].node.end <= position) == (i < count) }
 }
 
-spec fn look_back(steps: [Step]) -> Bool {
-  every at, step in steps { step.earlier <= at }
+spec fn look_back(columns: [Column]) -> Bool {
+  every at, column in columns { column.earlier <= at }
 }
 
-// The same table as `best`, in terms of the steps.
-spec fn cell(steps: [Step], rules: Int, count: Int) -> Int {
+// The same table as `best`, in terms of the columns.
+spec fn cell(columns: [Column], rules: Int, count: Int) -> Int {
   claim result >= 0
   decreases count
 
-  if rules <= 0 or count <= 0 or count > steps.size { return 0 }
-  last = steps[count - 1]
+  if rules <= 0 or count <= 0 or count > columns.size { return 0 }
+  last = columns[count - 1]
   max(
-    cell(steps, rules, count - 1),
-    cell(steps, rules - 1, min(last.earlier, count - 1)) + last.gain,
+    cell(columns, rules, count - 1),
+    cell(columns, rules - 1, min(last.earlier, count - 1)) + last.gain,
   )
 }
 
-spec fn unlimited(steps: [Step], count: Int) -> Int {
+spec fn unlimited(columns: [Column], count: Int) -> Int {
   claim result >= 0
   decreases count
 
-  if count <= 0 or count > steps.size { return 0 }
-  last = steps[count - 1]
-  max(unlimited(steps, count - 1), unlimited(steps, min(last.earlier, count - 1)) + last.gain)
+  if count <= 0 or count > columns.size { return 0 }
+  last = columns[count - 1]
+  max(unlimited(columns, count - 1), unlimited(columns, min(last.earlier, count - 1)) + last.gain)
 }
 
-spec fn is_row(steps: [Step], rules: Int, row: [Int]) -> Bool {
-  row.size == steps.size + 1
-    and every count in 0..row.size { row[count] == cell(steps, rules, count) }
+spec fn is_row(columns: [Column], rules: Int, row: [Int]) -> Bool {
+  row.size == columns.size + 1
+    and every count in 0..row.size { row[count] == cell(columns, rules, count) }
 }
 
-spec fn are_taken(steps: [Step], rules: Int, taken: BitSet) -> Bool {
-  every i in 0..steps.size {
-    taken.has(i) == (cell(steps, rules, i + 1) > cell(steps, rules, i))
+spec fn are_taken(columns: [Column], rules: Int, taken: BitSet) -> Bool {
+  every i in 0..columns.size {
+    taken.has(i) == (cell(columns, rules, i + 1) > cell(columns, rules, i))
   }
 }
 
-proof fn more_rules_gain_no_less(steps: [Step], fewer: Int, more: Int, count: Int) {
+proof fn more_rules_gain_no_less(columns: [Column], fewer: Int, more: Int, count: Int) {
   require fewer <= more
-  claim cell(steps, fewer, count) <= cell(steps, more, count)
+  claim cell(columns, fewer, count) <= cell(columns, more, count)
   decreases count
 
-  if 0 < count <= steps.size {
-    more_rules_gain_no_less(steps, fewer, more, count - 1)
-    more_rules_gain_no_less(steps, fewer - 1, more - 1, min(steps[count - 1].earlier, count - 1))
+  if 0 < count <= columns.size {
+    more_rules_gain_no_less(columns, fewer, more, count - 1)
+    more_rules_gain_no_less(
+      columns,
+      fewer - 1,
+      more - 1,
+      min(columns[count - 1].earlier, count - 1),
+    )
   }
 }
 
-proof fn no_cell_beats_unlimited(steps: [Step], rules: Int, count: Int) {
-  claim cell(steps, rules, count) <= unlimited(steps, count)
+proof fn no_cell_beats_unlimited(columns: [Column], rules: Int, count: Int) {
+  claim cell(columns, rules, count) <= unlimited(columns, count)
   decreases count
 
-  if 0 < count <= steps.size {
-    no_cell_beats_unlimited(steps, rules, count - 1)
-    no_cell_beats_unlimited(steps, rules - 1, min(steps[count - 1].earlier, count - 1))
+  if 0 < count <= columns.size {
+    no_cell_beats_unlimited(columns, rules, count - 1)
+    no_cell_beats_unlimited(columns, rules - 1, min(columns[count - 1].earlier, count - 1))
   }
 }
 
@@ -83,61 +88,63 @@ proof fn boundary_is_count(candidates: [Candidate], position: Int, count: Int) {
   }
 }
 
-proof fn cell_is_best(candidates: [Candidate], steps: [Step], rules: Int, count: Int) {
-  require are_steps_of(candidates, steps), look_back(steps)
-  claim cell(steps, rules, count) == best(candidates, rules, count)
+proof fn cell_is_best(candidates: [Candidate], columns: [Column], rules: Int, count: Int) {
+  require are_columns_of(candidates, columns), look_back(columns)
+  claim cell(columns, rules, count) == best(candidates, rules, count)
   decreases count
 
-  if 0 < count <= steps.size {
+  if 0 < count <= columns.size {
     boundary_is_count(
       candidates[..count - 1],
       candidates[count - 1].node.start,
-      steps[count - 1].earlier,
+      columns[count - 1].earlier,
     )
-    cell_is_best(candidates, steps, rules, count - 1)
-    cell_is_best(candidates, steps, rules - 1, steps[count - 1].earlier)
+    cell_is_best(candidates, columns, rules, count - 1)
+    cell_is_best(candidates, columns, rules - 1, columns[count - 1].earlier)
   }
 }
 
-proof fn enough_rules_are_unlimited(steps: [Step], rules: Int, count: Int) {
+proof fn enough_rules_are_unlimited(columns: [Column], rules: Int, count: Int) {
   require count <= rules
-  claim cell(steps, rules, count) == unlimited(steps, count)
+  claim cell(columns, rules, count) == unlimited(columns, count)
   decreases count
 
-  if 0 < count <= steps.size {
-    enough_rules_are_unlimited(steps, rules, count - 1)
-    enough_rules_are_unlimited(steps, rules - 1, min(steps[count - 1].earlier, count - 1))
+  if 0 < count <= columns.size {
+    enough_rules_are_unlimited(columns, rules, count - 1)
+    enough_rules_are_unlimited(columns, rules - 1, min(columns[count - 1].earlier, count - 1))
   }
 }
 
-proof fn unlimited_grows(steps: [Step], count: Int, larger: Int) {
-  require 0 <= count <= larger <= steps.size
-  claim unlimited(steps, count) <= unlimited(steps, larger)
+proof fn unlimited_grows(columns: [Column], count: Int, larger: Int) {
+  require 0 <= count <= larger <= columns.size
+  claim unlimited(columns, count) <= unlimited(columns, larger)
   decreases larger
 
-  if count < larger { unlimited_grows(steps, count, larger - 1) }
+  if count < larger { unlimited_grows(columns, count, larger - 1) }
 }
 
-proof fn more_steps_gain_no_less(steps: [Step], rules: Int, count: Int, larger: Int) {
-  require 0 <= count <= larger <= steps.size
-  claim cell(steps, rules, count) <= cell(steps, rules, larger)
+proof fn more_columns_gain_no_less(columns: [Column], rules: Int, count: Int, larger: Int) {
+  require 0 <= count <= larger <= columns.size
+  claim cell(columns, rules, count) <= cell(columns, rules, larger)
   decreases larger
 
-  if count < larger { more_steps_gain_no_less(steps, rules, count, larger - 1) }
+  if count < larger { more_columns_gain_no_less(columns, rules, count, larger - 1) }
 }
 
 // A candidate inside this one came earlier, and leaves at least as much room for the other rules.
 // So if it gained as much, this one wouldn't have improved the table.
-proof fn taken_beats_its_parts(candidates: [Candidate], steps: [Step], rules: Int, at: Int) {
-  require are_in_order(candidates), are_steps_of(candidates, steps), look_back(steps)
-  require rules >= 1, 0 <= at < steps.size, cell(steps, rules, at + 1) > cell(steps, rules, at)
+proof fn taken_beats_its_parts(candidates: [Candidate], columns: [Column], rules: Int, at: Int) {
+  require are_in_order(candidates), are_columns_of(candidates, columns), look_back(columns)
+  require rules >= 1,
+    0 <= at < columns.size,
+    cell(columns, rules, at + 1) > cell(columns, rules, at)
   claim beats_its_parts(candidates, candidates[at])
 
   prove every i in 0..at {
-    if candidates[at].node.start <= candidates[i].node.start { steps[i].gain < steps[at].gain }
+    if candidates[at].node.start <= candidates[i].node.start { columns[i].gain < columns[at].gain }
   } by {
-    more_steps_gain_no_less(steps, rules - 1, steps[at].earlier, steps[i].earlier)
-    more_steps_gain_no_less(steps, rules, i + 1, at)
+    more_columns_gain_no_less(columns, rules - 1, columns[at].earlier, columns[i].earlier)
+    more_columns_gain_no_less(columns, rules, i + 1, at)
   }
 }
 
@@ -180,19 +187,22 @@ proof fn idle_rules_are_dropped(candidates: [Candidate], useful: Int, limit: Int
   if useful < limit { idle_rules_are_dropped(candidates, useful, limit - 1) }
 }
 
-proof fn picks_by_its_cell(candidates: [Candidate], steps: [Step], rules: Int, count: Int) {
-  require are_steps_of(candidates, steps), look_back(steps), rules > 0, 0 < count <= steps.size
+proof fn picks_by_its_cell(candidates: [Candidate], columns: [Column], rules: Int, count: Int) {
+  require are_columns_of(candidates, columns),
+    look_back(columns),
+    rules > 0,
+    0 < count <= columns.size
   claim picked(candidates, rules, count)
-    == if cell(steps, rules, count) > cell(steps, rules, count - 1) {
-      picked(candidates, rules - 1, steps[count - 1].earlier) + [candidates[count - 1]]
+    == if cell(columns, rules, count) > cell(columns, rules, count - 1) {
+      picked(candidates, rules - 1, columns[count - 1].earlier) + [candidates[count - 1]]
     } else {
       picked(candidates, rules, count - 1)
     }
 
-  cell_is_best(candidates, steps, rules, count)
+  cell_is_best(candidates, columns, rules, count)
   boundary_is_count(
     candidates[..count - 1],
     candidates[count - 1].node.start,
-    steps[count - 1].earlier,
+    columns[count - 1].earlier,
   )
 }

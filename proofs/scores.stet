@@ -1,4 +1,4 @@
-// No way of sharing a budget beats the one that `best_split` finds.
+// No way of sharing a budget beats the one that `best_sharing` finds.
 
 part of scores
 
@@ -48,31 +48,31 @@ proof fn more_rules_do_no_harm(left: Table, right: Table, fewer: Int, more: Int)
   no_share_is_better(left, right, more, fewer - share, share)
 }
 
-// Whether the steps have 0, and each budget below `until` at which the score falls.
-spec fn are_steps_of(table: Table, steps: [Size], until: Int) -> Bool {
-  steps.has(0) and every rules in 1..until {
+// Whether the drops have 0, and each budget below `until` at which the score falls.
+spec fn are_drops_of(table: Table, drops: [Size], until: Int) -> Bool {
+  drops.has(0) and every rules in 1..until {
     if score_at(table, rules) < score_at(table, rules - 1) {
-      any step in steps { step == rules }
+      any drop in drops { drop == rules }
     }
   }
 }
 
 // A rule that saves the second half nothing may as well go to the first.
-proof fn step_is_as_good(
+proof fn drop_is_as_good(
   left: Table,
   right: Table,
-  steps: [Size],
+  drops: [Size],
   rules: Int,
   share: Int,
   best: Int,
 ) {
-  require are_steps_of(right, steps, right.most() + 1), 0 <= share <= rules
-  require every step in steps {
-    if step <= rules { best <= shared_score(left, right, rules, step) }
+  require are_drops_of(right, drops, right.most() + 1), 0 <= share <= rules
+  require every drop in drops {
+    if drop <= rules { best <= shared_score(left, right, rules, drop) }
   }
 
   claim best <= shared_score(left, right, rules, share)
   decreases share
 
-  if share > 0 { step_is_as_good(left, right, steps, rules, share - 1, best) }
+  if share > 0 { drop_is_as_good(left, right, drops, rules, share - 1, best) }
 }
