@@ -1,4 +1,5 @@
-// The prefix tree of a sorted list of keys, as a binary tree.
+// Halves a sorted list of keys again and again, into the binary tree that `choose_for` works on.
+// Its rules may nest, so it has to know what lies inside each node, which nodes.stet doesn't say.
 //
 // A node with many children becomes several branches, which halve its keys as evenly as they can.
 // So a budget only ever has to be shared between two halves, and the tree is only deep if the keys
@@ -7,7 +8,7 @@
 part proofs/branches
 
 import ./entries { Entry, catches, is_in_key_order }
-import ./tree { between, links, prefixes_shared_with_next }
+import ./nodes as tree { between, links, prefixes_shared_with_next }
 
 // The keys at start..end. A leaf has one key, and any other branch has two halves.
 pub data Branch {

@@ -1,6 +1,6 @@
 import ./entries { in_key_order }
 import ./tests/samples { Letter }
-import ./tree { Node, nodes_of }
+import ./nodes as tree { Node, nodes_of }
 
 // What each branch's keys share, how many there are, and whether a rule can go there.
 fn outline(words: [Str]) -> List<(Text, Int, Bool)> {

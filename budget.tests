@@ -1,4 +1,4 @@
-import ./tree { Node }
+import ./nodes { Node }
 
 fn span(start: Size, end: Size, gain: Int) -> Candidate {
   Candidate { node: Node { start, end, depth: 0 }, gain }

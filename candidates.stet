@@ -2,7 +2,7 @@
 
 import ./entries { Entry, total_gain }
 import ./meaning { total_wanted }
-import ./tree { Node, are_children_first, comes_before }
+import ./nodes as tree { Node, are_children_first, comes_before }
 
 // A node that's worth a rule. Its gain is the wanted weight that it catches, less the unwanted.
 pub data Candidate { node: Node, gain: Int }

@@ -1,6 +1,6 @@
 import ./entries { Role, in_key_order }
 import ./tests/words { entries_of }
-import ./tree { nodes_of }
+import ./nodes as tree { nodes_of }
 
 // Each candidate's prefix and gain.
 fn gains(words: [(Str, Role)]) -> List<(Text, Int)> {

@@ -36,7 +36,7 @@ import ./nesting {
   covers, fees_of, is_tree_of, prefix_is_one_longer, priced, root_is_a_floor, root_scores, verdict,
 }
 import ./scores { Table, ruled_out, score_at, unit }
-import ./tree { Node, catches_just, is_complete, is_deepest, is_exact, nodes_of }
+import ./nodes as tree { Node, catches_just, is_complete, is_deepest, is_exact, nodes_of }
 
 // A key and its role: `Entry { key: [4, 1, 5], role: :wanted(20) }`.
 pub type Entry<Symbol: Owned> = entries.Entry<Symbol>

@@ -21,7 +21,9 @@ import ./meaning {
   is_least_cost_keeping, spares_protected, total_wanted,
 }
 import ./prefixes { Budget, Entry, Filter, choose, choose_for, choose_keeping }
-import ./tree { Node, catches_just, comes_before, is_complete, is_deepest, is_exact, nodes_of }
+import ./nodes as tree {
+  Node, catches_just, comes_before, is_complete, is_deepest, is_exact, nodes_of,
+}
 
 pub fn with_ints(trial: Trial<Int>) -> Bool { keeps_the_laws(trial) }
 

@@ -1,6 +1,6 @@
 // Why comparing each key with its neighbor finds the runs that prefixes catch.
 
-part of tree
+part of nodes
 
 // How many prefixes catch both the key at `at` and the one before it.
 internal spec fn links<Symbol: Equal + Owned>(entries: [Entry<Symbol>], at: Int) -> Int {

@@ -1,4 +1,5 @@
-// The prefix tree of a sorted list of keys.
+// Lists the places in a sorted list of keys where a prefix could go: the nodes of its prefix tree.
+// That's all that `choose` needs, since its prefixes never nest. Rules that do need branches.stet.
 //
 // In a sorted list, each prefix catches one run of neighboring keys. So a node is just a range of
 // positions, and the tree needs no links and no recursion, however long the keys are.
