@@ -18,6 +18,7 @@ import ./budget {
   are_apart, beats_its_parts, best, best_plan, ended_by, fewest_picked, picked, would_stall,
 }
 import ./candidates { Candidate, are_candidates, are_in_order, candidates_of, is_safe }
+import ./costs { Costs }
 import ./entries { catches, gain_of, in_key_order, is_in_key_order, total_gain }
 import ./filters
 import ./keeping { Split, in_order, split, without_repeats }
@@ -35,7 +36,7 @@ import ./nesting {
   Placed, ScoredTree, are_nested, are_verdicts, best_set, best_set_is_nested, best_set_is_tight,
   covers, fees_of, is_tree_of, prefix_is_one_longer, priced, root_is_a_floor, root_scores, verdict,
 }
-import ./scores { Table, ruled_out, score_at, unit }
+import ./scores { ruled_out, score_at, unit }
 import ./nodes as tree { Node, catches_just, is_complete, is_deepest, is_exact, nodes_of }
 
 // A key and its role: `Entry { key: [4, 1, 5], role: :wanted(20) }`.
@@ -86,19 +87,14 @@ pub type Choice<Symbol: Owned> {
   // The total weight of those two lists.
   pub readonly cost: Int,
   pub readonly limit: Budget,
-  // The least cost with 0, 1, 2 … rules. It stops where the rest up to the limit are the same, so
-  // that a huge limit takes no room.
-  costs: List<Int>,
+  costs: Costs,
 }
-  claim @costs.size > 0 and every cost in @costs { cost >= 0 }
-  // One more rule never does harm.
-  claim every at in 1..@costs.size { @costs[at] <= @costs[at - 1] }
 
 // Returns the least cost that any set of at most `budget` prefixes has.
 pub fn Choice.cost_at(self, budget: Budget) -> Int {
   require budget <= @limit
 
-  @costs[min(budget, @costs.size - 1)]
+  @costs.at(budget)
 }
 
 // Returns how much less `budget` rules cost than one rule fewer. A rule may save more than the one
@@ -107,7 +103,7 @@ pub fn Choice.saving_at(self, budget: Budget) -> Int {
   require 1 <= budget <= @limit
   claim result >= 0
 
-  @cost_at(budget - 1) - @cost_at(budget)
+  @costs.saving_at(budget)
 }
 
 // Returns the cheapest set of at most `limit` prefixes that catches no protected key, and the
@@ -223,20 +219,21 @@ pub fn choose<Symbol: Ordered + Key + Copy + Owned>(
 
   mistakes = mistakes_of(sorted, plan.chosen, prefixes)
 
-  costs = costs_of(plan.gains, wanted)
-  prove every at in 1..costs.size { costs[at] <= costs[at - 1] } by {
+  prove every at in 1..plan.gains.size { plan.gains[at - 1] <= plan.gains[at] } by {
     best_grows(candidates, at - 1, at, candidates.size, candidates.size)
   }
 
+  costs = costs_of(plan.gains, wanted)
+
   // If the plan had fewer rules than its last gain needs, they would beat the table.
   proof no_set_costs_less(sorted, nodes, candidates, prefixes, prefixes.size)
-  prove costs.size == prefixes.size + 1
-  prove costs[0] == wanted - best(candidates, 0, candidates.size)
+  prove costs.most() == prefixes.size
+  prove costs.at(0) == wanted - best(candidates, 0, candidates.size)
   Choice {
     prefixes,
     missed: mistakes.missed,
     wrongly_caught: mistakes.wrongly_caught,
-    cost: costs[costs.size - 1],
+    cost: costs.least(),
     limit,
     costs,
   }
@@ -283,11 +280,15 @@ fn prefixes_of<Symbol: Equal + Copy + Owned>(
   prefixes
 }
 
-fn costs_of(gains: [Int], wanted: Int) -> List<Int> {
-  proved require every gain in gains { 0 <= gain <= wanted }
-  claim result.size == gains.size and every at, cost in result { cost == wanted - gains[at] }
+fn costs_of(gains: [Int], wanted: Int) -> Costs {
+  proved require gains.size > 0, every gain in gains { 0 <= gain <= wanted }
+  proved require every at in 1..gains.size { gains[at - 1] <= gains[at] }
+  claim result.most() == gains.size - 1
+  claim every rules: Budget {
+    result.at(rules) == wanted - gains[min(rules, gains.size - 1)]
+  }
 
-  gains.map(gain => wanted - gain)
+  Costs(gains.map(gain => wanted - gain))
 }
 
 // More prefixes are kept than the limit has room for. One that's listed twice counts once.
@@ -321,17 +322,15 @@ pub type KeptChoice<Symbol: Owned> {
   // How many different prefixes are kept, which is the least budget.
   pub readonly kept_count: Size,
   pub readonly limit: Budget,
-  // As in a Choice, with 0, 1, 2 … prefixes added.
-  costs: List<Int>,
+  // These go by how many prefixes are added.
+  costs: Costs,
 }
-  claim @costs.size > 0 and every cost in @costs { cost >= 0 }
-  claim every at in 1..@costs.size { @costs[at] <= @costs[at - 1] }
 
 // Returns the least cost that any set of at most `budget` prefixes has, if it has the kept ones.
 pub fn KeptChoice.cost_at(self, budget: Budget) -> Int {
   require @kept_count <= budget <= @limit
 
-  @costs[min(budget - @kept_count, @costs.size - 1)]
+  @costs.at(budget - @kept_count)
 }
 
 // Returns how much less `budget` prefixes cost than one prefix fewer.
@@ -339,7 +338,7 @@ pub fn KeptChoice.saving_at(self, budget: Budget) -> Int {
   require @kept_count < budget <= @limit
   claim result >= 0
 
-  @cost_at(budget - 1) - @cost_at(budget)
+  @costs.saving_at(budget - @kept_count)
 }
 
 // Returns the cheapest set of at most `limit` prefixes that has all those in `keep` and catches no
@@ -458,7 +457,7 @@ pub fn choose_keeping<Symbol: Ordered + Key + Copy + Owned>(
     cost: fixed_cost + added.cost,
     kept_count: kept.size,
     limit,
-    costs: added.costs.map(cost => fixed_cost + cost),
+    costs: added.costs.plus(fixed_cost),
   }
 }
 
@@ -473,18 +472,15 @@ pub type FilterChoice<Symbol: Ordered + Owned> {
   // The total weight of those two lists.
   pub readonly cost: Int,
   pub readonly limit: Budget,
-  // As in a Choice.
-  costs: List<Int>,
+  costs: Costs,
 }
   claim are_in_match_order(@rules)
-  claim @costs.size > 0 and every cost in @costs { cost >= 0 }
-  claim every at in 1..@costs.size { @costs[at] <= @costs[at - 1] }
 
 // Returns the least cost that any set of at most `budget` rules has, in the same filter.
 pub fn FilterChoice.cost_at(self, budget: Budget) -> Int {
   require budget <= @limit
 
-  @costs[min(budget, @costs.size - 1)]
+  @costs.at(budget)
 }
 
 // Returns how much less `budget` rules cost than one rule fewer.
@@ -492,7 +488,7 @@ pub fn FilterChoice.saving_at(self, budget: Budget) -> Int {
   require 1 <= budget <= @limit
   claim result >= 0
 
-  @cost_at(budget - 1) - @cost_at(budget)
+  @costs.saving_at(budget)
 }
 
 // Returns the rule that decides a key, which is the longest that it starts with. The key is caught
@@ -599,14 +595,14 @@ pub fn choose_for<Symbol: Ordered + Key + Copy + Owned>(
   _ = wanted_weight(entries)
   sorted = in_key_order(entries)
   tree = settled(ScoredTree(branches_of(sorted), sorted.map(entry => entry.role), filter, limit))
-  costs = useful_costs(tree.table())
-  placed = tree.placed(costs.size - 1)
-  proof best_set_is_nested(tree, 0, false, costs.size - 1)
+  costs = tree.table().costs()
+  placed = tree.placed(costs.most())
+  proof best_set_is_nested(tree, 0, false, costs.most())
   rules = rules_of(sorted, placed)
   proof {
     rules_are_right(sorted, placed, filter, rules)
-    best_set_is_real(entries, sorted, tree, costs.size - 1, rules)
-    rules_are_longest(entries, sorted, tree, costs.size - 1, rules)
+    best_set_is_real(entries, sorted, tree, costs.most(), rules)
+    rules_are_longest(entries, sorted, tree, costs.most(), rules)
     mistakes_under_add_up(sorted, rules)
     prove every budget in 0..limit + 1 {
       is_least_cost_for(entries, filter, budget, score_at(tree.table(), budget) / unit)
@@ -620,7 +616,7 @@ pub fn choose_for<Symbol: Ordered + Key + Copy + Owned>(
     rules,
     missed: mistakes.missed,
     wrongly_caught: mistakes.wrongly_caught,
-    cost: costs[costs.size - 1],
+    cost: costs.least(),
     limit,
     costs,
   }
@@ -646,29 +642,12 @@ fn settled(take tree: ScoredTree) -> ScoredTree {
   loop {
     decreases tree.limit - tree.exact
 
-    useful = useful_costs(tree.table()).size - 1
+    useful = tree.table().costs().most()
     if useful <= tree.exact { return tree }
 
     // More may be needed, and with this much to spare, the last pass takes most of the time.
     tree.refine(4 * useful)
   }
-}
-
-// Returns the cost at each budget, up to the first that has the least. A larger budget may have a
-// better score, but only by spending more rules to have fewer exceptions.
-fn useful_costs(table: Table) -> List<Int> {
-  claim 0 < result.size <= table.most() + 1, every cost in result { cost >= 0 }
-  claim every at in 1..result.size { result[at] <= result[at - 1] }
-  claim every budget: Budget {
-    result[min(budget, result.size - 1)] == score_at(table, budget) / unit
-  }
-
-  claim every at in 0..result.size - 1 { result[result.size - 1] < result[at] }
-
-  var costs = List.filled_by(table.most() + 1, rules => Int(table.at(rules) / unit))
-  while costs.size > 1 and costs[costs.size - 2] == costs[costs.size - 1] { _ = costs.pop() }
-
-  costs
 }
 
 fn wanted_weight<Symbol: Owned>(entries: [Entry<Symbol>]) -> Int {

@@ -2,6 +2,7 @@
 
 part proofs/estimates, proofs/scores
 
+import ./costs { Costs }
 import ./entries { Role }
 import ./filters { Budget }
 
@@ -41,6 +42,19 @@ pub spec fn score_at(table: Table, rules: Int) -> Int {
   claim 0 <= result <= ruled_out
 
   table.scores[max(0, min(rules, table.scores.size - 1))]
+}
+
+// Returns the cost at each budget, up to the first that has the least. A larger budget may have a
+// better score, but only by spending more rules to have fewer exceptions.
+pub fn Table.costs(self) -> Costs {
+  claim result.most() <= @most()
+  claim every budget: Budget { result.at(budget) == score_at(self, budget) / unit }
+  claim every budget in 0..result.most() { result.least() < result.at(budget) }
+
+  var costs = List.filled_by(@most() + 1, rules => Int(@at(rules) / unit))
+  while costs.size > 1 and costs[costs.size - 2] == costs[costs.size - 1] { _ = costs.pop() }
+
+  Costs(costs)
 }
 
 // The score of two halves together, if the second gets `share` of the rules.
