@@ -1,5 +1,6 @@
 // Works out what the prefixes that a caller keeps already catch.
 
+import ./caught { caught_by }
 import ./entries { Entry, is_in_key_order }
 import ./meaning { are_sorted_and_different, has_all, is_caught }
 
@@ -48,26 +49,4 @@ internal fn split<Symbol: Ordered + Copy + Owned>(
   }
 
   parts
-}
-
-// Returns whether each of the sorted entries is caught. A prefix catches one run of them, which
-// begins where the prefix itself would go, so no key has to be tried against every prefix.
-internal fn caught_by<Symbol: Ordered + Owned>(
-  sorted: [Entry<Symbol>],
-  prefixes: [List<Symbol>],
-) -> List<Bool> {
-  proved require is_in_key_order(sorted)
-  claim result.size == sorted.size
-  claim every at, entry in sorted { result[at] == is_caught(entry.key, prefixes) }
-
-  var caught = List.filled(sorted.size, false)
-  for done, prefix in prefixes {
-    invariant every at, entry in sorted { caught[at] == is_caught(entry.key, prefixes[..done]) }
-
-    start = sorted.partition_point(entry => entry.key < prefix)
-    size = sorted[start..].partition_point(entry => entry.key.starts_with(prefix))
-    caught[start..start + size].fill(true)
-  }
-
-  caught
 }

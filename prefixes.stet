@@ -18,6 +18,7 @@ import ./budget {
   are_apart, beats_its_parts, best, best_plan, ended_by, fewest_picked, picked, would_stall,
 }
 import ./candidates { Candidate, are_candidates, are_in_order, candidates_of, is_safe }
+import ./caught { caught_at_branches, caught_at_nodes, caught_by, is_covered }
 import ./costs { Costs }
 import ./entries { catches, gain_of, in_key_order, is_in_key_order, total_gain }
 import ./filters
@@ -31,7 +32,7 @@ import ./meaning {
   is_wrongly_caught, is_wrongly_caught_under, lies_inside, matches_nest, spares_protected,
   spares_protected_under, total_unwanted, total_wanted, would_lose_a_key_under, would_lose_a_key,
 }
-import ./mistakes { catch_the_same, is_covered, mistakes_by_search, mistakes_of, mistakes_under }
+import ./mistakes { mistakes_of, mistakes_under }
 import ./nesting {
   Placed, ScoredTree, are_nested, are_verdicts, best_set, best_set_is_nested, best_set_is_tight,
   covers, fees_of, is_tree_of, prefix_is_one_longer, priced, root_is_a_floor, root_scores, verdict,
@@ -217,7 +218,7 @@ pub fn choose<Symbol: Ordered + Key + Copy + Owned>(
     }
   }
 
-  mistakes = mistakes_of(sorted, plan.chosen, prefixes)
+  mistakes = mistakes_of(sorted, caught_at_nodes(sorted.size, plan.chosen), prefixes)
 
   prove every at in 1..plan.gains.size { plan.gains[at - 1] <= plan.gains[at] } by {
     best_grows(candidates, at - 1, at, candidates.size, candidates.size)
@@ -449,7 +450,7 @@ pub fn choose_keeping<Symbol: Ordered + Key + Copy + Owned>(
     }
   }
 
-  mistakes = mistakes_by_search(sorted, prefixes)
+  mistakes = mistakes_of(sorted, caught_by(sorted, prefixes), prefixes)
   KeptChoice {
     prefixes,
     missed: mistakes.missed,
@@ -611,7 +612,7 @@ pub fn choose_for<Symbol: Ordered + Key + Copy + Owned>(
     }
   }
 
-  mistakes = mistakes_under(sorted, placed, rules)
+  mistakes = mistakes_under(sorted, caught_at_branches(sorted.size, placed), rules)
   FilterChoice {
     rules,
     missed: mistakes.missed,

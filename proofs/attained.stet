@@ -2,6 +2,16 @@
 
 part of prefixes
 
+// Whether the prefixes catch just the entries that the chosen nodes cover.
+spec fn catch_the_same<Symbol: Equal + Owned>(
+  entries: [Entry<Symbol>],
+  chosen: [Candidate],
+  prefixes: [List<Symbol>],
+) -> Bool {
+  (every rule in chosen { rule.node.start < rule.node.end <= entries.size })
+    and every at, entry in entries { is_caught(entry.key, prefixes) == is_covered(chosen, at) }
+}
+
 // What the prefixes take off the cost of the first `count` entries.
 spec fn gained<Symbol: Equal + Owned>(
   entries: [Entry<Symbol>],
