@@ -57,7 +57,15 @@ pub spec fn total_unwanted<Symbol: Owned>(entries: [Entry<Symbol>]) -> Int {
   entries.sum(entry => if entry.role is :unwanted(weight) { weight } else { 0 })
 }
 
-// Whether some set of at most `budget` prefixes spares the protected keys, and has this cost.
+pub spec fn is_allowed<Symbol: Equal + Owned>(
+  entries: [Entry<Symbol>],
+  budget: Int,
+  prefixes: [List<Symbol>],
+) -> Bool {
+  prefixes.size <= budget and spares_protected(entries, prefixes)
+}
+
+// Whether some allowed set has this cost.
 pub spec fn is_attainable<Symbol: Equal + Owned>(
   entries: [Entry<Symbol>],
   budget: Int,
@@ -66,9 +74,20 @@ pub spec fn is_attainable<Symbol: Equal + Owned>(
   opaque
 
   any prefixes: List<List<Symbol>> {
-    prefixes.size <= budget
-      and spares_protected(entries, prefixes)
-      and cost_of(entries, prefixes) == cost
+    is_allowed(entries, budget, prefixes) and cost_of(entries, prefixes) == cost
+  }
+}
+
+// Whether some allowed set has this cost, and none costs less.
+pub spec fn is_least_cost<Symbol: Equal + Owned>(
+  entries: [Entry<Symbol>],
+  budget: Int,
+  cost: Int,
+) -> Bool {
+  opaque
+
+  is_attainable(entries, budget, cost) and every others: List<List<Symbol>> {
+    if is_allowed(entries, budget, others) { cost <= cost_of(entries, others) }
   }
 }
 

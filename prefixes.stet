@@ -28,9 +28,10 @@ import ./meaning {
   are_sorted_and_separate, cost_of, cost_under, decider, decides, exceptions_in,
   first_match_decides, fits, has_all, has_fewest_exceptions, is_allowed_for, is_allowed_keeping,
   is_attainable, is_attainable_for, is_attainable_keeping, is_caught, is_caught_under,
-  is_least_cost_for, is_least_cost_keeping, is_longest, is_missed, is_missed_under, is_needed,
-  is_wrongly_caught, is_wrongly_caught_under, lies_inside, matches_nest, spares_protected,
-  spares_protected_under, total_unwanted, total_wanted, would_lose_a_key_under, would_lose_a_key,
+  is_least_cost_for, is_least_cost_keeping, is_allowed, is_least_cost, is_longest, is_missed,
+  is_missed_under, is_needed, is_wrongly_caught, is_wrongly_caught_under, lies_inside, matches_nest,
+  spares_protected, spares_protected_under, total_unwanted, total_wanted, would_lose_a_key_under,
+  would_lose_a_key,
 }
 import ./mistakes { mistakes_of, mistakes_under }
 import ./nesting {
@@ -116,39 +117,27 @@ pub fn choose<Symbol: Ordered + Key + Copy + Owned>(
 ) -> Choice<Symbol> fails TooHeavy {
   claim terminates
   claim fails == (total_wanted(entries) > Int.max_value())
-  claim if succeeds { result.limit == limit and result.prefixes.size <= limit }
-  claim if succeeds { spares_protected(entries, result.prefixes) }
-  claim if succeeds { result.cost == cost_of(entries, result.prefixes) }
   claim if succeeds {
-    is_permutation(result.missed, entries.filter(entry => is_missed(entry, result.prefixes)))
+    result.limit == limit and is_allowed(entries, limit, result.prefixes)
   }
 
+  claim if succeeds { result.cost == cost_of(entries, result.prefixes) }
+
+  // The mistakes are in dictionary order, and entries that share a key stay in the caller's.
+  spec listed = in_key_order(entries)
   claim if succeeds {
-    is_permutation(
-      result.wrongly_caught,
-      entries.filter(entry => is_wrongly_caught(entry, result.prefixes)),
-    )
+    result.missed == listed.filter(entry => is_missed(entry, result.prefixes))
+      and result.wrongly_caught == listed.filter(entry => is_wrongly_caught(entry, result.prefixes))
   }
 
   claim if succeeds {
     result.cost == (result.missed + result.wrongly_caught).sum(entry => entry.weight())
   }
 
-  // No allowed set is cheaper, at the limit or at any smaller budget.
+  // No allowed set is cheaper, at the limit or at any smaller budget, and each cost can be had.
   claim if succeeds { result.cost == result.cost_at(limit) }
   claim if succeeds {
-    every budget in 0..limit + 1 {
-      every others: List<List<Symbol>> {
-        if others.size <= budget and spares_protected(entries, others) {
-          result.cost_at(budget) <= cost_of(entries, others)
-        }
-      }
-    }
-  }
-
-  // The cost at each budget can really be had.
-  claim if succeeds {
-    every budget in 0..limit + 1 { is_attainable(entries, budget, result.cost_at(budget)) }
+    every budget in 0..limit + 1 { is_least_cost(entries, budget, result.cost_at(budget)) }
   }
 
   // Every smaller set is worse.
@@ -173,18 +162,7 @@ pub fn choose<Symbol: Ordered + Key + Copy + Owned>(
     }
   }
 
-  // Each list is in dictionary order, and no prefix starts with another.
   claim if succeeds { are_sorted_and_separate(result.prefixes) }
-  claim if succeeds {
-    is_in_key_order(result.missed) and is_in_key_order(result.wrongly_caught)
-  }
-
-  // Entries that share a key stay in the caller's order, which `in_key_order` claims to keep.
-  spec listed = in_key_order(entries)
-  claim if succeeds {
-    result.missed == listed.filter(entry => is_missed(entry, result.prefixes))
-      and result.wrongly_caught == listed.filter(entry => is_wrongly_caught(entry, result.prefixes))
-  }
 
   // Even in a tie, the prefixes depend only on the candidates and the limit.
   claim if succeeds {
@@ -205,16 +183,14 @@ pub fn choose<Symbol: Ordered + Key + Copy + Owned>(
     prefixes_make_the_gain(sorted, plan.chosen, prefixes)
     mistakes_add_up(sorted, prefixes)
     prefixes_are_sorted(sorted, plan.chosen, prefixes)
-    mistakes_are_sorted(sorted, prefixes)
     prove every at, prefix in prefixes { is_longest(entries, prefix) } by {
       rule_is_longest(entries, sorted, nodes, candidates, plan.chosen[at], prefix)
     }
 
-    table_is_a_floor(entries, sorted, nodes, candidates, limit)
     prove every budget in 0..limit + 1 {
-      is_attainable(entries, budget, wanted - best(candidates, budget, candidates.size))
+      is_least_cost(entries, budget, wanted - best(candidates, budget, candidates.size))
     } by {
-      cell_is_attained(entries, sorted, nodes, candidates, budget)
+      cell_has_the_least_cost(entries, sorted, nodes, candidates, budget)
     }
   }
 

@@ -17,7 +17,7 @@ import ./filters { Rule }
 import ./keeping { split, without_repeats }
 import ./meaning {
   are_sorted_and_different, are_sorted_and_separate, cost_of, cost_under, first_match_decides,
-  has_all, is_allowed_for, is_allowed_keeping, is_attainable, is_caught, is_least_cost_for,
+  has_all, is_allowed_for, is_allowed_keeping, is_least_cost, is_caught, is_least_cost_for,
   is_least_cost_keeping, spares_protected, total_wanted,
 }
 import ./prefixes { Budget, Entry, Filter, choose, choose_for, choose_keeping }
@@ -104,9 +104,14 @@ fn saving_is_real<Symbol: Ordered + Key + Copy + Owned>(
 
   choice = choose(entries, limit)
   without = choose(entries, budget - 1).cost
-  prove without == choice.cost_at(budget - 1)
   with_it = choose(entries, budget).cost
-  prove with_it == choice.cost_at(budget)
+
+  // Each is the least cost within its budget. The proof takes a minute if it isn't told so.
+  proof {
+    least_costs_agree(entries, entries, budget - 1, choice.cost_at(budget - 1), without)
+    least_costs_agree(entries, entries, budget, choice.cost_at(budget), with_it)
+  }
+
   choice.saving_at(budget) == without - with_it
 }
 

@@ -78,19 +78,11 @@ proof fn prefixes_cost_the_least<Symbol: Equal + Owned>(
   cost: Int,
 ) {
   require entries.size == 0 or filter == Filter { kind: :no_exceptions }
-  require is_attainable(entries, budget, cost)
-  require every others: List<List<Symbol>> {
-    if others.size <= budget and spares_protected(entries, others) {
-      cost <= cost_of(entries, others)
-    }
-  }
-
+  require is_least_cost(entries, budget, cost)
   claim is_least_cost_for(entries, filter, budget, cost)
 
   prove every prefixes: List<List<Symbol>> {
-    if prefixes.size <= budget
-        and spares_protected(entries, prefixes)
-        and cost_of(entries, prefixes) == cost {
+    if is_allowed(entries, budget, prefixes) and cost_of(entries, prefixes) == cost {
       is_attainable_for(entries, filter, budget, cost)
     }
   } by {

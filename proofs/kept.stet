@@ -88,22 +88,14 @@ proof fn best_to_add<Symbol: Ordered + Owned>(
 ) {
   require is_split(entries, keep, parts), spares_protected(entries, keep)
   require are_sorted_and_different(kept), has_all(kept, keep), has_all(keep, kept)
-  require is_attainable(parts.others, used, cost),
-    used <= room,
-    kept.size + used <= Size.max_items()
-  require every added: List<List<Symbol>> {
-    if added.size <= room and spares_protected(parts.others, added) {
-      cost <= cost_of(parts.others, added)
-    }
-  }
+  require is_least_cost(parts.others, room, cost), is_attainable(parts.others, used, cost)
+  require used <= room, kept.size + used <= Size.max_items()
 
   spec total = total_unwanted(parts.caught) + cost
   claim is_least_cost_keeping(entries, keep, kept.size + room, total)
 
   prove every added: List<List<Symbol>> {
-    if added.size <= used
-        and spares_protected(parts.others, added)
-        and cost_of(parts.others, added) == cost {
+    if is_allowed(parts.others, used, added) and cost_of(parts.others, added) == cost {
       is_attainable_keeping(entries, keep, kept.size + room, total)
     }
   } by {

@@ -2,18 +2,6 @@
 
 part of proved
 
-spec fn is_a_floor<Symbol: Equal + Owned>(
-  entries: [Entry<Symbol>],
-  budget: Int,
-  cost: Int,
-) -> Bool {
-  every others: List<List<Symbol>> {
-    if others.size <= budget and spares_protected(entries, others) {
-      cost <= cost_of(entries, others)
-    }
-  }
-}
-
 proof fn least_costs_agree<Symbol: Equal + Owned>(
   a: [Entry<Symbol>],
   b: [Entry<Symbol>],
@@ -22,8 +10,7 @@ proof fn least_costs_agree<Symbol: Equal + Owned>(
   b_cost: Int,
 ) {
   require is_permutation(a, b)
-  require is_attainable(a, budget, a_cost), is_a_floor(a, budget, a_cost)
-  require is_attainable(b, budget, b_cost), is_a_floor(b, budget, b_cost)
+  require is_least_cost(a, budget, a_cost), is_least_cost(b, budget, b_cost)
   claim a_cost == b_cost
 }
 
@@ -74,6 +61,6 @@ proof fn keeping_nothing_costs_the_least<Symbol: Equal + Owned>(
   cost: Int,
 ) {
   require keep.size == 0, is_least_cost_keeping(entries, keep, budget, kept_cost)
-  require is_attainable(entries, budget, cost), is_a_floor(entries, budget, cost)
+  require is_least_cost(entries, budget, cost)
   claim kept_cost == cost
 }

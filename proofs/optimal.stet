@@ -173,23 +173,24 @@ proof fn no_set_costs_less<Symbol: Equal + Owned>(
   best_grows(candidates, prefixes.size, budget, ended_by(candidates, entries.size), candidates.size)
 }
 
-proof fn table_is_a_floor<Symbol: Equal + Owned>(
+proof fn cell_has_the_least_cost<Symbol: Equal + Copy + Owned>(
   entries: [Entry<Symbol>],
   sorted: [Entry<Symbol>],
   nodes: [Node],
   candidates: [Candidate],
-  limit: Int,
+  budget: Int,
 ) {
-  require is_permutation(sorted, entries)
-  require is_complete(sorted, nodes), every node in nodes { node.start < node.end <= sorted.size }
-  require are_candidates(sorted, nodes, candidates), are_in_order(candidates)
-  claim every budget in 0..limit + 1 {
-    every others: List<List<Symbol>> {
-      if others.size <= budget and spares_protected(entries, others) {
-        total_wanted(entries) - best(candidates, budget, candidates.size)
-          <= cost_of(entries, others)
-      }
-    }
+  require sorted.size <= Size.max_items(), candidates.size <= Size.max_items()
+  require is_permutation(sorted, entries), is_complete(sorted, nodes)
+  require every node in nodes { is_exact(sorted, node) }
+  require are_candidates(sorted, nodes, candidates), are_in_order(candidates), budget >= 0
+
+  spec cost = total_wanted(entries) - best(candidates, budget, candidates.size)
+  claim is_least_cost(entries, budget, cost)
+
+  cell_is_attained(entries, sorted, nodes, candidates, budget)
+  prove every others: List<List<Symbol>> {
+    if is_allowed(entries, budget, others) { cost <= cost_of(entries, others) }
   } by {
     no_set_costs_less(sorted, nodes, candidates, others, budget)
   }

@@ -1,4 +1,4 @@
-// The lists of a Choice are in dictionary order.
+// The chosen prefixes are in dictionary order, and none starts with another.
 
 part of prefixes
 
@@ -41,13 +41,4 @@ proof fn prefixes_are_sorted<Symbol: Ordered + Owned>(
       sorted[chosen[j].node.start].key,
     )
   }
-}
-
-proof fn mistakes_are_sorted<Symbol: Ordered + Owned>(
-  sorted: [Entry<Symbol>],
-  prefixes: [List<Symbol>],
-) {
-  require is_in_key_order(sorted)
-  claim is_in_key_order(sorted.filter(entry => is_missed(entry, prefixes)))
-  claim is_in_key_order(sorted.filter(entry => is_wrongly_caught(entry, prefixes)))
 }
