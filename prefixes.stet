@@ -40,6 +40,7 @@ import ./nesting {
 }
 import ./scores { ruled_out, score_at, unit }
 import ./nodes as tree { Node, catches_just, is_complete, is_deepest, is_exact, nodes_of }
+import ./weights { total_weight }
 
 // A key and its role: `Entry { key: [4, 1, 5], role: :wanted(20) }`.
 pub type Entry<Symbol: Owned> = entries.Entry<Symbol>
@@ -172,7 +173,7 @@ pub fn choose<Symbol: Ordered + Key + Copy + Owned>(
     }
   }
 
-  wanted = wanted_weight(entries)
+  wanted = total_weight(entries, :wanted) else fail TooHeavy {}
   sorted = in_key_order(entries)
   nodes = nodes_of(sorted)
   candidates = candidates_of(sorted, nodes)
@@ -386,7 +387,7 @@ pub fn choose_keeping<Symbol: Ordered + Key + Copy + Owned>(
 
   kept = without_repeats(keep)
   if kept.size > limit { fail TooManyKept { kept_count: kept.size, limit } }
-  _ = wanted_weight(entries)
+  if total_weight(entries, :wanted) is none { fail TooHeavy {} }
   sorted = in_key_order(entries)
 
   // An added prefix makes no difference to a key that a kept one catches. So it's chosen for the
@@ -398,8 +399,9 @@ pub fn choose_keeping<Symbol: Ordered + Key + Copy + Owned>(
     protected_keys_show(entries, keep, parts)
   }
 
-  fixed_cost = unwanted_weight(parts.caught)
-  if wanted_weight(parts.others) > Int.max_value() - fixed_cost { fail TooHeavy {} }
+  fixed_cost = total_weight(parts.caught, :unwanted) else fail TooHeavy {}
+  uncaught = total_weight(parts.others, :wanted) else fail TooHeavy {}
+  if uncaught > Int.max_value() - fixed_cost { fail TooHeavy {} }
   if parts.caught.first_where(entry => entry.role is :protected) is some(entry) {
     fail CatchesProtected {
       prefix_at: keep.find_where(prefix => entry.key.starts_with(prefix))
@@ -569,7 +571,7 @@ pub fn choose_for<Symbol: Ordered + Key + Copy + Owned>(
     }
   }
 
-  _ = wanted_weight(entries)
+  if total_weight(entries, :wanted) is none { fail TooHeavy {} }
   sorted = in_key_order(entries)
   tree = settled(ScoredTree(branches_of(sorted), sorted.map(entry => entry.role), filter, limit))
   costs = tree.table().costs()
@@ -625,34 +627,4 @@ fn settled(take tree: ScoredTree) -> ScoredTree {
     // More may be needed, and with this much to spare, the last pass takes most of the time.
     tree.refine(4 * useful)
   }
-}
-
-fn wanted_weight<Symbol: Owned>(entries: [Entry<Symbol>]) -> Int {
-  claim if succeeds {
-    result == total_wanted(entries)
-  } else {
-    total_wanted(entries) > Int.max_value()
-  }
-
-  var total = 0
-  for entry in entries {
-    if entry.role is :wanted(weight) { total = total.checked_add(weight) else fail TooHeavy {} }
-  }
-
-  total
-}
-
-fn unwanted_weight<Symbol: Owned>(entries: [Entry<Symbol>]) -> Int {
-  claim if succeeds {
-    result == total_unwanted(entries)
-  } else {
-    total_unwanted(entries) > Int.max_value()
-  }
-
-  var total = 0
-  for entry in entries {
-    if entry.role is :unwanted(weight) { total = total.checked_add(weight) else fail TooHeavy {} }
-  }
-
-  total
 }
