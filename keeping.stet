@@ -1,8 +1,15 @@
 // Works out what the prefixes that a caller keeps already catch.
 
+part proofs/keeping/best_to_add
+
 import ./caught { caught_by }
-import ./entries { Entry, is_in_key_order }
-import ./meaning { are_sorted_and_different, has_all, is_caught }
+import ./entries { Entry, catches, is_in_key_order }
+import ./meaning {
+  are_added_longest, are_sorted_and_different, are_sorted_and_separate, cost_of, has_all,
+  is_allowed, is_allowed_keeping, is_attainable, is_attainable_keeping, is_caught, is_least_cost,
+  is_least_cost_keeping, is_longest, spares_protected, total_unwanted, total_wanted,
+  would_lose_a_key,
+}
 
 // The entries that some prefixes catch, and all the others. Both are in dictionary order.
 pub data Split<Symbol: Owned> { caught: List<Entry<Symbol>>, others: List<Entry<Symbol>> }

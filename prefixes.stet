@@ -3,43 +3,27 @@
 
 pub module
 
-part proofs/attained
-part proofs/budgets
-part proofs/catching
-part proofs/costs
-part proofs/kept
-part proofs/longest
-part proofs/optimal
-part proofs/order
-part proofs/rules
-
-import ./branches { Branch, branches_of, describes }
-import ./budget {
-  are_apart, beats_its_parts, best, best_plan, ended_by, fewest_picked, picked, would_stall,
-}
-import ./candidates { Candidate, are_candidates, are_in_order, candidates_of, is_safe }
-import ./caught { caught_at_branches, caught_at_nodes, caught_by, is_covered }
+import ./best_prefixes { best_prefixes, mistakes_add_up }
+import ./best_rules { best_plain_rules, best_rules }
+import ./budget { fewest_picked }
+import ./candidates { candidates_of }
+import ./caught { caught_by }
 import ./costs { Costs }
-import ./entries { catches, gain_of, in_key_order, is_in_key_order, total_gain }
+import ./entries { catches, in_key_order }
 import ./filters
-import ./keeping { Split, in_order, split, without_repeats }
+import ./keeping {
+  added_are_longest, added_are_new, best_to_add, costs_add_up, in_order, kept_alone,
+  protected_keys_show, split, split_is_exact, without_repeats,
+}
 import ./meaning {
   are_added_longest, are_in_match_order, are_longest_under, are_sorted_and_different,
-  are_sorted_and_separate, cost_of, cost_under, decider, decides, exceptions_in,
-  first_match_decides, fits, has_all, has_fewest_exceptions, is_allowed_for, is_allowed_keeping,
-  is_attainable, is_attainable_for, is_attainable_keeping, is_caught, is_caught_under,
-  is_least_cost_for, is_least_cost_keeping, is_allowed, is_least_cost, is_longest, is_missed,
-  is_missed_under, is_needed, is_wrongly_caught, is_wrongly_caught_under, lies_inside, matches_nest,
-  spares_protected, spares_protected_under, total_unwanted, total_wanted, would_lose_a_key_under,
-  would_lose_a_key,
+  are_sorted_and_separate, cost_of, cost_under, decides, first_match_decides, has_all,
+  has_fewest_exceptions, is_allowed, is_allowed_for, is_caught_under, is_least_cost,
+  is_least_cost_for, is_least_cost_keeping, is_longest, is_missed, is_missed_under,
+  is_wrongly_caught, is_wrongly_caught_under, spares_protected, total_wanted,
 }
-import ./mistakes { mistakes_of, mistakes_under }
-import ./nesting {
-  Placed, ScoredTree, are_nested, are_verdicts, best_set, best_set_is_nested, best_set_is_tight,
-  covers, fees_of, is_tree_of, prefix_is_one_longer, priced, root_is_a_floor, root_scores, verdict,
-}
-import ./scores { ruled_out, score_at, unit }
-import ./nodes as tree { Node, catches_just, is_complete, is_deepest, is_exact, nodes_of }
+import ./mistakes { mistakes_of }
+import ./nodes { nodes_of }
 import ./weights { total_weight }
 
 // A key and its role: `Entry { key: [4, 1, 5], role: :wanted(20) }`.
@@ -174,99 +158,15 @@ pub fn choose<Symbol: Ordered + Key + Copy + Owned>(
   }
 
   wanted = total_weight(entries, :wanted) else fail TooHeavy {}
-  sorted = in_key_order(entries)
-  nodes = nodes_of(sorted)
-  candidates = candidates_of(sorted, nodes)
-  proof gain_is_bounded(sorted, nodes, candidates, candidates.size)
-  plan = best_plan(candidates, limit, most_gain(sorted, nodes, candidates, limit, wanted))
-  prefixes = prefixes_of(sorted, plan.chosen)
-  proof {
-    prefixes_make_the_gain(sorted, plan.chosen, prefixes)
-    mistakes_add_up(sorted, prefixes)
-    prefixes_are_sorted(sorted, plan.chosen, prefixes)
-    prove every at, prefix in prefixes { is_longest(entries, prefix) } by {
-      rule_is_longest(entries, sorted, nodes, candidates, plan.chosen[at], prefix)
-    }
-
-    prove every budget in 0..limit + 1 {
-      is_least_cost(entries, budget, wanted - best(candidates, budget, candidates.size))
-    } by {
-      cell_has_the_least_cost(entries, sorted, nodes, candidates, budget)
-    }
-  }
-
-  mistakes = mistakes_of(sorted, caught_at_nodes(sorted.size, plan.chosen), prefixes)
-
-  prove every at in 1..plan.gains.size { plan.gains[at - 1] <= plan.gains[at] } by {
-    best_grows(candidates, at - 1, at, candidates.size, candidates.size)
-  }
-
-  costs = costs_of(plan.gains, wanted)
-
-  // If the plan had fewer rules than its last gain needs, they would beat the table.
-  proof no_set_costs_less(sorted, nodes, candidates, prefixes, prefixes.size)
-  prove costs.most() == prefixes.size
-  prove costs.at(0) == wanted - best(candidates, 0, candidates.size)
+  best = best_prefixes(entries, limit, wanted)
   Choice {
-    prefixes,
-    missed: mistakes.missed,
-    wrongly_caught: mistakes.wrongly_caught,
-    cost: costs.least(),
+    prefixes: best.prefixes,
+    missed: best.mistakes.missed,
+    wrongly_caught: best.mistakes.wrongly_caught,
+    cost: best.costs.least(),
     limit,
-    costs,
+    costs: best.costs,
   }
-}
-
-// Returns a gain that no set of at most `limit` prefixes can beat. It only works out a close one if
-// that's likely to save time.
-fn most_gain<Symbol: Ordered + Copy + Owned>(
-  sorted: [Entry<Symbol>],
-  nodes: [Node],  // Only the claims read these.
-  candidates: [Candidate],
-  limit: Budget,
-  wanted: Int,
-) -> Int {
-  proved require is_in_key_order(sorted), wanted == total_wanted(sorted)
-  proved require every node in nodes { is_exact(sorted, node) }
-  proved require are_candidates(sorted, nodes, candidates), are_in_order(candidates)
-  claim best(candidates, limit, candidates.size) <= result
-
-  proof gain_is_bounded(sorted, nodes, candidates, limit)
-  if not would_stall(candidates, limit) { return wanted }
-  filter = Filter { kind: :no_exceptions }
-  tree = ScoredTree(branches_of(sorted), sorted.map(entry => entry.role), filter, limit)
-  proof tree_limits_the_gain(sorted, nodes, candidates, tree)
-  wanted - Int(tree.table().at(tree.table().most()) / unit)
-}
-
-fn prefixes_of<Symbol: Equal + Copy + Owned>(
-  sorted: [Entry<Symbol>],
-  chosen: [Candidate],
-) -> List<List<Symbol>> {
-  proved require every rule in chosen { is_exact(sorted, rule.node) }
-  claim result.size == chosen.size
-  claim every at, rule in chosen {
-    result[at] == sorted[rule.node.start].key[..rule.node.depth]
-      and catches_just(sorted, result[at], rule.node.start, rule.node.end)
-  }
-
-  var prefixes = List<List<Symbol>>()
-  for rule in chosen {
-    prefixes.push(copy sorted[rule.node.start].key[..rule.node.depth])
-  }
-
-  prefixes
-}
-
-fn costs_of(gains: [Int], wanted: Int) -> Costs {
-  proved require gains.size > 0, every gain in gains { 0 <= gain <= wanted }
-  proved require every at in 1..gains.size { gains[at - 1] <= gains[at] }
-  claim result.most() == gains.size - 1
-  claim every rules: Budget {
-    result.at(rules) == wanted - gains[min(rules, gains.size - 1)]
-  }
-
-  Costs(gains.map(gain => wanted - gain))
 }
 
 // More prefixes are kept than the limit has room for. One that's listed twice counts once.
@@ -543,88 +443,21 @@ pub fn choose_for<Symbol: Ordered + Key + Copy + Owned>(
       and every budget in 0..limit + 1 { result.cost_at(budget) == plain.cost_at(budget) }
   }
 
-  // The filter makes no difference here, and the prefixes have to be those of `choose`, which
-  // breaks ties in its own way.
-  if entries.is_empty() or filter == Filter { kind: :no_exceptions } {
-    choice = choose(entries, limit)
-    rules = choice.prefixes.map(prefix => Rule { prefix, sort: :catching })
-    proof {
-      prove if entries.is_empty() { choice.cost_at(0) == 0 and rules.size == 0 }
-      prefixes_are_rules(listed, choice.prefixes, rules)
-      catching_rules_cost_the_same(entries, choice.prefixes, rules)
-      separate_prefixes_are_longest(entries, choice.prefixes, rules)
-      separate_prefixes_fit(entries, choice.prefixes, rules, filter)
-      prove every budget in 0..limit + 1 {
-        is_least_cost_for(entries, filter, budget, choice.cost_at(budget))
-      } by {
-        prefixes_cost_the_least(entries, filter, budget, choice.cost_at(budget))
-      }
-    }
+  wanted = total_weight(entries, :wanted) else fail TooHeavy {}
 
-    return FilterChoice {
-      rules,
-      missed: choice.missed,
-      wrongly_caught: choice.wrongly_caught,
-      cost: choice.cost,
-      limit,
-      costs: choice.costs,
-    }
+  // The two searches break ties differently, and the plain filter has to get what `choose` gives.
+  best = if filter == Filter { kind: :no_exceptions } {
+    best_plain_rules(entries, limit, wanted)
+  } else {
+    best_rules(entries, limit, filter)
   }
 
-  if total_weight(entries, :wanted) is none { fail TooHeavy {} }
-  sorted = in_key_order(entries)
-  tree = settled(ScoredTree(branches_of(sorted), sorted.map(entry => entry.role), filter, limit))
-  costs = tree.table().costs()
-  placed = tree.placed(costs.most())
-  proof best_set_is_nested(tree, 0, false, costs.most())
-  rules = rules_of(sorted, placed)
-  proof {
-    rules_are_right(sorted, placed, filter, rules)
-    best_set_is_real(entries, sorted, tree, costs.most(), rules)
-    rules_are_longest(entries, sorted, tree, costs.most(), rules)
-    mistakes_under_add_up(sorted, rules)
-    prove every budget in 0..limit + 1 {
-      is_least_cost_for(entries, filter, budget, score_at(tree.table(), budget) / unit)
-    } by {
-      score_has_the_least_cost(entries, sorted, tree, budget)
-    }
-  }
-
-  mistakes = mistakes_under(sorted, caught_at_branches(sorted.size, placed), rules)
   FilterChoice {
-    rules,
-    missed: mistakes.missed,
-    wrongly_caught: mistakes.wrongly_caught,
-    cost: costs.least(),
+    rules: best.rules,
+    missed: best.mistakes.missed,
+    wrongly_caught: best.mistakes.wrongly_caught,
+    cost: best.costs.least(),
     limit,
-    costs,
-  }
-}
-
-fn rules_of<Symbol: Equal + Copy + Owned>(
-  sorted: [Entry<Symbol>],
-  placed: [Placed],
-) -> List<Rule<Symbol>> {
-  proved require every rule in placed { describes(sorted, rule.branch) }
-  claim spell(sorted, placed, result)
-
-  placed.map(rule => {
-    Rule { prefix: copy sorted[rule.branch.start].key[..rule.branch.depth], sort: rule.sort }
-  })
-}
-
-// Refines a tree until it's exact for all the rules that its estimates say are useful.
-fn settled(take tree: ScoredTree) -> ScoredTree {
-  claim result.branches == (old tree).branches, result.roles == (old tree).roles
-  claim result.filter == (old tree).filter, result.limit == (old tree).limit, is_settled(result)
-
-  loop {
-    decreases tree.limit - tree.exact
-
-    useful = tree.table().costs().most()
-    if useful <= tree.exact { return tree }
-
-    // More may be needed, and with this much to spare, the last pass takes most of the time.
-    tree.refine(4 * useful)
+    costs: best.costs,
   }
 }

@@ -164,6 +164,7 @@ fn order_leaves_the_prefixes<Symbol: Ordered + Key + Copy + Owned>(
     prove first.prefixes.size == second.prefixes.size
 
     // Each prefix is cut from a sorted key,
+    prove every rule in fewest_picked(a_candidates, limit) { is_exact(a, rule.node) }
     prove every at, rule in fewest_picked(a_candidates, limit) {
       first.prefixes[at] == a[rule.node.start].key[..rule.node.depth]
     }

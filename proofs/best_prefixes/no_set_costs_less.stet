@@ -5,7 +5,7 @@
 // start of that node. So the keys before it are a smaller problem of the same kind, with one rule
 // fewer.
 
-part of prefixes
+part of best_prefixes
 
 // Whether no prefix catches both the key at `at` and the one before it.
 spec fn is_cut<Symbol: Equal + Owned>(

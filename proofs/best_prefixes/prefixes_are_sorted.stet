@@ -1,9 +1,9 @@
 // The chosen prefixes are in dictionary order, and none starts with another.
 
-part of prefixes
+part of best_prefixes
 
 // Two prefixes that catch different keys are in the same order as those keys.
-proof fn order_follows_keys<Symbol: Ordered + Owned>(
+internal proof fn order_follows_keys<Symbol: Ordered + Owned>(
   left: [Symbol],
   right: [Symbol],
   left_key: [Symbol],

@@ -3,7 +3,7 @@
 // The lemmas that call `prefixes_of` require lists that code can hold. Only an importer's proof
 // needs that said, so it's test/importer.sh that fails without it.
 
-part of prefixes
+part of best_prefixes
 
 proof fn first_ones_have_ended(candidates: [Candidate], position: Int) {
   require are_in_order(candidates)

@@ -1,7 +1,7 @@
 // A set that has the kept prefixes costs what they wrongly catch, plus what its other prefixes cost
 // on the other keys. So the best set for those keys alone is the best one to add.
 
-part of prefixes
+part of keeping
 
 // Whether the parts are the entries that the kept prefixes catch and the others, in any order.
 spec fn is_split<Symbol: Equal + Owned>(
@@ -14,7 +14,7 @@ spec fn is_split<Symbol: Equal + Owned>(
     and every entry in parts.others { not is_caught(entry.key, keep) }
 }
 
-proof fn split_is_exact<Symbol: Equal + Owned>(
+internal proof fn split_is_exact<Symbol: Equal + Owned>(
   entries: [Entry<Symbol>],
   sorted: [Entry<Symbol>],
   keep: [List<Symbol>],
@@ -27,7 +27,7 @@ proof fn split_is_exact<Symbol: Equal + Owned>(
   claim is_split(entries, keep, parts)
 }
 
-proof fn costs_add_up<Symbol: Equal + Owned>(
+internal proof fn costs_add_up<Symbol: Equal + Owned>(
   entries: [Entry<Symbol>],
   keep: [List<Symbol>],
   parts: Split<Symbol>,
@@ -45,7 +45,7 @@ proof fn costs_add_up<Symbol: Equal + Owned>(
   prove cost_of(parts.caught, whole) == total_unwanted(parts.caught)
 }
 
-proof fn kept_alone<Symbol: Equal + Owned>(
+internal proof fn kept_alone<Symbol: Equal + Owned>(
   entries: [Entry<Symbol>],
   keep: [List<Symbol>],
   parts: Split<Symbol>,
@@ -58,7 +58,7 @@ proof fn kept_alone<Symbol: Equal + Owned>(
   prove total_wanted(entries) == total_wanted(parts.caught + parts.others)
 }
 
-proof fn protected_keys_show<Symbol: Equal + Owned>(
+internal proof fn protected_keys_show<Symbol: Equal + Owned>(
   entries: [Entry<Symbol>],
   keep: [List<Symbol>],
   parts: Split<Symbol>,
@@ -77,7 +77,7 @@ proof fn kept_take_up_room<Symbol: Ordered + Owned>(kept: [List<Symbol>], whole:
   pigeonhole(kept, prefix => prefix, whole.filter(prefix => kept.has(prefix)))
 }
 
-proof fn best_to_add<Symbol: Ordered + Owned>(
+internal proof fn best_to_add<Symbol: Ordered + Owned>(
   entries: [Entry<Symbol>],
   keep: [List<Symbol>],
   kept: [List<Symbol>],
@@ -112,7 +112,7 @@ proof fn best_to_add<Symbol: Ordered + Owned>(
   }
 }
 
-proof fn added_are_longest<Symbol: Equal + Owned>(
+internal proof fn added_are_longest<Symbol: Equal + Owned>(
   entries: [Entry<Symbol>],
   keep: [List<Symbol>],
   parts: Split<Symbol>,
@@ -131,7 +131,7 @@ proof fn added_are_longest<Symbol: Equal + Owned>(
 }
 
 // An added prefix catches a key that no kept one does, so it isn't one of them.
-proof fn added_are_new<Symbol: Ordered + Owned>(
+internal proof fn added_are_new<Symbol: Ordered + Owned>(
   entries: [Entry<Symbol>],
   keep: [List<Symbol>],
   kept: [List<Symbol>],

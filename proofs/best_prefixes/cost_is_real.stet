@@ -1,6 +1,6 @@
 // The chosen prefixes really have the cost that the plan worked out.
 
-part of prefixes
+part of best_prefixes
 
 // Whether the prefixes catch just the entries that the chosen nodes cover.
 spec fn catch_the_same<Symbol: Equal + Owned>(
@@ -112,7 +112,7 @@ proof fn prefixes_make_the_gain<Symbol: Equal + Owned>(
   cost_is_what_is_left(entries, prefixes, entries.size)
 }
 
-proof fn mistakes_add_up<Symbol: Equal + Owned>(
+internal proof fn mistakes_add_up<Symbol: Equal + Owned>(
   entries: [Entry<Symbol>],
   prefixes: [List<Symbol>],
 ) {

@@ -1,6 +1,6 @@
 // A score stands for a cost and a number of exceptions.
 
-part of prefixes
+part of best_rules
 
 proof fn price_is_the_cost<Symbol: Equal + Owned>(
   tree: ScoredTree,
@@ -21,7 +21,7 @@ proof fn price_is_the_cost<Symbol: Equal + Owned>(
   if count > 0 { price_is_the_cost(tree, sorted, rules, caught, count - 1) }
 }
 
-proof fn no_set_scores_less<Symbol: Equal + Owned>(
+internal proof fn no_set_scores_less<Symbol: Equal + Owned>(
   entries: [Entry<Symbol>],
   sorted: [Entry<Symbol>],
   tree: ScoredTree,
@@ -47,6 +47,17 @@ proof fn no_rules_miss_all<Symbol: Equal + Owned>(
   require rules.size == 0
   claim is_allowed_for(entries, filter, 0, rules),
     cost_under(entries, rules) == total_wanted(entries)
+}
+
+proof fn no_entries_need_no_rules<Symbol: Ordered + Owned>(
+  entries: [Entry<Symbol>],
+  filter: Filter,
+  rules: [Rule<Symbol>],
+) {
+  require entries.size == 0, rules.size == 0
+  claim is_allowed_for(entries, filter, 0, rules), has_fewest_exceptions(entries, filter, rules)
+  claim are_in_match_order(rules), are_longest_under(entries, rules)
+  claim every budget: Budget { is_least_cost_for(entries, filter, budget, 0) }
 }
 
 proof fn best_set_is_real<Symbol: Ordered + Owned>(

@@ -1,6 +1,6 @@
 // The rules' prefixes do to the keys what their branches do to the positions.
 
-part of prefixes
+part of best_rules
 
 // Whether each rule has the prefix and the sort of the placed one at the same position.
 spec fn spell<Symbol: Equal + Owned>(

@@ -3,7 +3,7 @@
 // A longer prefix catches a narrower node. If it kept every needed key, that node would gain at
 // least as much, and the table would have taken it instead.
 
-part of prefixes
+part of best_prefixes
 
 proof fn trimming_loses_nothing<Symbol: Owned>(entries: [Entry<Symbol>], wide: Node, narrow: Node) {
   require wide.start <= narrow.start <= narrow.end <= wide.end <= entries.size

@@ -1,7 +1,7 @@
 // A list of prefixes means the same as the catching rules that have them. So what `choose` gives is
 // right for a filter that has no exceptions and no least length.
 
-part of prefixes
+part of best_rules
 
 spec fn are_catching<Symbol: Equal + Owned>(
   prefixes: [List<Symbol>],
@@ -14,7 +14,7 @@ spec fn are_catching<Symbol: Equal + Owned>(
 }
 
 // A rule for each prefix, without repeats.
-spec fn catching_rules<Symbol: Equal + Owned>(prefixes: [List<Symbol>]) -> [Rule<Symbol>] {
+internal spec fn catching_rules<Symbol: Equal + Owned>(prefixes: [List<Symbol>]) -> [Rule<Symbol>] {
   claim result.size <= prefixes.size, are_catching(prefixes, result)
   claim every j in 0..result.size {
     every i in 0..j { result[i].prefix != result[j].prefix }
@@ -45,7 +45,7 @@ proof fn prefixes_are_rules<Symbol: Equal + Owned>(
   }
 }
 
-proof fn catching_rules_cost_the_same<Symbol: Equal + Owned>(
+internal proof fn catching_rules_cost_the_same<Symbol: Equal + Owned>(
   entries: [Entry<Symbol>],
   prefixes: [List<Symbol>],
   rules: [Rule<Symbol>],
@@ -53,6 +53,20 @@ proof fn catching_rules_cost_the_same<Symbol: Equal + Owned>(
   require are_catching(prefixes, rules)
   claim cost_under(entries, rules) == cost_of(entries, prefixes)
   claim spares_protected_under(entries, rules) == spares_protected(entries, prefixes)
+
+  prefixes_are_rules(entries, prefixes, rules)
+}
+
+proof fn catching_rules_miss_the_same<Symbol: Equal + Owned>(
+  entries: [Entry<Symbol>],
+  prefixes: [List<Symbol>],
+  rules: [Rule<Symbol>],
+) {
+  require are_catching(prefixes, rules)
+  claim entries.filter(entry => is_missed_under(entry, rules))
+    == entries.filter(entry => is_missed(entry, prefixes))
+  claim entries.filter(entry => is_wrongly_caught_under(entry, rules))
+    == entries.filter(entry => is_wrongly_caught(entry, prefixes))
 
   prefixes_are_rules(entries, prefixes, rules)
 }
@@ -65,7 +79,7 @@ proof fn separate_prefixes_fit<Symbol: Ordered + Owned>(
 ) {
   require rules.size == prefixes.size,
     every at, rule in rules { rule.sort == :catching and rule.prefix == prefixes[at] }
-  require are_sorted_and_separate(prefixes), filter.least_length == 0 or rules.size == 0
+  require are_sorted_and_separate(prefixes), filter.least_length == 0
   claim fits(rules, filter),
     are_in_match_order(rules),
     has_fewest_exceptions(entries, filter, rules)
@@ -77,7 +91,7 @@ proof fn prefixes_cost_the_least<Symbol: Equal + Owned>(
   budget: Int,
   cost: Int,
 ) {
-  require entries.size == 0 or filter == Filter { kind: :no_exceptions }
+  require filter == Filter { kind: :no_exceptions }
   require is_least_cost(entries, budget, cost)
   claim is_least_cost_for(entries, filter, budget, cost)
 
@@ -88,15 +102,12 @@ proof fn prefixes_cost_the_least<Symbol: Equal + Owned>(
   } by {
     rules = catching_rules(prefixes)
     catching_rules_cost_the_same(entries, prefixes, rules)
-    if entries.size == 0 { no_rules_miss_all(entries, filter, rules[..0]) }
   }
 
   prove every others: List<Rule<Symbol>> {
     if is_allowed_for(entries, filter, budget, others) { cost <= cost_under(entries, others) }
   } by {
-    if entries.size > 0 {
-      catching_rules_cost_the_same(entries, others.map(rule => rule.prefix), others)
-    }
+    catching_rules_cost_the_same(entries, others.map(rule => rule.prefix), others)
   }
 }
 
