@@ -1,7 +1,12 @@
 // Chooses a limited number of prefix rules that catch the keys you want, and as little else as
 // possible. A prefix catches every key that starts with it.
+//
+// This file has the three ways to choose: `choose`, `choose_for` and `choose_keeping`. Each begins
+// with what's proved of it, in the terms that meaning.stet defines.
 
 pub module
+
+part choices, failures
 
 import ./best_prefixes { best_prefixes, mistakes_add_up }
 import ./best_rules { best_plain_rules, best_rules }
@@ -52,46 +57,6 @@ pub type Rule<Symbol: Owned> = filters.Rule<Symbol>
 
 // `:catching` or `:exception`.
 pub type Sort = filters.Sort
-
-// With no rules, the cost is the total wanted weight, so that total has to fit in an Int. So
-// does the cost with just the kept prefixes.
-pub data TooHeavy {}
-
-TooHeavy is Shown {
-  fn text(self) -> Text {
-    "the total weight of the wanted keys, or the cost with just the kept prefixes, "
-      + "is more than an Int can hold"
-  }
-}
-
-pub type Choice<Symbol: Owned> {
-  // The rules, in dictionary order. None of them starts with another.
-  pub readonly prefixes: List<List<Symbol>>,
-  // The wanted keys that no prefix catches, in dictionary order.
-  pub readonly missed: List<Entry<Symbol>>,
-  // The unwanted keys that some prefix catches, in dictionary order.
-  pub readonly wrongly_caught: List<Entry<Symbol>>,
-  // The total weight of those two lists.
-  pub readonly cost: Int,
-  pub readonly limit: Budget,
-  costs: Costs,
-}
-
-// Returns the least cost that any set of at most `budget` prefixes has.
-pub fn Choice.cost_at(self, budget: Budget) -> Int {
-  require budget <= @limit
-
-  @costs.at(budget)
-}
-
-// Returns how much less `budget` rules cost than one rule fewer. A rule may save more than the one
-// before it did, so a saving of 0 doesn't mean that more rules are useless.
-pub fn Choice.saving_at(self, budget: Budget) -> Int {
-  require 1 <= budget <= @limit
-  claim result >= 0
-
-  @costs.saving_at(budget)
-}
 
 // Returns the cheapest set of at most `limit` prefixes that catches no protected key, and the
 // smallest such set if there's a tie. A symbol can't be a float, since NaN has no place in an
@@ -169,54 +134,75 @@ pub fn choose<Symbol: Ordered + Key + Copy + Owned>(
   }
 }
 
-// More prefixes are kept than the limit has room for. One that's listed twice counts once.
-pub data TooManyKept { kept_count: Size, limit: Budget }
-
-TooManyKept is Shown {
-  fn text(self) -> Text {
-    "more prefixes are kept ({@kept_count}) than the limit allows ({@limit})"
+// Returns the cheapest set of at most `limit` rules that fits the filter and catches no protected
+// key. If there's a tie, it has the fewest rules, and then the fewest exceptions.
+pub fn choose_for<Symbol: Ordered + Key + Copy + Owned>(
+  entries: [Entry<Symbol>],
+  limit: Budget,
+  filter: Filter,
+) -> FilterChoice<Symbol> fails TooHeavy {
+  claim terminates
+  claim fails == (total_wanted(entries) > Int.max_value())
+  claim if succeeds {
+    result.limit == limit and is_allowed_for(entries, filter, limit, result.rules)
   }
-}
 
-// `keep[prefix_at]` can't be kept, since it catches the protected `entries[entry_at]`. These are
-// positions, since a function can't pass on a generic failure for two types of symbol.
-pub data CatchesProtected { prefix_at: Size, entry_at: Size }
+  claim if succeeds { result.cost == cost_under(entries, result.rules) }
 
-CatchesProtected is Shown {
-  fn text(self) -> Text {
-    "the kept prefix at index {@prefix_at} catches the protected entry at index {@entry_at}"
+  // The mistakes are in dictionary order, and entries that share a key stay in the caller's.
+  spec listed = in_key_order(entries)
+  claim if succeeds {
+    result.missed == listed.filter(entry => is_missed_under(entry, result.rules))
+      and result.wrongly_caught
+        == listed.filter(entry => is_wrongly_caught_under(entry, result.rules))
   }
-}
 
-pub type KeptChoice<Symbol: Owned> {
-  // The kept prefixes and the added ones together, in dictionary order.
-  pub readonly prefixes: List<List<Symbol>>,
-  // The wanted keys that no prefix catches, in dictionary order.
-  pub readonly missed: List<Entry<Symbol>>,
-  // The unwanted keys that some prefix catches, in dictionary order.
-  pub readonly wrongly_caught: List<Entry<Symbol>>,
-  // The total weight of those two lists.
-  pub readonly cost: Int,
-  // How many different prefixes are kept, which is the least budget.
-  pub readonly kept_count: Size,
-  pub readonly limit: Budget,
-  // These go by how many prefixes are added.
-  costs: Costs,
-}
+  claim if succeeds {
+    result.cost == (result.missed + result.wrongly_caught).sum(entry => entry.weight())
+  }
 
-// Returns the least cost that any set of at most `budget` prefixes has, if it has the kept ones.
-pub fn KeptChoice.cost_at(self, budget: Budget) -> Int {
-  require @kept_count <= budget <= @limit
+  // No allowed set is cheaper, at the limit or at any smaller budget, and each cost can be had.
+  claim if succeeds { result.cost == result.cost_at(limit) }
+  claim if succeeds {
+    every budget in 0..limit + 1 {
+      is_least_cost_for(entries, filter, budget, result.cost_at(budget))
+    }
+  }
 
-  @costs.at(budget - @kept_count)
-}
+  // Every smaller set is worse, and so is any of the same size that has fewer exceptions.
+  claim if succeeds {
+    every budget in 0..result.rules.size { result.cost < result.cost_at(budget) }
+  }
 
-// Returns how much less `budget` prefixes cost than one prefix fewer.
-pub fn KeptChoice.saving_at(self, budget: Budget) -> Int {
-  require @kept_count < budget <= @limit
-  claim result >= 0
+  claim if succeeds { has_fewest_exceptions(entries, filter, result.rules) }
 
-  @costs.saving_at(budget - @kept_count)
+  // No rule could be made longer without letting go of a key that it's there for.
+  claim if succeeds { are_longest_under(entries, result.rules) }
+
+  // With no exceptions and no least length, the prefixes and the costs are those of `choose`.
+  claim if succeeds and filter == Filter { kind: :no_exceptions } {
+    plain = choose(entries, limit)
+    result.rules.map(rule => rule.prefix) == plain.prefixes
+      and every budget in 0..limit + 1 { result.cost_at(budget) == plain.cost_at(budget) }
+  }
+
+  wanted = total_weight(entries, :wanted) else fail TooHeavy {}
+
+  // The two searches break ties differently, and the plain filter has to get what `choose` gives.
+  best = if filter == Filter { kind: :no_exceptions } {
+    best_plain_rules(entries, limit, wanted)
+  } else {
+    best_rules(entries, limit, filter)
+  }
+
+  FilterChoice {
+    rules: best.rules,
+    missed: best.mistakes.missed,
+    wrongly_caught: best.mistakes.wrongly_caught,
+    cost: best.costs.least(),
+    limit,
+    costs: best.costs,
+  }
 }
 
 // Returns the cheapest set of at most `limit` prefixes that has all those in `keep` and catches no
@@ -337,127 +323,5 @@ pub fn choose_keeping<Symbol: Ordered + Key + Copy + Owned>(
     kept_count: kept.size,
     limit,
     costs: added.costs.plus(fixed_cost),
-  }
-}
-
-pub type FilterChoice<Symbol: Ordered + Owned> {
-  // The rules, in dictionary order, except that each comes after all those that lie inside it. So
-  // the first one that matches a key is the one that decides it.
-  pub readonly rules: List<Rule<Symbol>>,
-  // The wanted keys that aren't caught, in dictionary order.
-  pub readonly missed: List<Entry<Symbol>>,
-  // The unwanted keys that are caught, in dictionary order.
-  pub readonly wrongly_caught: List<Entry<Symbol>>,
-  // The total weight of those two lists.
-  pub readonly cost: Int,
-  pub readonly limit: Budget,
-  costs: Costs,
-}
-  claim are_in_match_order(@rules)
-
-// Returns the least cost that any set of at most `budget` rules has, in the same filter.
-pub fn FilterChoice.cost_at(self, budget: Budget) -> Int {
-  require budget <= @limit
-
-  @costs.at(budget)
-}
-
-// Returns how much less `budget` rules cost than one rule fewer.
-pub fn FilterChoice.saving_at(self, budget: Budget) -> Int {
-  require 1 <= budget <= @limit
-  claim result >= 0
-
-  @costs.saving_at(budget)
-}
-
-// Returns the rule that decides a key, which is the longest that it starts with. The key is caught
-// if that's a catching rule, and isn't if it's an exception or there's none.
-pub fn FilterChoice.rule_for(self, key: [Symbol]) -> read Rule<Symbol>? {
-  claim (result is none) == every rule in @rules { not catches(rule.prefix, key) }
-  claim if result is some(found) {
-    any at, rule in @rules {
-      rule == found
-        and decides(rule, key, @rules)
-        and every i in 0..at { not catches(@rules[i].prefix, key) }
-    }
-  }
-
-  claim is_caught_under(key, @rules) == (result is some(found) and found.sort == :catching)
-
-  proof if @rules.find_where(rule => catches(rule.prefix, key)) is some(at) {
-    first_match_decides(@rules, key, at)
-  }
-
-  @rules.first_where(rule => key.starts_with(rule.prefix))
-}
-
-// Returns the cheapest set of at most `limit` rules that fits the filter and catches no protected
-// key. If there's a tie, it has the fewest rules, and then the fewest exceptions.
-pub fn choose_for<Symbol: Ordered + Key + Copy + Owned>(
-  entries: [Entry<Symbol>],
-  limit: Budget,
-  filter: Filter,
-) -> FilterChoice<Symbol> fails TooHeavy {
-  claim terminates
-  claim fails == (total_wanted(entries) > Int.max_value())
-  claim if succeeds {
-    result.limit == limit and is_allowed_for(entries, filter, limit, result.rules)
-  }
-
-  claim if succeeds { result.cost == cost_under(entries, result.rules) }
-
-  // The mistakes are in dictionary order, and entries that share a key stay in the caller's.
-  spec listed = in_key_order(entries)
-  claim if succeeds {
-    result.missed == listed.filter(entry => is_missed_under(entry, result.rules))
-      and result.wrongly_caught
-        == listed.filter(entry => is_wrongly_caught_under(entry, result.rules))
-  }
-
-  claim if succeeds {
-    result.cost == (result.missed + result.wrongly_caught).sum(entry => entry.weight())
-  }
-
-  // No allowed set is cheaper, at the limit or at any smaller budget, and each cost can be had.
-  claim if succeeds { result.cost == result.cost_at(limit) }
-  claim if succeeds {
-    every budget in 0..limit + 1 {
-      is_least_cost_for(entries, filter, budget, result.cost_at(budget))
-    }
-  }
-
-  // Every smaller set is worse, and so is any of the same size that has fewer exceptions.
-  claim if succeeds {
-    every budget in 0..result.rules.size { result.cost < result.cost_at(budget) }
-  }
-
-  claim if succeeds { has_fewest_exceptions(entries, filter, result.rules) }
-
-  // No rule could be made longer without letting go of a key that it's there for.
-  claim if succeeds { are_longest_under(entries, result.rules) }
-
-  // With no exceptions and no least length, the prefixes and the costs are those of `choose`.
-  claim if succeeds and filter == Filter { kind: :no_exceptions } {
-    plain = choose(entries, limit)
-    result.rules.map(rule => rule.prefix) == plain.prefixes
-      and every budget in 0..limit + 1 { result.cost_at(budget) == plain.cost_at(budget) }
-  }
-
-  wanted = total_weight(entries, :wanted) else fail TooHeavy {}
-
-  // The two searches break ties differently, and the plain filter has to get what `choose` gives.
-  best = if filter == Filter { kind: :no_exceptions } {
-    best_plain_rules(entries, limit, wanted)
-  } else {
-    best_rules(entries, limit, filter)
-  }
-
-  FilterChoice {
-    rules: best.rules,
-    missed: best.mistakes.missed,
-    wrongly_caught: best.mistakes.wrongly_caught,
-    cost: best.costs.least(),
-    limit,
-    costs: best.costs,
   }
 }
