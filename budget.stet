@@ -89,7 +89,7 @@ internal fn best_plan(candidates: [Candidate], limit: Int, most_gain: Int) -> Pl
 
   // Reaching this ends the search, however large the limit is. A rule that gains nothing doesn't,
   // since it may take several narrow rules together to beat one wide one.
-  ceiling = min(unlimited_gain(columns), most_gain)
+  ceiling = min(peak_of(columns).gain, most_gain)
 
   var row = List.filled(columns.size + 1, 0), previous = List.filled(columns.size + 1, 0)
   var gains: List<Int> = [0], taken = List<BitSet>(), useful: Size = 0
@@ -136,28 +136,10 @@ internal fn would_stall(candidates: [Candidate], limit: Int) -> Bool {
   proof {
     cell_is_best(candidates, columns, columns.size, columns.size)
     more_rules_gain_no_less(columns, 128, columns.size, columns.size)
+    enough_rules_are_unlimited(columns, columns.size, columns.size)
   }
 
-  limit < rules_needed(columns) and best_plan(candidates, 128, Int.max_value()).chosen.size <= 64
-}
-
-// Returns the fewest rules that have the best gain with any number.
-fn rules_needed(columns: [Column]) -> Int {
-  proved require look_back(columns)
-
-  // For each count of columns, the best gain negated and the rules that it takes, so less is
-  // better.
-  var plans: List<(i128, Int)> = [(0, 0)]
-  for at, column in columns {
-    invariant plans.size == at + 1
-    invariant every plan in plans { -Int.max_value() * at <= plan.0 <= 0 and 0 <= plan.1 <= at }
-
-    (loss, rules) = plans[column.earlier]
-    with_it = (loss - column.gain, rules + 1)
-    plans.push(if with_it < plans[at] { with_it } else { plans[at] })
-  }
-
-  plans[columns.size].1
+  limit < peak_of(columns).rules and best_plan(candidates, 128, Int.max_value()).chosen.size <= 64
 }
 
 fn columns_of(candidates: [Candidate]) -> List<Column> {
@@ -170,18 +152,27 @@ fn columns_of(candidates: [Candidate]) -> List<Column> {
   })
 }
 
-// Returns the best gain with any number of rules.
-fn unlimited_gain(columns: [Column]) -> Int {
-  proved require look_back(columns), unlimited(columns, columns.size) <= Int.max_value()
-  claim every rules: Int { cell(columns, rules, columns.size) <= result }
+// The best gain with any number of rules, and the fewest rules that make it.
+data Peak { gain: Int, rules: Int }
 
-  var gains: List<Int> = [0]
+fn peak_of(columns: [Column]) -> Peak {
+  proved require look_back(columns), unlimited(columns, columns.size) <= Int.max_value()
+  claim every rules: Int { cell(columns, rules, columns.size) <= result.gain }
+
+  // These are for the first 0, 1, 2 … columns.
+  var peaks = List.filled(columns.size + 1, Peak { gain: 0, rules: 0 })
   for at, column in columns {
-    invariant gains.size == at + 1
-    invariant every count in 0..at + 1 { gains[count] == unlimited(columns, count) }
+    invariant every count in 0..at + 1 {
+      peaks[count].gain == unlimited(columns, count) and 0 <= peaks[count].rules <= count
+    }
 
     proof unlimited_grows(columns, at + 1, columns.size)
-    gains.push(max(gains[at], gains[column.earlier] + column.gain))
+    without = peaks[at]
+    earlier = peaks[column.earlier]
+    with_it = Peak { gain: earlier.gain + column.gain, rules: earlier.rules + 1 }
+    is_better = with_it.gain > without.gain
+      or (with_it.gain == without.gain and with_it.rules < without.rules)
+    peaks[at + 1] = if is_better { with_it } else { without }
   }
 
   prove every rules: Int {
@@ -190,7 +181,7 @@ fn unlimited_gain(columns: [Column]) -> Int {
     no_cell_beats_unlimited(columns, rules, columns.size)
   }
 
-  gains[columns.size]
+  peaks[columns.size]
 }
 
 // Fills the row for one more rule than `previous` had, and returns the candidates that it takes.

@@ -101,8 +101,28 @@ pub fn joined(left: Table, right: Table, limit: Budget) -> Table {
   claim result.most() <= limit
   claim every rules in 0..limit + 1 { score_at(result, rules) == best_score(left, right, rules) }
 
+  table_for_both(left, right, limit, rules => best_sharing(left, right, rules).score)
+}
+
+// Makes a table with a score for each budget that two halves can use, up to the limit.
+inline fn table_for_both(
+  left: Table,
+  right: Table,
+  limit: Budget,
+  score_for: pure fn(Size) -> Score,
+) -> Table {
+  // Each score is the best one, or else a lower estimate that no later score is above.
+  proved require every rules: Size { score_for(rules) <= best_score(left, right, rules) }
+  proved require every rules: Size {
+    score_for(rules) == best_score(left, right, rules) or every more: Size {
+      if more > rules { score_for(more) <= score_for(rules) }
+    }
+  }
+
+  claim result.most() <= limit
+
   most = min(left.most() + right.most(), limit)
-  scores = List.filled_by(most + 1, rules => best_sharing(left, right, rules).score)
+  scores = List.filled_by(most + 1, rules => score_for(rules))
   prove every j in 0..scores.size {
     every i in 0..j { scores[j] <= scores[i] }
   } by {
@@ -130,15 +150,7 @@ pub fn joined_at_drops(left: Table, right: Table, limit: Budget) -> Table {
   claim every rules in 0..limit + 1 { score_at(result, rules) == best_score(left, right, rules) }
 
   drops = right.drops()
-  most = min(left.most() + right.most(), limit)
-  scores = List.filled_by(most + 1, rules => best_at_drops(left, right, drops, rules))
-  prove every j in 0..scores.size {
-    every i in 0..j { scores[j] <= scores[i] }
-  } by {
-    more_rules_do_no_harm(left, right, i, j)
-  }
-
-  Table { scores }
+  table_for_both(left, right, limit, rules => best_at_drops(left, right, drops, rules))
 }
 
 fn best_at_drops(left: Table, right: Table, drops: [Size], rules: Size) -> Score {
@@ -168,17 +180,9 @@ pub fn estimated(left: Table, right: Table, limit: Budget, exact: Budget) -> Tab
   }
 
   hopes = hoped_for(left, right)
-  scores = List.filled_by(min(hopes.most(), limit) + 1, rules => {
+  table_for_both(left, right, limit, rules => {
     if rules <= exact { best_sharing(left, right, rules).score } else { hopes.at(rules) }
   })
-
-  prove every j in 0..scores.size {
-    every i in 0..j { scores[j] <= scores[i] }
-  } by {
-    more_rules_do_no_harm(left, right, i, j)
-  }
-
-  Table { scores }
 }
 
 pub spec fn is_estimate(estimate: Int, score: Int, is_exact: Bool) -> Bool {
