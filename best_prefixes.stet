@@ -7,22 +7,19 @@ part proofs/best_prefixes/no_set_costs_less
 part proofs/best_prefixes/prefixes_are_longest
 part proofs/best_prefixes/prefixes_are_sorted
 
-import ./branches { branches_of }
-import ./budget { are_apart, beats_its_parts, best, best_plan, ended_by, picked, would_stall }
-import ./best_rules { catching_rules, catching_rules_cost_the_same, no_set_scores_less }
+import ./budget { are_apart, beats_its_parts, best, best_plan, ended_by, fewest_picked, picked }
 import ./candidates { Candidate, are_candidates, are_in_order, candidates_of, is_safe }
 import ./caught { caught_at_nodes, is_covered }
 import ./costs { Costs }
 import ./entries { Entry, catches, gain_of, in_key_order, is_in_key_order, total_gain }
-import ./filters { Budget, Filter }
+import ./filters { Budget }
+import ./huge_limits { most_gain }
 import ./meaning {
   are_sorted_and_separate, cost_of, is_allowed, is_attainable, is_caught, is_least_cost, is_longest,
   is_missed, is_needed, is_wrongly_caught, spares_protected, total_wanted, would_lose_a_key,
 }
 import ./mistakes { Mistakes, mistakes_of }
-import ./nesting { ScoredTree, is_tree_of }
 import ./nodes { Node, catches_just, is_complete, is_deepest, is_exact, nodes_of }
-import ./scores { score_at, unit }
 
 pub data BestPrefixes<Symbol: Owned> {
   prefixes: List<List<Symbol>>,
@@ -30,14 +27,44 @@ pub data BestPrefixes<Symbol: Owned> {
   costs: Costs,
 }
 
-// This is inline so that its callers' claims are proved from its steps, and needn't be repeated.
-internal inline fn best_prefixes<Symbol: Ordered + Copy + Owned>(
+// All that `choose` and `choose_for` need to know of an answer, to prove their own claims.
+pub spec fn are_best_prefixes<Symbol: Ordered + Copy + Owned>(
+  entries: [Entry<Symbol>],
+  sorted: [Entry<Symbol>],
+  limit: Int,
+  found: BestPrefixes<Symbol>,
+) -> Bool {
+  BestPrefixes { prefixes, mistakes, costs } = found
+  is_allowed(entries, limit, prefixes)
+    and costs.least() == cost_of(entries, prefixes)
+    and mistakes.missed == sorted.filter(entry => is_missed(entry, prefixes))
+    and mistakes.wrongly_caught == sorted.filter(entry => is_wrongly_caught(entry, prefixes))
+    and costs.least() == (mistakes.missed + mistakes.wrongly_caught).sum(entry => entry.weight())
+    and costs.most() == prefixes.size
+    and (every budget in 0..costs.most() { costs.least() < costs.at(budget) })
+    and (every budget in 0..limit + 1 { is_least_cost(entries, budget, costs.at(budget)) })
+    and (every prefix in prefixes { is_longest(entries, prefix) })
+    and are_sorted_and_separate(prefixes)
+}
+
+internal fn best_prefixes<Symbol: Ordered + Copy + Owned>(
   entries: [Entry<Symbol>],
   limit: Budget,
   wanted: Int,
 ) -> BestPrefixes<Symbol> {
   proved require wanted == total_wanted(entries)
-  claim result.costs.most() == result.prefixes.size
+
+  spec listed = in_key_order(entries)
+  claim are_best_prefixes(entries, listed, limit, result), result.costs.at(0) == wanted
+  claim every prefix in result.prefixes {
+    any entry in entries { catches(prefix, entry.key) }
+  }
+
+  claim are_picked(
+    listed,
+    fewest_picked(candidates_of(listed, nodes_of(listed)), limit),
+    result.prefixes,
+  )
 
   sorted = in_key_order(entries)
   nodes = nodes_of(sorted)
@@ -75,29 +102,20 @@ internal inline fn best_prefixes<Symbol: Ordered + Copy + Owned>(
   BestPrefixes { prefixes, mistakes, costs }
 }
 
-// Returns a gain that no set of at most `limit` prefixes can beat. It only works out a close one if
-// that's likely to save time.
-fn most_gain<Symbol: Ordered + Copy + Owned>(
+// Whether each prefix is that of the chosen node at the same position.
+pub spec fn are_picked<Symbol: Equal + Owned>(
   sorted: [Entry<Symbol>],
-  nodes: [Node],  // Only the claims read these.
-  candidates: [Candidate],
-  limit: Budget,
-  wanted: Int,
-) -> Int {
-  proved require is_in_key_order(sorted), wanted == total_wanted(sorted)
-  proved require every node in nodes { is_exact(sorted, node) }
-  proved require are_candidates(sorted, nodes, candidates), are_in_order(candidates)
-  claim best(candidates, limit, candidates.size) <= result
-
-  proof gain_is_bounded(sorted, nodes, candidates, limit)
-  if not would_stall(candidates, limit) { return wanted }
-  filter = Filter { kind: :no_exceptions }
-  tree = ScoredTree(branches_of(sorted), sorted.map(entry => entry.role), filter, limit)
-  proof tree_limits_the_gain(sorted, nodes, candidates, tree)
-  wanted - Int(tree.table().at(tree.table().most()) / unit)
+  chosen: [Candidate],
+  prefixes: [List<Symbol>],
+) -> Bool {
+  prefixes.size == chosen.size and every at, rule in chosen {
+    rule.node.start < sorted.size
+      and rule.node.depth <= sorted[rule.node.start].key.size
+      and prefixes[at] == sorted[rule.node.start].key[..rule.node.depth]
+  }
 }
 
-fn prefixes_of<Symbol: Equal + Copy + Owned>(
+internal fn prefixes_of<Symbol: Equal + Copy + Owned>(
   sorted: [Entry<Symbol>],
   chosen: [Candidate],
 ) -> List<List<Symbol>> {

@@ -5,12 +5,13 @@ part proofs/best_rules/prefixes_are_rules
 part proofs/best_rules/rules_match_branches
 part proofs/best_rules/scores_are_costs
 
-import ./best_prefixes { best_prefixes, order_follows_keys }
-import ./branches { Branch, branches_of, describes }
+import ./best_prefixes { BestPrefixes, are_best_prefixes, order_follows_keys }
+import ./branches { Branch, describes }
 import ./caught { caught_at_branches }
 import ./costs { Costs }
 import ./entries { Entry, catches, in_key_order, is_in_key_order }
 import ./filters { Budget, Filter, Rule }
+import ./huge_limits { estimated_tree, is_settled, settled }
 import ./meaning {
   are_in_match_order, are_longest_under, are_sorted_and_separate, cost_of, cost_under, decider,
   decides, exceptions_in, first_match_decides, fits, has_fewest_exceptions, is_allowed,
@@ -32,24 +33,37 @@ pub data BestRules<Symbol: Owned> {
   costs: Costs,
 }
 
-pub spec fn has_its_mistakes<Symbol: Equal + Owned>(
+// All that `choose_for` needs to know of an answer, whichever search it came from.
+pub spec fn are_best_rules<Symbol: Ordered + Copy + Owned>(
+  entries: [Entry<Symbol>],
   sorted: [Entry<Symbol>],
-  best: BestRules<Symbol>,
+  limit: Int,
+  filter: Filter,
+  found: BestRules<Symbol>,
 ) -> Bool {
-  Mistakes { missed, wrongly_caught } = best.mistakes
-  missed == sorted.filter(entry => is_missed_under(entry, best.rules))
-    and wrongly_caught == sorted.filter(entry => is_wrongly_caught_under(entry, best.rules))
-    and best.costs.least() == (missed + wrongly_caught).sum(entry => entry.weight())
+  BestRules { rules, mistakes, costs } = found
+  is_allowed_for(entries, filter, limit, rules)
+    and costs.least() == cost_under(entries, rules)
+    and mistakes.missed == sorted.filter(entry => is_missed_under(entry, rules))
+    and mistakes.wrongly_caught == sorted.filter(entry => is_wrongly_caught_under(entry, rules))
+    and costs.least() == (mistakes.missed + mistakes.wrongly_caught).sum(entry => entry.weight())
+    and rules.size <= costs.most() <= limit
+    and (every budget in 0..costs.most() { costs.least() < costs.at(budget) })
+    and (every budget in 0..limit + 1 {
+      is_least_cost_for(entries, filter, budget, costs.at(budget))
+    })
+    and has_fewest_exceptions(entries, filter, rules)
+    and are_longest_under(entries, rules)
+    and are_in_match_order(rules)
 }
 
-// This is inline so that its caller's claims are proved from its steps, and needn't be repeated.
-internal inline fn best_rules<Symbol: Ordered + Copy + Owned>(
+internal fn best_rules<Symbol: Ordered + Copy + Owned>(
   entries: [Entry<Symbol>],
   limit: Budget,
   filter: Filter,
 ) -> BestRules<Symbol> {
   proved require total_wanted(entries) <= Int.max_value()
-  claim has_its_mistakes(in_key_order(entries), result)
+  claim are_best_rules(entries, in_key_order(entries), limit, filter, result)
 
   // A tree has at least one key.
   if entries.is_empty() {
@@ -64,7 +78,7 @@ internal inline fn best_rules<Symbol: Ordered + Copy + Owned>(
   }
 
   sorted = in_key_order(entries)
-  tree = settled(ScoredTree(branches_of(sorted), sorted.map(entry => entry.role), filter, limit))
+  tree = settled(estimated_tree(sorted, filter, limit))
   costs = tree.table().costs()
   placed = tree.placed(costs.most())
   proof best_set_is_nested(tree, 0, false, costs.most())
@@ -85,20 +99,23 @@ internal inline fn best_rules<Symbol: Ordered + Copy + Owned>(
   BestRules { rules, mistakes, costs }
 }
 
-// The same, for the plain filter: one that has no exceptions and no least length. Its best rules
-// are the best prefixes.
-internal inline fn best_plain_rules<Symbol: Ordered + Copy + Owned>(
-  entries: [Entry<Symbol>],
+// Makes a catching rule of each of the best prefixes. Those are the best rules for the plain
+// filter, which has no exceptions and no least length.
+internal fn as_rules<Symbol: Ordered + Copy + Owned>(
+  entries: [Entry<Symbol>],  // Only the claims read these, and the limit.
   limit: Budget,
-  wanted: Int,
+  take best: BestPrefixes<Symbol>,
 ) -> BestRules<Symbol> {
-  proved require wanted == total_wanted(entries)
-  claim has_its_mistakes(in_key_order(entries), result)
+  spec filter = Filter { kind: :no_exceptions }
 
-  best = best_prefixes(entries, limit, wanted)
+  proved require are_best_prefixes(entries, in_key_order(entries), limit, best)
+
+  claim are_best_rules(entries, in_key_order(entries), limit, filter, result)
+  claim result.rules.map(rule => rule.prefix) == (old best).prefixes,
+    result.costs == (old best).costs
+
   rules = best.prefixes.map(prefix => Rule { prefix, sort: :catching })
   proof {
-    filter = Filter { kind: :no_exceptions }
     catching_rules_miss_the_same(in_key_order(entries), best.prefixes, rules)
     catching_rules_cost_the_same(entries, best.prefixes, rules)
     separate_prefixes_are_longest(entries, best.prefixes, rules)
@@ -123,20 +140,4 @@ fn rules_of<Symbol: Equal + Copy + Owned>(
   placed.map(rule => {
     Rule { prefix: copy sorted[rule.branch.start].key[..rule.branch.depth], sort: rule.sort }
   })
-}
-
-// Refines a tree until it's exact for all the rules that its estimates say are useful.
-fn settled(take tree: ScoredTree) -> ScoredTree {
-  claim result.branches == (old tree).branches, result.roles == (old tree).roles
-  claim result.filter == (old tree).filter, result.limit == (old tree).limit, is_settled(result)
-
-  loop {
-    decreases tree.limit - tree.exact
-
-    useful = tree.table().costs().most()
-    if useful <= tree.exact { return tree }
-
-    // More may be needed, and with this much to spare, the last pass takes most of the time.
-    tree.refine(4 * useful)
-  }
 }

@@ -124,22 +124,18 @@ internal fn best_plan(candidates: [Candidate], limit: Int, most_gain: Int) -> Pl
   Plan { gains, chosen: trace_back(candidates, columns, taken[..useful]) }
 }
 
-// Whether `best_plan` is likely to waste a long search, unless it's given a close `most_gain`. That
-// happens if it soon stops gaining, but the limit is too low for the best gain of all.
-internal fn would_stall(candidates: [Candidate], limit: Int) -> Bool {
+// Returns the fewest rules that have the best gain with any number.
+internal fn rules_needed(candidates: [Candidate]) -> Int {
   proved require are_in_order(candidates)
   proved require best(candidates, candidates.size, candidates.size) <= Int.max_value()
 
-  // Finding a close `most_gain` takes as long as some hundreds of rows do.
-  if not (1000 < limit < candidates.size) { return false }
   columns = columns_of(candidates)
   proof {
     cell_is_best(candidates, columns, columns.size, columns.size)
-    more_rules_gain_no_less(columns, 128, columns.size, columns.size)
     enough_rules_are_unlimited(columns, columns.size, columns.size)
   }
 
-  limit < peak_of(columns).rules and best_plan(candidates, 128, Int.max_value()).chosen.size <= 64
+  peak_of(columns).rules
 }
 
 fn columns_of(candidates: [Candidate]) -> List<Column> {

@@ -1,6 +1,6 @@
 import ./nodes { Node }
 
-fn span(start: Size, end: Size, gain: Int) -> Candidate {
+pub fn span(start: Size, end: Size, gain: Int) -> Candidate {
   Candidate { node: Node { start, end, depth: 0 }, gain }
 }
 
@@ -36,10 +36,7 @@ test "the best are found among more candidates than a word has bits" {
   expect best.chosen == candidates.filter(candidate => candidate.gain >= 198)
 }
 
-test "a search only stalls if a large limit is too low for the best gain, and few rules help" {
-  narrow = List.filled_by(2000, at => span(at, at + 1, 5))
-  expect would_stall(narrow + [span(0, 2000, 9999)], each(1001, 1999))
-  expect not would_stall(narrow + [span(0, 2000, 9999)], each(1000, 2000, Int.max_value()))
-  expect not would_stall(narrow + [span(0, 2000, 10_000)], 1500)
-  expect not would_stall(narrow, 1500)
+test "the best gain of all takes the fewest rules that have it" {
+  expect rules_needed([]) == 0 and rules_needed(plateau()) == 3
+  expect rules_needed([span(0, 1, 4), span(1, 2, 4), span(0, 2, 8)]) == 1
 }

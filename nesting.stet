@@ -4,22 +4,19 @@
 // tables: one for when its keys would be caught without any rules of their own, and one for when
 // they wouldn't. A branch either shares its budget between its halves, or spends a rule to reverse
 // the verdict and shares what's left.
-//
-// Sharing every budget between two long tables is slow, and is wasted if a few rules turn out to be
-// enough. So at first it's only done for small budgets, and the other scores are estimates that are
-// never too high. If even those promise no lower cost, the small budgets have the answer.
 
 part proofs/floor, proofs/nested, proofs/nesting, proofs/scored, proofs/tight
 
 import ./branches { Branch, are_halves, describes, is_linked, is_tree }
 import ./entries { Entry, Role, catches }
 import ./filters { Budget, Filter, Rule, Sort }
+import ./huge_limits { joined_within }
 import ./meaning {
   change_has_a_rule, decider, exceptions_in, fits, is_caught_under, rule_has_the_last_word,
 }
 import ./scores {
-  Offer, Sharing, Table, best_score, best_share, best_sharing, estimated, is_estimate, joined,
-  joined_at_drops, no_share_is_better, price, room_in, ruled_out, score_at, with_offer,
+  Offer, Sharing, Table, best_score, best_share, best_sharing, is_estimate, no_share_is_better,
+  price, room_in, ruled_out, score_at, with_offer,
 }
 
 // The branches, with the tables that a filter and a limit give them.
@@ -29,14 +26,14 @@ pub type ScoredTree {
   pub readonly roles: List<Role>,
   pub readonly filter: Filter,
   pub readonly limit: Budget,
-  // The scores for more rules than this may be too low.
-  pub readonly exact: Budget,
+  // The scores for more rules than this may be too low. huge_limits.stet says why.
+  pub readonly exact_up_to: Budget,
   tables: List<Tables>,
 }
   claim is_tree(@branches, @roles.size), @tables.size == @branches.size
-  claim @tables[0].free.most() <= @limit, @exact <= @limit
+  claim @tables[0].free.most() <= @limit, @exact_up_to <= @limit
   claim every at, branch in @branches {
-    is_filled(branch, @roles, @filter, @limit, @exact, @tables, at)
+    is_filled(branch, @roles, @filter, @limit, @exact_up_to, @tables, at)
   }
 
 data Tables { free: Table, caught: Table }
@@ -75,28 +72,31 @@ fn offer_at(branch: Branch, filter: Filter, is_caught: Bool) -> Offer? {
   }
 }
 
-// Returns a tree whose scores are exact for a few dozen rules at least, if the limit has as many.
+// `max_shares` is the most ways to try of sharing a budget between two halves. The scores are exact
+// for at least that many rules, so they all are if it's the limit.
 internal fn ScoredTree.new(
   take branches: List<Branch>,
   take roles: List<Role>,
   filter: Filter,
   limit: Budget,
+  max_shares: Budget,
 ) -> ScoredTree {
-  proved require is_tree(branches, roles.size)
+  proved require is_tree(branches, roles.size), max_shares <= limit
   claim result.branches == branches, result.roles == roles
   claim result.filter == filter, result.limit == limit
 
   var tables = List.filled(branches.size, Tables { free: Table.flat(0), caught: Table.flat(0) })
-  exact = fill(edit tables, branches, roles, filter, limit, 64)
-  ScoredTree { branches, roles, filter, limit, exact, tables }
+  exact_up_to = fill(edit tables, branches, roles, filter, limit, max_shares)
+  ScoredTree { branches, roles, filter, limit, exact_up_to, tables }
 }
 
-// Fills the tables again, so that they're exact for at least this many rules.
-pub fn ScoredTree.refine(edit self, rules: Budget) {
+// Fills the tables again, with another `max_shares`.
+internal fn ScoredTree.refill(edit self, max_shares: Budget) {
+  proved require max_shares <= @limit
   claim @branches == old @branches, @roles == old @roles
-  claim @filter == old @filter, @limit == old @limit, @exact >= min(rules, @limit)
+  claim @filter == old @filter, @limit == old @limit, @exact_up_to >= max_shares
 
-  @exact = fill(edit @tables, @branches, @roles, @filter, @limit, rules)
+  @exact_up_to = fill(edit @tables, @branches, @roles, @filter, @limit, max_shares)
 }
 
 // Fills the tables, and returns how many rules they're exact for.
@@ -106,64 +106,59 @@ fn fill(
   roles: [Role],
   filter: Filter,
   limit: Budget,
-  least_exact: Budget,
+  max_shares: Budget,
 ) -> Budget {
-  proved require is_tree(branches, roles.size), tables.size == branches.size
-  claim min(least_exact, limit) <= result <= limit, tables[0].free.most() <= limit
+  proved require is_tree(branches, roles.size), tables.size == branches.size, max_shares <= limit
+  claim max_shares <= result <= limit, tables[0].free.most() <= limit
   claim every at, branch in branches { is_filled(branch, roles, filter, limit, result, tables, at) }
 
-  // Near the limit, estimates would save too little to risk filling the tables twice.
-  effort: Budget = if limit / 16 <= least_exact { limit } else { least_exact }
-  var exact: Budget = limit
+  var exact_up_to: Budget = limit
   for at, branch in reverse branches {
     // A branch's halves come after it, so their tables are ready.
-    invariant effort <= exact <= limit
+    invariant max_shares <= exact_up_to <= limit
     invariant every done in at..branches.size {
-      is_filled(branches[done], roles, filter, limit, exact, tables, done)
+      is_filled(branches[done], roles, filter, limit, exact_up_to, tables, done)
     }
 
-    free = without_a_rule(branch, roles, tables, false, limit, effort, edit exact)
-    caught = without_a_rule(branch, roles, tables, true, limit, effort, edit exact)
+    free = without_a_rule(branch, roles, tables, false, limit, max_shares, edit exact_up_to)
+    caught = without_a_rule(branch, roles, tables, true, limit, max_shares, edit exact_up_to)
     tables[at] = Tables {
       free: with_offer(free, caught, offer_at(branch, filter, false), limit),
       caught: with_offer(caught, free, offer_at(branch, filter, true), limit),
     }
 
-    prove is_filled(branch, roles, filter, limit, exact, tables, at)
+    prove is_filled(branch, roles, filter, limit, exact_up_to, tables, at)
   }
 
-  exact
+  exact_up_to
 }
 
-// Returns a branch's table for when it has no rule of its own. If that would mean trying more than
-// `effort` shares of each budget, it's only exact for that many rules, and `exact` is lowered.
+// Returns a branch's table for when it has no rule of its own. If part of it is only estimated,
+// `exact_up_to` is lowered.
 fn without_a_rule(
   branch: Branch,
   roles: [Role],
   tables: [Tables],
   is_caught: Bool,
   limit: Budget,
-  effort: Budget,
-  edit exact: Budget,
+  max_shares: Budget,
+  edit exact_up_to: Budget,
 ) -> Table {
   proved require branch.start < roles.size, branch.is_leaf() or branch.left + 1 < tables.size
-  proved require effort <= exact
-  claim result.most() <= limit, effort <= exact <= old exact
+  proved require max_shares <= exact_up_to
+  claim result.most() <= limit, max_shares <= exact_up_to <= old exact_up_to
   claim every rules in 0..limit + 1 {
     is_estimate(
       score_at(result, rules),
       unruled_score(branch, roles, tables, is_caught, rules),
-      rules <= exact,
+      rules <= exact_up_to,
     )
   }
 
   if branch.is_leaf() { return Table.flat(price(roles[branch.start], is_caught)) }
   left = tables[branch.left].under(is_caught)
   right = tables[branch.left + 1].under(is_caught)
-  if min(left.most(), right.most()) <= effort { return joined(left, right, limit) }
-  if right.drops().size <= effort { return joined_at_drops(left, right, limit) }
-  exact = effort
-  estimated(left, right, limit, effort)
+  joined_within(left, right, limit, max_shares, edit exact_up_to)
 }
 
 // Returns one budget of that table, and how it's shared.
@@ -190,12 +185,12 @@ pub fn ScoredTree.table(self) -> read Table { @tables[0].free }
 // Follows the tables down from the root, and returns the rules that make its score at a budget.
 // They go from left to right, but each comes after those inside it.
 internal fn ScoredTree.placed(self, budget: Size) -> List<Placed> {
-  proved require budget <= @exact
+  proved require budget <= @exact_up_to
   claim result == best_set(self, 0, false, budget)
 
   var placed = List<Placed>(), tasks: List<Task> = [Task { at: 0, is_caught: false, rules: budget }]
   while tasks.size > 0 {
-    invariant every task in tasks { task.at < @branches.size and task.rules <= @exact }
+    invariant every task in tasks { task.at < @branches.size and task.rules <= @exact_up_to }
     invariant best_sets_for(self, tasks) + placed.reversed() == best_set(self, 0, false, budget)
     decreases tasks.sum(task => work_in(self, task))
 

@@ -19,7 +19,7 @@ fn layers() -> List<Entry<Char>> {
 
 // The best score with three rules, and where each of them starts and ends.
 fn planned(filter: Filter) -> (i128, List<(Int, Int, Sort)>) {
-  tree = ScoredTree(branches_of(layers()), layers().map(entry => entry.role), filter, 3)
+  tree = ScoredTree(branches_of(layers()), layers().map(entry => entry.role), filter, 3, 3)
   (
     tree.table().at(3),
     tree.placed(3).map(rule => (Int(rule.branch.start), Int(rule.branch.end), rule.sort)),

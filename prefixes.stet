@@ -8,8 +8,8 @@ pub module
 
 part choices, failures
 
-import ./best_prefixes { best_prefixes, mistakes_add_up }
-import ./best_rules { best_plain_rules, best_rules }
+import ./best_prefixes { are_picked, best_prefixes, mistakes_add_up }
+import ./best_rules { as_rules, best_rules }
 import ./budget { fewest_picked }
 import ./candidates { candidates_of }
 import ./caught { caught_by }
@@ -117,9 +117,7 @@ pub fn choose<Symbol: Ordered + Key + Copy + Owned>(
   // Even in a tie, the prefixes depend only on the candidates and the limit.
   claim if succeeds {
     chosen = fewest_picked(candidates_of(listed, nodes_of(listed)), limit)
-    result.prefixes.size == chosen.size and every at, rule in chosen {
-      result.prefixes[at] == listed[rule.node.start].key[..rule.node.depth]
-    }
+    are_picked(listed, chosen, result.prefixes)
   }
 
   wanted = total_weight(entries, :wanted) else fail TooHeavy {}
@@ -190,7 +188,7 @@ pub fn choose_for<Symbol: Ordered + Key + Copy + Owned>(
 
   // The two searches break ties differently, and the plain filter has to get what `choose` gives.
   best = if filter == Filter { kind: :no_exceptions } {
-    best_plain_rules(entries, limit, wanted)
+    as_rules(entries, limit, best_prefixes(entries, limit, wanted))
   } else {
     best_rules(entries, limit, filter)
   }

@@ -10,6 +10,7 @@ must not panic
 
 part proofs/least, proofs/shuffled
 
+import ./best_prefixes { are_picked }
 import ./budget { fewest_picked }
 import ./candidates { Candidate, are_candidates, are_in_order, candidates_of, is_safe }
 import ./entries { catches, gain_of, in_key_order, is_in_key_order, total_gain }
@@ -159,22 +160,10 @@ fn order_leaves_the_prefixes<Symbol: Ordered + Key + Copy + Owned>(
     candidates_agree(a, b, nodes_of(a), nodes_of(b), a_candidates, b_candidates)
 
     // The same candidates make the same plan.
-    prove first.prefixes.size == fewest_picked(a_candidates, limit).size
-    prove second.prefixes.size == fewest_picked(b_candidates, limit).size
-    prove first.prefixes.size == second.prefixes.size
-
-    // Each prefix is cut from a sorted key,
-    prove every rule in fewest_picked(a_candidates, limit) { is_exact(a, rule.node) }
-    prove every at, rule in fewest_picked(a_candidates, limit) {
-      first.prefixes[at] == a[rule.node.start].key[..rule.node.depth]
-    }
-
-    // and the shuffled entries have the same key in that place.
-    prove every at, rule in fewest_picked(b_candidates, limit) {
-      second.prefixes[at] == b[rule.node.start].key[..rule.node.depth]
-    }
-
-    prove every at in 0..first.prefixes.size { first.prefixes[at] == second.prefixes[at] }
+    chosen = fewest_picked(a_candidates, limit)
+    prove are_picked(a, chosen, first.prefixes)
+    prove are_picked(b, chosen, second.prefixes)
+    same_keys_give_the_same_prefixes(a, b, chosen, first.prefixes, second.prefixes)
   }
 
   first.prefixes == second.prefixes

@@ -171,17 +171,17 @@ fn best_at_drops(left: Table, right: Table, drops: [Size], rules: Size) -> Score
   best
 }
 
-// The same as `joined` for up to `exact` rules, and never a higher score for more. That takes
+// The same as `joined` for up to `exact_up_to` rules, and never a higher score for more. That takes
 // about as long as a sort, where joining two long tables takes the product of their sizes.
-pub fn estimated(left: Table, right: Table, limit: Budget, exact: Budget) -> Table {
+pub fn estimated(left: Table, right: Table, limit: Budget, exact_up_to: Budget) -> Table {
   claim result.most() <= limit
   claim every rules in 0..limit + 1 {
-    is_estimate(score_at(result, rules), best_score(left, right, rules), rules <= exact)
+    is_estimate(score_at(result, rules), best_score(left, right, rules), rules <= exact_up_to)
   }
 
   hopes = hoped_for(left, right)
   table_for_both(left, right, limit, rules => {
-    if rules <= exact { best_sharing(left, right, rules).score } else { hopes.at(rules) }
+    if rules <= exact_up_to { best_sharing(left, right, rules).score } else { hopes.at(rules) }
   })
 }
 

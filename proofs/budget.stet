@@ -150,7 +150,6 @@ proof fn taken_beats_its_parts(candidates: [Candidate], columns: [Column], rules
 
 // The candidates that make one cell of the table, from left to right.
 internal spec fn picked(candidates: [Candidate], rules: Int, count: Int) -> [Candidate] {
-  claim every rule in result { candidates.has(rule) }
   decreases count
 
   if rules <= 0 or count <= 0 or count > candidates.size { return [] }
@@ -165,7 +164,6 @@ internal spec fn picked(candidates: [Candidate], rules: Int, count: Int) -> [Can
 // The same for all the candidates, without the last rules if they gain nothing. So a plan doesn't
 // depend on where its search ended.
 internal spec fn fewest_picked(candidates: [Candidate], limit: Int) -> [Candidate] {
-  claim every rule in result { candidates.has(rule) }
   decreases limit
 
   count = candidates.size

@@ -47,7 +47,7 @@ spec fn is_filled(
   roles: [Role],
   filter: Filter,
   limit: Int,
-  exact: Int,
+  exact_up_to: Int,
   tables: [Tables],
   at: Int,
 ) -> Bool {
@@ -56,8 +56,8 @@ spec fn is_filled(
   0 <= at < tables.size and every rules in 0..limit + 1 {
     free = wanted_score(branch, roles, filter, tables, false, rules)
     caught = wanted_score(branch, roles, filter, tables, true, rules)
-    is_estimate(score_at(tables[at].free, rules), free, rules <= exact)
-      and is_estimate(score_at(tables[at].caught, rules), caught, rules <= exact)
+    is_estimate(score_at(tables[at].free, rules), free, rules <= exact_up_to)
+      and is_estimate(score_at(tables[at].caught, rules), caught, rules <= exact_up_to)
   }
 }
 
@@ -102,7 +102,7 @@ proof fn reads_its_table(tree: ScoredTree, at: Int, is_caught: Bool, rules: Int)
     without
   }
 
-  claim is_estimate(best(tree, at, is_caught, rules), wanted, rules <= tree.exact)
+  claim is_estimate(best(tree, at, is_caught, rules), wanted, rules <= tree.exact_up_to)
 }
 
 proof fn reads_its_halves(tree: ScoredTree, at: Int, is_caught: Bool, rules: Int) {

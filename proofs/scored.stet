@@ -10,7 +10,9 @@ spec fn follows(caught: [Bool], branch: Branch, placed: [Placed], otherwise: Boo
 }
 
 proof fn best_set_scores(tree: ScoredTree, caught: [Bool], at: Int, is_caught: Bool, rules: Int) {
-  require 0 <= at < tree.branches.size, 0 <= rules <= tree.exact, caught.size == tree.roles.size
+  require 0 <= at < tree.branches.size,
+    0 <= rules <= tree.exact_up_to,
+    caught.size == tree.roles.size
 
   spec branch = tree.branches[at]
   spec placed = best_set(tree, at, is_caught, rules)
@@ -30,7 +32,9 @@ proof fn best_set_scores(tree: ScoredTree, caught: [Bool], at: Int, is_caught: B
 }
 
 proof fn halves_score(tree: ScoredTree, caught: [Bool], at: Int, is_caught: Bool, rules: Int) {
-  require 0 <= at < tree.branches.size, 0 <= rules <= tree.exact, caught.size == tree.roles.size
+  require 0 <= at < tree.branches.size,
+    0 <= rules <= tree.exact_up_to,
+    caught.size == tree.roles.size
 
   spec branch = tree.branches[at]
   spec placed = best_set_below(tree, at, is_caught, rules)
@@ -65,7 +69,7 @@ proof fn halves_score(tree: ScoredTree, caught: [Bool], at: Int, is_caught: Bool
 }
 
 internal proof fn root_scores(tree: ScoredTree, caught: [Bool], budget: Int) {
-  require 0 <= budget <= tree.exact,
+  require 0 <= budget <= tree.exact_up_to,
     caught.size == tree.roles.size,
     score_at(tree.table(), budget) < ruled_out
 

@@ -85,6 +85,17 @@ proof fn candidates_are_in_both<Symbol: Equal + Owned>(
   }
 }
 
+proof fn same_keys_give_the_same_prefixes<Symbol: Equal + Owned>(
+  a: [Entry<Symbol>],
+  b: [Entry<Symbol>],
+  chosen: [Candidate],
+  first: [List<Symbol>],
+  second: [List<Symbol>],
+) {
+  require have_same_keys(a, b), are_picked(a, chosen, first), are_picked(b, chosen, second)
+  claim first == second
+}
+
 proof fn candidates_agree<Symbol: Equal + Owned>(
   a: [Entry<Symbol>],
   b: [Entry<Symbol>],

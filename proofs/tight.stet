@@ -100,7 +100,7 @@ proof fn unruled_never_rises(tree: ScoredTree, at: Int, is_caught: Bool, fewer: 
 
 // Where no key needs the verdict from outside, the other verdict is as good.
 proof fn verdict_is_idle(tree: ScoredTree, kept: [Bool], at: Int, is_caught: Bool, rules: Int) {
-  require 0 <= at < tree.branches.size, 0 <= rules <= tree.exact, kept.size == tree.roles.size
+  require 0 <= at < tree.branches.size, 0 <= rules <= tree.exact_up_to, kept.size == tree.roles.size
 
   spec branch = tree.branches[at]
 
@@ -144,7 +144,7 @@ proof fn rule_moves_down(
   fee: Int,
   rules: Int,
 ) {
-  require 0 <= at < tree.branches.size, 0 <= rules < tree.exact
+  require 0 <= at < tree.branches.size, 0 <= rules < tree.exact_up_to
 
   spec branch = tree.branches[at]
 
@@ -179,7 +179,7 @@ proof fn rule_moves_into(
   fee: Int,
   rules: Int,
 ) {
-  require 0 <= at < tree.branches.size, 0 <= rules < tree.exact
+  require 0 <= at < tree.branches.size, 0 <= rules < tree.exact_up_to
 
   spec branch = tree.branches[at]
 
@@ -216,7 +216,7 @@ internal proof fn best_set_is_tight(
   rules: Int,
   which: Int,
 ) {
-  require 0 <= at < tree.branches.size, 0 <= rules <= tree.exact
+  require 0 <= at < tree.branches.size, 0 <= rules <= tree.exact_up_to
 
   spec placed = best_set(tree, at, is_caught, rules)
 
@@ -249,7 +249,7 @@ proof fn halves_are_tight(
   rules: Int,
   which: Int,
 ) {
-  require 0 <= at < tree.branches.size, 0 <= rules <= tree.exact
+  require 0 <= at < tree.branches.size, 0 <= rules <= tree.exact_up_to
 
   spec placed = best_set_below(tree, at, is_caught, rules)
 

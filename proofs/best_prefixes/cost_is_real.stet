@@ -93,7 +93,7 @@ proof fn gains_add_up<Symbol: Equal + Owned>(
   }
 }
 
-proof fn prefixes_make_the_gain<Symbol: Equal + Owned>(
+internal proof fn prefixes_make_the_gain<Symbol: Equal + Owned>(
   entries: [Entry<Symbol>],
   chosen: [Candidate],
   prefixes: [List<Symbol>],

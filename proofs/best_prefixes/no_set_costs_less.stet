@@ -48,7 +48,13 @@ spec fn best_before(candidates: [Candidate], rules: Int, position: Int) -> Int {
   best(candidates, rules, ended_by(candidates, position))
 }
 
-proof fn best_grows(candidates: [Candidate], fewer: Int, more: Int, count: Int, larger: Int) {
+internal proof fn best_grows(
+  candidates: [Candidate],
+  fewer: Int,
+  more: Int,
+  count: Int,
+  larger: Int,
+) {
   require fewer <= more, 0 <= count <= larger <= candidates.size
   claim best(candidates, fewer, count) <= best(candidates, more, larger)
   decreases larger

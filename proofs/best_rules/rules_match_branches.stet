@@ -121,7 +121,7 @@ proof fn longer_rule_lets_go<Symbol: Ordered + Owned>(
   which: Int,
   symbol: Symbol,
 ) {
-  require is_tree_of(tree, sorted), 0 <= budget <= tree.exact, are_in_match_order(rules)
+  require is_tree_of(tree, sorted), 0 <= budget <= tree.exact_up_to, are_in_match_order(rules)
   require spell(sorted, best_set(tree, 0, false, budget), rules), 0 <= which < rules.size
   claim would_lose_a_key_under(sorted, rules, rules[which], symbol)
 
@@ -145,7 +145,7 @@ proof fn rules_are_longest<Symbol: Ordered + Owned>(
   budget: Int,
   rules: [Rule<Symbol>],
 ) {
-  require is_permutation(sorted, entries), is_tree_of(tree, sorted), 0 <= budget <= tree.exact
+  require is_permutation(sorted, entries), is_tree_of(tree, sorted), 0 <= budget <= tree.exact_up_to
   require spell(sorted, best_set(tree, 0, false, budget), rules), are_in_match_order(rules)
   claim are_longest_under(entries, rules)
 

@@ -68,7 +68,7 @@ proof fn best_set_is_real<Symbol: Ordered + Owned>(
   rules: [Rule<Symbol>],
 ) {
   require is_permutation(sorted, entries), is_in_key_order(sorted), is_tree_of(tree, sorted)
-  require total_wanted(entries) <= Int.max_value(), 0 <= budget <= tree.exact
+  require total_wanted(entries) <= Int.max_value(), 0 <= budget <= tree.exact_up_to
   require spell(sorted, best_set(tree, 0, false, budget), rules)
   claim is_allowed_for(entries, tree.filter, budget, rules),
     has_fewest_exceptions(entries, tree.filter, rules)
@@ -95,11 +95,6 @@ proof fn best_set_is_real<Symbol: Ordered + Owned>(
   }
 }
 
-// Whether the estimates promise no lower cost than the exact scores have.
-spec fn is_settled(tree: ScoredTree) -> Bool {
-  score_at(tree.table(), tree.exact) / unit == score_at(tree.table(), tree.limit) / unit
-}
-
 proof fn score_has_the_least_cost<Symbol: Ordered + Copy + Owned>(
   entries: [Entry<Symbol>],
   sorted: [Entry<Symbol>],
@@ -111,7 +106,7 @@ proof fn score_has_the_least_cost<Symbol: Ordered + Copy + Owned>(
   require sorted.size <= Size.max_items(), is_settled(tree)
   claim is_least_cost_for(entries, tree.filter, budget, score_at(tree.table(), budget) / unit)
 
-  useful = min(budget, min(tree.exact, tree.table().most()))
+  useful = min(budget, min(tree.exact_up_to, tree.table().most()))
   best_set_is_nested(tree, 0, false, useful)
   rules = rules_of(sorted, best_set(tree, 0, false, useful))
   best_set_is_real(entries, sorted, tree, useful, rules)
