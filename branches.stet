@@ -5,7 +5,7 @@
 // So a budget only ever has to be shared between two halves, and the tree is only deep if the keys
 // are long.
 
-part proofs/branches
+part proofs/branches/halving_makes_the_tree
 
 import ./entries { Entry, catches, is_in_key_order }
 import ./nodes as tree { between, links, prefixes_shared_with_next }

@@ -9,7 +9,7 @@
 // the last of them. That table is filled a row at a time, one row for each rule. Only the latest
 // row is kept, with a bit for each cell of the others that says whether its candidate was taken.
 
-part proofs/budget
+part proofs/budget/what_cells_hold
 
 import bitset { BitSet }
 import ./candidates { Candidate, are_in_order }

@@ -5,7 +5,7 @@
 // that ends in `_keeping` is for `choose_keeping`. Those for `choose_for` end in `_for` if they're
 // about a filter, and in `_under` if they're about what its rules do.
 
-part proofs/deciding
+part proofs/meaning/which_rule_decides
 
 import ./entries { Entry, catches }
 import ./filters { Filter, Rule, Sort }

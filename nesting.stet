@@ -5,7 +5,11 @@
 // they wouldn't. A branch either shares its budget between its halves, or spends a rule to reverse
 // the verdict and shares what's left.
 
-part proofs/floor, proofs/nested, proofs/nesting, proofs/scored, proofs/tight
+part proofs/nesting/no_set_scores_less
+part proofs/nesting/rules_fit_the_filter
+part proofs/nesting/what_tables_hold
+part proofs/nesting/score_is_real
+part proofs/nesting/rules_are_longest
 
 import ./branches { Branch, are_halves, describes, is_linked, is_tree }
 import ./entries { Entry, Role, catches }

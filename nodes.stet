@@ -4,7 +4,7 @@
 // In a sorted list, each prefix catches one run of neighboring keys. So a node is just a range of
 // positions, and the tree needs no links and no recursion, however long the keys are.
 
-part proofs/tree
+part proofs/nodes/neighbors_find_the_runs
 
 import ./entries { Entry, catches, is_in_key_order }
 

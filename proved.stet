@@ -8,7 +8,7 @@
 // check it again without the claims that it rests on, and fail.
 must not panic
 
-part proofs/least, proofs/shuffled
+part proofs/proved/least_cost_is_unique, proofs/proved/order_leaves_the_candidates
 
 import ./best_prefixes { are_picked }
 import ./budget { fewest_picked }

@@ -1,6 +1,6 @@
 // Scores, which rank sets of rules, and tables of the best score at each budget.
 
-part proofs/estimates, proofs/scores
+part proofs/scores/estimates_are_never_high, proofs/scores/no_sharing_is_better
 
 import ./costs { Costs }
 import ./entries { Role }
