@@ -1,6 +1,6 @@
 // Examples that give the same entries to all three ways to choose.
 
-import prefixes { Filter, Rule, TooHeavy, choose, choose_for, choose_keeping }
+import prefixes { Filter, Kind, Rule, TooHeavy, choose, choose_for, choose_keeping }
 import ./words { entries_of }
 
 test "mistakes that share a key are reported in the order that they were given" {
@@ -34,4 +34,14 @@ test "too much weight is refused even if no rule could be chosen" {
   expect choose(entries, 0) fails TooHeavy {}
   expect choose_for(entries, 0, Filter { kind: :nested, least_length: 5 }) fails TooHeavy {}
   expect choose_keeping(entries, 0, []) fails TooHeavy {}
+}
+
+test "only wanted keys get the empty prefix, unless a least length or a protected key rules it out" {
+  entries = entries_of([("cat", :wanted(5)), ("dog", :wanted(4))])
+  words = ["cat".char_list(), "dog".char_list()]
+  expect choose(entries, 2).prefixes == ["".char_list()]
+  expect choose(entries + entries_of([("", :protected)]), 2).prefixes == words
+
+  filter = Filter { kind: each(Kind.all), least_length: 1 }
+  expect choose_for(entries, 2, filter).rules.map(rule => rule.prefix) == words
 }
