@@ -97,7 +97,6 @@ internal fn best_prefixes<Symbol: Ordered + Copy + Owned>(
 
   // If the plan had fewer rules than its last gain needs, they would beat the table.
   proof no_set_costs_less(sorted, nodes, candidates, prefixes, prefixes.size)
-  prove costs.most() == prefixes.size
   prove costs.at(0) == wanted - best(candidates, 0, candidates.size)
   BestPrefixes { prefixes, mistakes, costs }
 }

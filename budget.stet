@@ -84,7 +84,6 @@ internal fn best_plan(candidates: [Candidate], limit: Int, most_gain: Int) -> Pl
   proof {
     cell_is_best(candidates, columns, columns.size, columns.size)
     enough_rules_are_unlimited(columns, columns.size, columns.size)
-    cell_is_best(candidates, columns, limit, columns.size)
   }
 
   // Reaching this ends the search, however large the limit is. A rule that gains nothing doesn't,

@@ -33,11 +33,7 @@ internal fn caught_at_nodes(count: Size, chosen: [Candidate]) -> List<Bool> {
   claim result.size == count, every at in 0..count { result[at] == is_covered(chosen, at) }
 
   var caught = List.filled(count, false)
-  for done, rule in chosen {
-    invariant every at in 0..count { caught[at] == is_covered(chosen[..done], at) }
-
-    caught[rule.node.start..rule.node.end].fill(true)
-  }
+  for rule in chosen { caught[rule.node.start..rule.node.end].fill(true) }
 
   caught
 }
@@ -52,9 +48,7 @@ internal fn caught_at_branches(count: Size, placed: [Placed]) -> List<Bool> {
   claim result.size == count, every at in 0..count { result[at] == verdict(placed, at, false) }
 
   var caught = List.filled(count, false)
-  for done, rule in reverse placed {
-    invariant every at in 0..count { caught[at] == verdict(placed[done..], at, false) }
-
+  for rule in reverse placed {
     caught[rule.branch.start..rule.branch.end].fill(rule.sort == :catching)
   }
 

@@ -160,10 +160,9 @@ fn order_leaves_the_prefixes<Symbol: Ordered + Key + Copy + Owned>(
     candidates_agree(a, b, nodes_of(a), nodes_of(b), a_candidates, b_candidates)
 
     // The same candidates make the same plan.
-    chosen = fewest_picked(a_candidates, limit)
-    prove are_picked(a, chosen, first.prefixes)
-    prove are_picked(b, chosen, second.prefixes)
-    same_keys_give_the_same_prefixes(a, b, chosen, first.prefixes, second.prefixes)
+    same_keys_give_the_same_prefixes(
+      a, b, a_candidates, b_candidates, limit, first.prefixes, second.prefixes,
+    )
   }
 
   first.prefixes == second.prefixes

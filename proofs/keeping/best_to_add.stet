@@ -124,10 +124,7 @@ internal proof fn added_are_longest<Symbol: Equal + Owned>(
   claim are_added_longest(entries, keep, whole)
 
   open = entries.filter(entry => not is_caught(entry.key, keep))
-  prove every entry in parts.others { open.has(entry) }
-  prove every prefix in added { is_longest(open, prefix) } by {
-    prove every symbol: Symbol { would_lose_a_key(open, prefix, symbol) }
-  }
+  prove every prefix in added { is_longest(open, prefix) }
 }
 
 // An added prefix catches a key that no kept one does, so it isn't one of them.

@@ -71,15 +71,10 @@ proof fn halves_share_the_rules<Symbol: Equal + Owned>(
   claim used(sorted, left, left.shortest, rules) + used(sorted, right, right.shortest, rules)
     <= used(sorted, whole, whole.depth + 1, rules)
 
+  // A rule that's longer than all that the halves share can't reach both of them.
   prove every rule in rules {
     if rule.prefix.size > whole.depth {
       not (reaches(sorted, left, rule.prefix) and reaches(sorted, right, rule.prefix))
-    }
-  }
-
-  prove every rule in rules {
-    if reaches(sorted, left, rule.prefix) or reaches(sorted, right, rule.prefix) {
-      reaches(sorted, whole, rule.prefix)
     }
   }
 }
@@ -160,7 +155,6 @@ proof fn branch_is_a_floor<Symbol: Equal + Owned>(
 
   decreases (tree.branches.size - at, 1)
 
-  prove is_linked(tree.branches, at, tree.roles.size)
   reads_its_table(tree, at, is_caught, budget)
   if verdict_of_shorter(sorted, branch, branch.depth + 1, rules) == is_caught {
     halves_are_a_floor(tree, sorted, rules, caught, at, budget)
@@ -235,7 +229,6 @@ proof fn halves_are_a_floor<Symbol: Equal + Owned>(
 
   decreases (tree.branches.size - at, 0)
 
-  prove describes(sorted, branch)
   if branch.is_leaf() { return }
 
   left = tree.branches[branch.left]

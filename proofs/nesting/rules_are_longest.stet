@@ -113,6 +113,7 @@ proof fn verdict_is_idle(tree: ScoredTree, kept: [Bool], at: Int, is_caught: Boo
 
   reads_its_table(tree, at, is_caught, rules)
   if taken(tree, at, is_caught, rules) is some(offer) {
+    // The other verdict needs no rule here, and the spare one does no harm.
     unruled_never_rises(tree, at, not is_caught, room_in(offer, rules), rules)
     return
   }

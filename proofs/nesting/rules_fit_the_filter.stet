@@ -60,9 +60,10 @@ proof fn halves_are_nested(tree: ScoredTree, at: Int, is_caught: Bool, rules: In
   decreases (tree.branches.size - at, 0)
 
   branch = tree.branches[at]
-  prove is_linked(tree.branches, at, tree.roles.size)
   if branch.is_leaf() { return }
   share = share_at(tree, at, is_caught, rules)
+
+  // Each half's rules fit its share, and stay within that half.
   best_set_is_nested(tree, branch.left, is_caught, rules - share)
   best_set_is_nested(tree, branch.left + 1, is_caught, share)
 }

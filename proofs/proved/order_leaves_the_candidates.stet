@@ -88,11 +88,15 @@ proof fn candidates_are_in_both<Symbol: Equal + Owned>(
 proof fn same_keys_give_the_same_prefixes<Symbol: Equal + Owned>(
   a: [Entry<Symbol>],
   b: [Entry<Symbol>],
-  chosen: [Candidate],
+  a_candidates: [Candidate],
+  b_candidates: [Candidate],
+  limit: Int,
   first: [List<Symbol>],
   second: [List<Symbol>],
 ) {
-  require have_same_keys(a, b), are_picked(a, chosen, first), are_picked(b, chosen, second)
+  require have_same_keys(a, b), a_candidates == b_candidates
+  require are_picked(a, fewest_picked(a_candidates, limit), first)
+  require are_picked(b, fewest_picked(b_candidates, limit), second)
   claim first == second
 }
 
