@@ -174,12 +174,11 @@ page isn't written in Stet, release your library with `--lib wasm`.
 ## What's proved
 All of this is proved for any input, with eight types of symbol: Int, u8, Char, Bool, Text,
 `(Text, Int)`, `List<Int>` and one sample record. Other types run the same code, but aren't proved
-here. A set is *allowed* if it fits your limit and your filter, has every prefix that you keep, and
-catches no protected key.
+here. A set is *allowed* if it fits your limit and your filter, has no prefix twice, has every prefix
+that you keep, and catches no protected key.
 
-- The set that you get is allowed, and no two of its rules have the same prefix. No allowed set costs
-  less, and every one with fewer rules costs more. None with the same cost and size has fewer
-  exceptions.
+- The set that you get is allowed. No allowed set costs less, and every one with fewer rules costs
+  more. None with the same cost and size has fewer exceptions.
 - `missed` and `wrongly_caught` hold exactly the entries that the set gets wrong, and their weights add
   up to `cost`. Both are in dictionary order, and entries that share a key stay in your order.
 - `cost_at(budget)` is the cost that you'd get with that budget as your limit. `saving_at(budget)` is
